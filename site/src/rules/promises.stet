@@ -1,0 +1,77 @@
+// What a list of payments has to do, and what follows from that for the people who make them.
+import ./arrow { Arrow, Person, gain, position }
+import ./lines { Line, can_pay, group_of, is_cut_off, is_in_order }
+
+pub spec fn keeps_promises(debts: [Arrow], lines: [Line], payments: [Arrow]) -> Bool {
+  follows_lines(lines, payments)
+    and receives_first(payments)
+    and every person: Person { is_settled(debts, lines, payments, person) }
+}
+
+pub spec fn follows_lines(lines: [Line], payments: [Arrow]) -> Bool {
+  every payment in payments { can_pay(lines, payment.from, payment.to) }
+}
+
+// Nobody pays anything until they've had all that's coming to them.
+pub spec fn receives_first(payments: [Arrow]) -> Bool {
+  every later in 0..payments.size {
+    every earlier in 0..later { payments[earlier].from != payments[later].to }
+  }
+}
+
+// What a person is still owed afterward is part of what they were owed, and part of what their
+// group is owed by outsiders. The same goes for what they owe, which is negative.
+pub spec fn is_settled(debts: [Arrow], lines: [Line], payments: [Arrow], person: Person) -> Bool {
+  left = position(debts, person) - position(payments, person)
+  is_part_of(left, position(debts, person))
+    and is_part_of(left, group_position(debts, group_of(lines, person)))
+}
+
+pub spec fn is_part_of(part: Int, whole: Int) -> Bool { 0 <= part <= whole or whole <= part <= 0 }
+
+pub spec fn group_position(arrows: [Arrow], group: [Person]) -> Int {
+  group.sum(person => position(arrows, person))
+}
+
+// In a group that can settle, the payments give everyone their net position, to the cent.
+pub proof fn settles_to_the_cent(debts: [Arrow], lines: [Line], payments: [Arrow], person: Person) {
+  require keeps_promises(debts, lines, payments)
+  require group_position(debts, group_of(lines, person)) == 0
+  claim position(payments, person) == position(debts, person)
+}
+
+// Wherever the list is abandoned, nobody is out of pocket by more than they owed.
+pub proof fn nobody_fronts_money(
+  debts: [Arrow],
+  lines: [Line],
+  payments: [Arrow],
+  made: Int,
+  person: Person,
+) {
+  require keeps_promises(debts, lines, payments) and 0 <= made <= payments.size
+  claim position(payments[..made], person) >= min(position(debts, person), 0)
+}
+
+// Payments along lines never change what a group is owed as a whole, so no other list of them
+// could leave less over.
+pub proof fn leftover_is_unavoidable(lines: [Line], payments: [Arrow], group: [Person]) {
+  require follows_lines(lines, payments) and is_cut_off(lines, group) and is_in_order(group)
+  claim group_position(payments, group) == 0
+
+  if payments.last() is some(last) {
+    earlier = payments[..payments.size - 1]
+    leftover_is_unavoidable(lines, earlier, group)
+    one_more_payment(earlier, last, group)
+    prove earlier + [last] == payments
+  }
+}
+
+proof fn one_more_payment(earlier: [Arrow], payment: Arrow, group: [Person]) {
+  require is_in_order(group)
+  claim group_position(earlier + [payment], group)
+    == group_position(earlier, group)
+      + (if group.has(payment.to) { payment.cents } else { 0 })
+      - (if group.has(payment.from) { payment.cents } else { 0 })
+
+  if group.size > 0 { one_more_payment(earlier, payment, group[..group.size - 1]) }
+}
