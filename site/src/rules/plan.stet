@@ -1,0 +1,58 @@
+// The page's answer: the payments to make, and the groups that can't settle.
+import ./arrow { Arrow, Person }
+import ./check
+import ./lines { Line, group_of, groups }
+import ./promises
+import ./search
+
+// A group that has no line to anyone else. Outsiders owe it `cents`, which is negative if it owes
+// them.
+pub data StuckGroup { members: List<Person>, cents: Int }
+
+// Only `settle` can make one of these.
+pub type Plan { pub readonly payments: List<Arrow>, pub readonly stuck: List<StuckGroup> }
+
+pub fn settle(debts: [Arrow], lines: [Line]) -> Plan {
+  claim promises.keeps_promises(debts, lines, result.payments)
+  claim names_stuck_groups(debts, lines, result.stuck)
+
+  payments = in_safe_order(search.best_payments(debts, lines))
+  if not check.is_sound(debts, lines, payments) { panic("the search's payments break a promise") }
+  Plan { payments, stuck: stuck_groups(debts, lines) }
+}
+
+// Each group that doesn't come out even is listed with its amount, and nothing else is.
+pub spec fn names_stuck_groups(debts: [Arrow], lines: [Line], stuck: [StuckGroup]) -> Bool {
+  is_complete = every person: Person {
+    members = group_of(lines, person)
+    promises.group_position(debts, members) == 0 or any group in stuck { group.members == members }
+  }
+
+  is_complete and every group in stuck {
+    group.cents != 0
+      and group.cents == promises.group_position(debts, group.members)
+      and any person: Person { group.members == group_of(lines, person) }
+  }
+}
+
+fn stuck_groups(debts: [Arrow], lines: [Line]) -> List<StuckGroup> {
+  claim names_stuck_groups(debts, lines, result)
+
+  groups(lines)
+    .map(members => StuckGroup { members, cents: check.group_net(debts, members) })
+    .filter(group => group.cents != 0)
+}
+
+// Each person makes all their payments in a row, once nobody has anything more to pay them.
+fn in_safe_order(take payments: List<Arrow>) -> List<Arrow> {
+  var waiting = payments.sorted_by(payment => (payment.from, payment.to))
+  var ordered = List<Arrow>()
+  while not waiting.is_empty() {
+    payer = waiting.first_where(next => waiting.all(other => other.to != next.from))?.from
+      else panic("the payments go round in a circle")
+    ordered.append(waiting.filter(payment => payment.from == payer))
+    waiting.retain(payment => payment.from != payer)
+  }
+
+  ordered
+}

@@ -1,0 +1,48 @@
+import ./arrow { total }
+
+type OneOfFive = Int where 0 <= it < 5
+type FewCents = Int where 1 <= it <= 3
+
+// Tries every amount on every line, up to a budget, and knows nothing about trees. It returns the
+// least money left unsettled, then the least moved, and then the fewest payments.
+fn brute_force(owed: [Int], edit left: List<Int>, lines: [Line], budget: Int) -> (Int, Int, Int)? {
+  line = lines.first() else {
+    is_fair = [0, 1, 2, 3, 4].all(at => min(owed[at], 0) <= left[at] <= max(owed[at], 0))
+    return if is_fair { (left.sum(cents => cents.abs()), 0, 0) } else { none }
+  }
+
+  var outcomes = List<(Int, Int, Int)>()
+  for cents in -budget..=budget {
+    left[line.low] += cents
+    left[line.high] -= cents
+    if brute_force(owed, edit left, lines[1..], budget - cents.abs())
+        is some((over, moved, count)) {
+      outcomes.push((over, moved + cents.abs(), count + min(cents.abs(), 1)))
+    }
+
+    left[line.low] -= cents
+    left[line.high] += cents
+  }
+
+  outcomes.min()
+}
+
+test "no other payments move less money, or as little in fewer steps" (
+  owings: [(OneOfFive, OneOfFive, FewCents); 3],
+  pairs: [(OneOfFive, OneOfFive); 7],
+) {
+  set_time_limit(2m)
+  debts = owings.filter(it => it.0 != it.1).map(it => Arrow(it.0, it.1, it.2))
+  var lines = List<Line>()
+  for (a, b) in pairs {
+    if a != b and not lines.has(Line(a, b)) { lines.push(Line(a, b)) }
+  }
+
+  payments = best_payments(debts, lines)
+  people: List<Person> = [0, 1, 2, 3, 4]
+  unsettled = people.sum(person => (net(debts, person) - net(payments, person)).abs())
+  owed = people.map(person => net(debts, person))
+  var left = copy owed
+  expect brute_force(owed, edit left, lines, total(payments))
+    == some((unsettled, total(payments), payments.size))
+}
