@@ -1,0 +1,30 @@
+// Amounts are whole cents everywhere but in a field or on the screen.
+import json { Json }
+
+// A currency only chooses the symbol. Nothing is ever converted.
+pub table Currency | label: Str | symbol: Str {
+  dollar           | "Dollars"  | "$"
+  euro             | "Euros"    | "€"
+  pound            | "Pounds"   | "£"
+  franc            | "Francs"   | "Fr "
+  krona            | "Kronor"   | "kr "
+  rupee            | "Rupees"   | "₹"
+}
+
+pub Currency is Json
+
+pub fn Currency.format(self, cents: Int) -> Text {
+  sign = if cents < 0 { "−" } else { "" }
+  "{sign}{@symbol}{(cents.abs() / 100).with_commas()}.{(cents.abs() % 100).zero_pad(2)}"
+}
+
+// Leaves off ".00", for a label that has little room.
+pub fn Currency.format_short(self, cents: Int) -> Text {
+  full = @format(cents)
+  full.strip_suffix(".00") else full
+}
+
+expect Currency.euro.format(123_405) == "€1,234.05"
+expect Currency.dollar.format(-7) == "−$0.07"
+expect Currency.pound.format_short(10_000) == "£100"
+expect Currency.pound.format_short(1250) == "£12.50"

@@ -1,0 +1,39 @@
+fn three_friends() -> Trip {
+  var trip = Trip()
+  for name in ["Ana", "Ben", "Cy"] { trip.add_friend(name) }
+  trip
+}
+
+test "a name is trimmed, and can't be blank or someone else's" {
+  var trip = three_friends()
+  expect trip.add_friend("  ") fails NameProblem.blank
+  expect trip.add_friend(" ANA ") fails NameProblem.taken
+  expect trip.rename(1, "cy") fails NameProblem.taken
+  trip.rename(1, " BEN ")
+  expect trip.friends.map(friend => friend.name) == ["Ana", "BEN", "Cy"]
+}
+
+test "a thirteenth friend is refused" {
+  var trip = Trip()
+  for number in 1..=12 { trip.add_friend("Friend {number}") }
+  expect trip.is_full()
+  expect trip.add_friend("One more") fails NameProblem.no_room
+}
+
+test "a newcomer inherits nothing from someone who left" {
+  var trip = three_friends()
+  trip.set_all_lines(true)
+  for arrow in [Arrow(0, 1, 5), Arrow(1, 2, 6), Arrow(2, 0, 7)] { trip.add_debt(Debt { arrow }) }
+  trip.remove_friend(1)
+  trip.add_friend("Dee")
+  expect trip.people() == [0, 2, 1]
+  expect trip.arrows() == [Arrow(2, 0, 7)] and trip.lines == [Line(0, 2)]
+}
+
+test "saved text that mentions a stranger isn't read" {
+  var trip = three_friends()
+  trip.add_debt(Debt { arrow: Arrow(0, 2, 5) })
+  text = json.encode(trip)
+  expect json.try_decode<Trip>(text) == trip
+  expect json.try_decode<Trip>(text.replace(`"to":2`, `"to":3`)) is none
+}
