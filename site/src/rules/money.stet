@@ -24,6 +24,12 @@ pub fn Currency.format_short(self, cents: Int) -> Text {
   full.strip_suffix(".00") else full
 }
 
+// A net position, with a plus for someone who's owed.
+pub fn Currency.format_position(self, cents: Int) -> Text {
+  if cents == 0 { return "even" }
+  if cents > 0 { "+{@format_short(cents)}" } else { @format_short(cents) }
+}
+
 expect Currency.euro.format(123_405) == "€1,234.05"
 expect Currency.dollar.format(-7) == "−$0.07"
 expect Currency.pound.format_short(10_000) == "£100"

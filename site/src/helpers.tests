@@ -1,0 +1,42 @@
+// Reads the board back from its SVG, so that tests see what a person would.
+import test_tabs { BrowserTab, css }
+import ./picture/point { Point }
+
+// The arrows that match a selector, such as "Ana→Ben", in alphabetical order.
+pub fn arrows(tab: BrowserTab, selector: Str = ".yarn") -> List<Text> {
+  List
+    .filled_by(tab.count(css(selector)), at => {
+      yarn = "g:nth-child({at + 1} of {selector})"
+      "{person_on(tab, "{yarn} .shaft", 1)}→{person_on(tab, "{yarn} .head", 1)}"
+    })
+    .sorted()
+}
+
+// The lines, such as "Ana–Ben", in alphabetical order.
+pub fn roads(tab: BrowserTab) -> List<Text> {
+  List
+    .filled_by(tab.count(css(".road")), at => {
+      road = "path:nth-child({at + 1} of .road)"
+      "{person_on(tab, road, 1)}–{person_on(tab, road, 4)}"
+    })
+    .sorted()
+}
+
+// Whoever sits nearest to the point that begins at this word of a path.
+fn person_on(tab: BrowserTab, path: Str, word: Int) -> Text {
+  words = (tab.attribute(css(path), "d") else "").words().list().map(it => it.to_float() else 0.0)
+  point = Point { x: words[word], y: words[word + 1] }
+  names = tab.texts(css(".token b"))
+  distances =
+    List.filled_by(names.size, at => (seat(tab, at).distance_to(point).to_int_clamped(0, 9999), at))
+  names[distances.sorted()[0].1]
+}
+
+fn seat(tab: BrowserTab, at: Int) -> Point {
+  style = tab.attribute(css(":nth-child({at + 1} of .token)"), "style") else ""
+  Point { x: percent(style, "left:") * 8.0, y: percent(style, "top:") * 6.4 }
+}
+
+fn percent(style: Str, name: Str) -> F64 {
+  (style.cut_text(name).1 else "").cut('%').0.trim().to_float() else panic("no {name} in {style}")
+}

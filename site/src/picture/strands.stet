@@ -1,0 +1,108 @@
+// Works out the curve, the head and the label's place for each arrow on the board.
+import ../rules/arrow { Arrow }
+import ./point { Point }
+import ./seating { Shape }
+
+pub type Look = usual | lit | dimmed
+
+// An arrow, and how to show it.
+pub data Thread { arrow: Arrow, label: Text, look: Look = :usual }
+
+// A thread that's ready to draw. `shaft` and `head` are SVG paths.
+pub data Strand { thread: Thread, shaft: Text, head: Text, width: F64, label_at: Point? }
+
+const label_height = 22.0
+
+// A quadratic Bézier curve.
+data Curve { start: Point, control: Point, end: Point }
+
+fn Curve.at(self, share: F64) -> Point {
+  @start.toward(@control, share).toward(@control.toward(@end, share), share)
+}
+
+// The curve runs between the edges of two people's discs. It bows inward to clear the people that
+// it passes, and to its left to clear an arrow that comes back.
+fn Curve.between(from: Point, to: Point, shape: Shape, bow: F64) -> Curve {
+  middle = from.toward(to, 0.5)
+  bowed = middle.toward(shape.center(), 0.3) + (to - from).quarter_turn().with_length(shape.radius)
+  control = middle.toward(bowed, bow)
+  start = from + (control - from).with_length(shape.radius)
+  Curve { start, control, end: to + (control - to).with_length(shape.radius + 3.0) }
+}
+
+// The room that a label or a person takes.
+data Patch { center: Point, width: F64, height: F64 }
+
+fn Patch.overlap(self, other: Patch) -> F64 {
+  across = (@width + other.width) / 2.0 - (@center.x - other.center.x).abs()
+  down = (@height + other.height) / 2.0 - (@center.y - other.center.y).abs()
+  max(across, 0.0) * max(down, 0.0)
+}
+
+// An arrow for `thickest` cents is as thick as any gets. `bow` goes from 0, for straight arrows,
+// to 1.
+pub fn lay_out(
+  threads: [Thread],
+  shape: Shape,
+  seats: [Point],
+  thickest: Int,
+  bow: F64,
+) -> List<Strand> {
+  is_crowded = threads.count(thread => thread.look != :dimmed) > shape.most_labels
+  var taken =
+    seats.map(center => Patch { center, width: shape.radius * 2.0, height: shape.radius * 2.0 })
+  var strands = List<Strand>()
+  for thread in threads {
+    curve = Curve.between(seats[thread.arrow.from], seats[thread.arrow.to], shape, bow)
+    has_label = thread.look != :dimmed and not is_crowded
+    label_at = if has_label { some(place_label(thread.label, curve, edit taken)) } else { none }
+    share = min(F64(thread.arrow.cents) / F64(thickest), 1.0)
+    strands.push(strand(thread, curve, 1.5 + share * shape.radius / 6.0, label_at))
+  }
+
+  strands
+}
+
+fn strand(thread: Thread, curve: Curve, width: F64, label_at: Point?) -> Strand {
+  forward = (curve.end - curve.control).with_length(9.0 + width * 1.4)
+  neck = curve.end - forward
+  wing = forward.quarter_turn() * 0.5
+  shaft = "M {curve.start.svg()} Q {curve.control.svg()} {neck.svg()}"
+  head = "M {curve.end.svg()} L {(neck + wing).svg()} L {(neck - wing).svg()} Z"
+  Strand { thread, shaft, head, width, label_at }
+}
+
+// Slides a label along its arrow to where it covers the least.
+fn place_label(label: Str, curve: Curve, edit taken: List<Patch>) -> Point {
+  width = 14.0 + 7.5 * F64(label.char_count())
+  options = [0.47, 0.38, 0.57, 0.3, 0.66, 0.22, 0.74, 0.14].map(share => Patch {
+    center: curve.at(share),
+    width,
+    height: label_height,
+  })
+
+  best = options.min_by(option => covered_area(option, taken)) else panic("a label has no options")
+  taken.push(best)
+  best.center
+}
+
+fn covered_area(patch: Patch, others: [Patch]) -> Int {
+  others.sum(other => patch.overlap(other).to_int_clamped(0, 1_000_000))
+}
+
+const two_seats = [Point { x: 100.0, y: 100.0 }, Point { x: 700.0, y: 100.0 }]
+
+test "an arrow starts at whoever owes, and its tip is at whoever is owed" {
+  drawn = lay_out([Thread { arrow: Arrow(0, 1, 5), label: "" }], :wide, two_seats, 5, 0.0)[0]
+  expect drawn.shaft.starts_with("M 141.0 100.0") and drawn.head.starts_with("M 656.0 100.0")
+}
+
+test "a larger amount is thicker, and labels move out of each other's way" {
+  threads = [
+    Thread { arrow: Arrow(0, 1, 500), label: "$5" },
+    Thread { arrow: Arrow(0, 1, 900), label: "$9" },
+  ]
+  [small, large] = lay_out(threads, :wide, two_seats, 900, 0.0) else panic("not two strands")
+  expect small.width < large.width
+  expect small.label_at is some(a) and large.label_at is some(b) and a.distance_to(b) > 29.0
+}

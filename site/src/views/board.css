@@ -1,0 +1,59 @@
+/* --unit is one unit of the SVG's viewBox, so that what's laid over the drawing scales with it.
+   The numbers here match Shape's, in picture/seating.stet. */
+.board-wide { --across: 800; --down: 640; --disc: 82; --words: 13.5 }
+.board-narrow { --across: 400; --down: 470; --disc: 64; --words: 12 }
+
+.board {
+  --unit: min(100cqw / var(--across), 100cqh / var(--down));
+  position: relative;
+  width: calc(var(--across) * var(--unit));
+  height: calc(var(--down) * var(--unit));
+  font-size: calc(var(--words) * var(--unit));
+  user-select: none;
+}
+
+svg { display: block; width: 100%; height: 100%; overflow: visible }
+
+.road { stroke: var(--road); stroke-width: 20; transition: opacity .4s }
+
+.yarn { transition: opacity .3s }
+.shaft { fill: none; stroke: var(--yarn); stroke-linecap: round; transition: stroke-width .7s }
+.head { fill: var(--yarn); stroke: var(--yarn); stroke-linejoin: round; stroke-width: 1.5 }
+.yarn.dimmed { opacity: .2 }
+
+.tag, .token { position: absolute; translate: -50% -50%; white-space: nowrap }
+
+.tag {
+  padding: 0 .45em;
+  border: 1px solid var(--yarn);
+  border-radius: 1em;
+  background: var(--card);
+  color: var(--ink);
+  font-weight: 600;
+  line-height: 1.4;
+  pointer-events: none;
+}
+
+.token {
+  display: flex;
+  flex-direction: column;
+  align-items: center;
+  justify-content: center;
+  gap: 0;
+  width: calc(var(--disc) * var(--unit));
+  height: calc(var(--disc) * var(--unit));
+  padding: 0;
+  border: .2em solid var(--yarn);
+  border-radius: 50%;
+  background: var(--tint);
+  box-shadow: 0 .2em .6em #0002;
+  color: var(--ink);
+  font-size: inherit;
+  line-height: 1.2;
+}
+
+.token > * { max-width: 96%; overflow: hidden; text-overflow: ellipsis }
+.token b { font-size: 1.25em }
+.token b.long { font-size: .95em }
+.token small { color: inherit; font-size: .9em }
+.token small.long { font-size: .7em }
