@@ -1,13 +1,38 @@
+import widgets/dialog
+import widgets/shortcuts { Command }
+import widgets/tooltips
 import ./state/trips
 import ./views/board { Board }
+import ./views/top_bar { TopBar }
+
+type Shortcut = undo | redo
+
+const commands = [
+  Command { id: Shortcut.undo, label: "Undo", keys: "mod+z" },
+  Command { id: Shortcut.redo, label: "Redo", keys: "mod+shift+z" },
+]
+
+fn run(shortcut: Shortcut) {
+  match shortcut {
+    :undo => trips.undo_change()
+    :redo => trips.redo_change()
+  }
+}
 
 view Page() {
-  <div class="app">
-    <header class="top"><h1>"Untangle"</h1>{trips.trip.title}</header>
+  var listener = shortcuts.Listener()
+
+  <div
+    class="app"
+    on.keydown={if @listener.press(event, commands) is some(shortcut) { run(shortcut) }}
+  >
+    <TopBar/>
     <main>
       <section class="stage" aria-label="The picture">
         <div class="easel"><Board/></div>
       </section>
     </main>
+    <dialog.ConfirmDialog/>
+    <tooltips.Tooltips/>
   </div>
 }

@@ -1,6 +1,32 @@
-// Reads the board back from its SVG, so that tests see what a person would.
-import test_tabs { BrowserTab, css }
+// Opens small trips, and reads the board back from its SVG, so that tests see what a person would.
+import json
+import test_tabs { BrowserTab, css, open_tab }
 import ./picture/point { Point }
+import ./rules/samples
+import ./rules/trip { Trip }
+
+// Ana is $30 behind and Dee is $5.25 behind. Ben is $20 ahead and Cy is $15.25 ahead. With the
+// usual lines, Ana's money has to go through Dee.
+pub fn picnic(lines: [(Str, Str)] = [("Ana", "Dee"), ("Ben", "Dee"), ("Cy", "Dee")]) -> Trip {
+  debts = [
+    ("Ana", "Ben", 4000, "Cheese"),
+    ("Ben", "Cy", 2000, "Wine"),
+    ("Cy", "Ana", 1000, "Bread"),
+    ("Dee", "Cy", 525, ""),
+  ]
+  samples.build("Picnic", :dollar, ["Ana", "Ben", "Cy", "Dee"], debts, lines)
+}
+
+pub fn open_picnic() -> BrowserTab { open_trip(picnic()) }
+
+pub fn open_trip(trip: Trip) -> BrowserTab {
+  tab = open_tab("/")
+  tab.store(:local, "trip", json.encode(trip))
+  tab.reload()
+  tab
+}
+
+pub fn names(tab: BrowserTab) -> Text { tab.texts(css(".token b")).join(" ") }
 
 // The arrows that match a selector, such as "Ana→Ben", in alphabetical order.
 pub fn arrows(tab: BrowserTab, selector: Str = ".yarn") -> List<Text> {

@@ -5,7 +5,7 @@ import ./money { Currency }
 import ./trip { Debt, Trip }
 
 // Who owes, whom, how many cents, and what for.
-type Owing = (Str, Str, Int, Str)
+pub type Owing = (Str, Str, Int, Str)
 
 // Everyone can settle, some of them through a go-between.
 pub fn lisbon() -> Trip {
@@ -58,7 +58,7 @@ pub fn ski_cabin() -> Trip {
   build("The ski cabin", :dollar, names, debts, lines)
 }
 
-fn build(
+pub fn build(
   title: Str,
   currency: Currency,
   names: [Str],
