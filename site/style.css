@@ -7,6 +7,8 @@
   --font-heading: "Iowan Old Style", "Palatino Linotype", Georgia, serif;
   --paper: light-dark(#faf5ea, #191715);
   --road: light-dark(#e6dcc5, #38332c);
+  --trouble: light-dark(#a8380b, #fdab74);
+  --trouble-tint: light-dark(#fff4ea, #33200f);
 }
 
 /* Each person has a hue, which gives their arrows, their background and their words. */
@@ -36,6 +38,23 @@
 
 .stage { display: grid; grid-template: minmax(0, 1fr) auto / minmax(0, 1fr); gap: .5rem }
 .easel { position: relative; display: grid; place-items: center; container-type: size }
+
+/* The panel beside the board, and the rows that its lists share. */
+.panel { display: flex; flex-direction: column; overflow: hidden; border: 1px solid var(--border); border-radius: 16px; background: var(--card); box-shadow: 0 6px 24px #0000000d }
+.panel-body { position: relative; display: grid; grid-template-columns: minmax(0, 1fr); align-content: start; gap: 1.5rem; padding: 1.1rem; overflow: auto; overflow-wrap: anywhere }
+.panel section { display: grid; grid-template-columns: minmax(0, 1fr); gap: .6rem }
+.panel section > header { display: flex; align-items: center; gap: .4rem }
+.panel h2 { flex: 1; margin: 0; font-size: 1.25rem }
+.hint { margin: 0; color: var(--muted-foreground) }
+
+.rows { margin: 0 -.5rem; padding: 0; list-style: none }
+.rows > li { margin: 0 }
+.entry { display: flex; align-items: center; gap: .6rem; width: 100%; padding: .5rem; border-radius: var(--radius); font-weight: 400; text-align: start }
+.entry:hover { background: var(--muted) }
+.what { display: grid; flex: 1; gap: .15rem; min-width: 0 }
+.what small { color: var(--muted-foreground) }
+.amount { font-size: 1rem; font-variant-numeric: tabular-nums; font-weight: 600; white-space: nowrap }
+.name { padding: .12em .5em; border-radius: 1em; background: var(--tint); color: var(--ink); font-weight: 600 }
 
 @media (width < 900px) {
   .app { height: auto; min-height: 100dvh }

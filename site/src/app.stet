@@ -3,6 +3,7 @@ import widgets/shortcuts { Command }
 import widgets/tooltips
 import ./state/trips
 import ./views/board { Board }
+import ./views/settle_panel { SettlePanel }
 import ./views/top_bar { TopBar }
 
 type Shortcut = undo | redo
@@ -31,6 +32,7 @@ view Page() {
       <section class="stage" aria-label="The picture">
         <div class="easel"><Board/></div>
       </section>
+      <aside class="panel"><div class="panel-body"><SettlePanel/></div></aside>
     </main>
     <dialog.ConfirmDialog/>
     <tooltips.Tooltips/>

@@ -28,6 +28,14 @@ pub fn open_trip(trip: Trip) -> BrowserTab {
 
 pub fn names(tab: BrowserTab) -> Text { tab.texts(css(".token b")).join(" ") }
 
+pub fn payments(tab: BrowserTab) -> List<Text> { entries(tab, ".payment") }
+
+// The rows of a list, such as "Ana pays Ben $5.00".
+pub fn entries(tab: BrowserTab, row: Str) -> List<Text> {
+  (people, amounts) = (tab.texts(css("{row} .what > span")), tab.texts(css("{row} .amount")))
+  List.filled_by(people.size, at => "{people[at]} {amounts[at]}")
+}
+
 // The arrows that match a selector, such as "Ana→Ben", in alphabetical order.
 pub fn arrows(tab: BrowserTab, selector: Str = ".yarn") -> List<Text> {
   List

@@ -1,0 +1,31 @@
+// The sentences that describe a plan.
+import ./arrow { Arrow, Person, total }
+import ./plan { StuckGroup }
+import ./trip { Trip }
+
+// Gives "Ana", "Ana and Ben", or "Ana, Ben and Cy".
+pub fn names(trip: Trip, people: [Person]) -> Text {
+  var all = people.map(person => trip.name(person))
+  last = all.pop() else return ""
+  if all.is_empty() { last } else { "{all.join(", ")} and {last}" }
+}
+
+pub fn stuck(trip: Trip, group: StuckGroup) -> Text {
+  verb = stuck_verb(group.members.size == 1, group.cents > 0)
+  "{names(trip, group.members)} {verb} {trip.currency.format(group.cents.abs())}."
+}
+
+table stuck_verb(is_alone: Bool, is_owed: Bool) -> Str {
+  true  | true  => "will still be owed"
+  true  | false => "will still owe"
+  false | true  => "together will still be owed"
+  false | false => "together will still owe"
+}
+
+// What the payer has to receive first, if they're a go-between.
+pub fn condition(trip: Trip, payments: [Arrow], payment: Arrow) -> Text? {
+  incoming = payments.filter(other => other.to == payment.from)
+  if incoming.is_empty() { return none }
+  senders = names(trip, incoming.map(other => other.from))
+  "after getting {trip.currency.format(total(incoming))} from {senders}"
+}

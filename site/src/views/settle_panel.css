@@ -1,0 +1,9 @@
+.stuck { padding: .9rem 1rem; border: 1px solid var(--trouble); border-radius: var(--radius); background: var(--trouble-tint) }
+.stuck h2 { color: var(--trouble) }
+.stuck ul { margin: 0; padding-left: 1.1rem; font-weight: 600 }
+.stuck p { margin: 0 }
+
+.turn { width: 1.1em; color: var(--muted-foreground); font: italic 1.3rem var(--font-heading); text-align: center }
+
+.balances :global(:is(th, td)) { height: auto; padding: .35rem .4rem; font-size: .8rem; white-space: nowrap }
+.left-over { color: var(--trouble); font-weight: 700 }

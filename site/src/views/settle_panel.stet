@@ -1,0 +1,85 @@
+// The answer: who pays whom in what order, what can't be paid, and how it all adds up.
+import extra/data_table { column }
+import ../rules/arrow { Arrow }
+import ../rules/wording
+import ../state/settlement
+import ../state/trips
+import ./name { Name }
+
+pub view SettlePanel() {
+  if not settlement.plan.stuck.is_empty() { <StuckGroups/> }
+  if not settlement.plan.payments.is_empty() {
+    <Payments/>
+  } else if trips.debts.is_empty() {
+    <p class="empty">"There's nothing to settle until someone owes something."</p>
+  } else if settlement.plan.stuck.is_empty() {
+    <p class="empty">"Everything cancels out. Nobody needs to pay."</p>
+  }
+  if not trips.debts.is_empty() { <BalanceSheet/> }
+}
+
+view StuckGroups() {
+  <section class="stuck">
+    <h2>"Some of it can't be settled"</h2>
+    <ul>
+      for group in settlement.plan.stuck key group.members[0] {
+        <li>{wording.stuck(trips.trip, group)}</li>
+      }
+    </ul>
+    <p>"No line leads from those who owe it to those who are owed."</p>
+  </section>
+}
+
+view Payments() {
+  <section>
+    <header><h2>"Pay in this order"</h2></header>
+    <ol class="rows">
+      for at, payment in settlement.plan.payments key (payment.from, payment.to) {
+        <Payment number={at + 1} payment={payment}/>
+      }
+    </ol>
+  </section>
+}
+
+view Payment(number: Int, payment: Arrow) {
+  <li>
+    <div class="entry payment">
+      <span class="turn">"{number}"</span>
+      <span class="what">
+        <span><Name person={payment.from}/>" pays "<Name person={payment.to}/></span>
+        if wording.condition(trips.trip, settlement.plan.payments, payment) is some(condition) {
+          <small>"As a go-between, {condition}"</small>
+        }
+      </span>
+      <span class="amount">{trips.money(payment.cents)}</span>
+    </div>
+  </li>
+}
+
+view BalanceSheet() {
+  live columns = [
+    column("person", "Friend", sortable: false),
+    column("before", "Net", sortable: false, numeric: true),
+    column("pays", "Pays", sortable: false, numeric: true),
+    column("gets", "Gets", sortable: false, numeric: true),
+    column("left", "Left", sortable: false, numeric: true),
+  ]
+  live table = data_table.table(settlement.balance_sheet, row => "{row.person}", @columns)
+  live currency = trips.trip.currency
+
+  <section class="balances">
+    <h2>"How it adds up"</h2>
+    <p class="hint">"A plus means that someone is owed, and a minus that they owe."</p>
+    <data_table.Table table={@table} label="Balances" cards={false}>
+      view cell(row, field) {
+        match field {
+          "person" => <Name person={row.person}/>
+          "before" => "{@currency.format_position(row.before)}"
+          "pays" => "{@currency.format_short(row.pays)}"
+          "gets" => "{@currency.format_short(row.gets)}"
+          else => <span class.left-over={row.left != 0}>{@currency.format_position(row.left)}</span>
+        }
+      }
+    </data_table.Table>
+  </section>
+}
