@@ -1,0 +1,60 @@
+// What the page says at each step of the story.
+import ./arrow { Person, total }
+import ./lines { can_pay }
+import ./plan { Plan }
+import ./story { Move }
+import ./trip { Trip }
+import ./wording { names }
+
+pub data Caption { headline: Text, detail: Text }
+
+pub fn describe(move: Move, trip: Trip, plan: Plan) -> Caption {
+  match move {
+    :start => opening(trip)
+    :cancel(circle, cents) => canceling(trip, circle, trip.currency.format(cents))
+    :reroute(path, cents) => rerouting(trip, path, trip.currency.format(cents))
+    :finish => ending(trip, plan)
+  }
+}
+
+fn opening(trip: Trip) -> Caption {
+  Caption {
+    headline: "It starts with {trip.debts.size.with_noun("debt", "debts")}.",
+    detail: "The figure under each name is their net position, and no step changes it.",
+  }
+}
+
+fn canceling(trip: Trip, circle: [Person], amount: Str) -> Caption {
+  headline = if circle.size == 3 {
+    "{names(trip, circle[..2])} owe each other."
+  } else {
+    "{circle.map(person => trip.name(person)).join(" → ")} is a circle."
+  }
+
+  Caption { headline, detail: "{amount} comes off each arrow, and nobody pays a cent." }
+}
+
+fn rerouting(trip: Trip, path: [Person], amount: Str) -> Caption {
+  (debtor, creditor) = (path[0], path[path.size - 1])
+  between = names(trip, path[1..path.size - 1])
+  headline = if can_pay(trip.lines, debtor, creditor) {
+    "{trip.name(debtor)} needn't pay {trip.name(creditor)} separately."
+  } else {
+    "{trip.name(debtor)} has no line to {trip.name(creditor)}."
+  }
+
+  Caption { headline, detail: "That debt of {amount} is passed along through {between}." }
+}
+
+fn ending(trip: Trip, plan: Plan) -> Caption {
+  debts = trip.debts.size.with_noun("debt becomes", "debts become")
+  moved = trip.currency.format(total(plan.payments))
+  left_over = plan.stuck.sum(group => max(group.cents, 0))
+  detail = if left_over > 0 {
+    "{moved} changes hands, and {trip.currency.format(left_over)} has no line to travel on."
+  } else {
+    "{moved} changes hands to clear {trip.currency.format(total(trip.arrows()))} of debt."
+  }
+
+  Caption { headline: "{debts} {plan.payments.size.with_noun("payment", "payments")}.", detail }
+}
