@@ -31,6 +31,8 @@
   --ink: light-dark(oklch(.36 .09 var(--hue)), oklch(.92 .05 var(--hue)));
 }
 
+h2 { font-family: var(--font-heading); letter-spacing: 0 }
+
 .app { display: grid; grid-template: auto minmax(0, 1fr) / minmax(0, 1fr); height: 100dvh; background: var(--paper) }
 .app > main { display: grid; grid-template: minmax(0, 1fr) / minmax(0, 1fr) 25.5rem; gap: 1.25rem; padding: 0 1.25rem 1.25rem }
 
@@ -39,12 +41,21 @@
 .stage { display: grid; grid-template: minmax(0, 1fr) auto / minmax(0, 1fr); gap: .5rem }
 .easel { position: relative; display: grid; place-items: center; container-type: size }
 
+/* The ledge keeps its height, so the board doesn't jump as captions change. */
+.ledge { display: flex; align-items: center; gap: .5rem 1.25rem; min-height: 5.75rem; padding: .6rem 1.1rem; border: 1px solid var(--border); border-radius: 16px; background: var(--card) }
+.caption { flex: 1 1 14rem; overflow-wrap: anywhere }
+.caption h2 { margin: 0 0 .15rem; font-size: 1.3rem }
+.caption p { margin: 0; color: var(--muted-foreground) }
+.untangle { height: 3rem; padding-inline: 1.4rem; font-size: 1.05rem }
+
 /* The panel beside the board, and the rows that its lists share. */
 .panel { display: flex; flex-direction: column; overflow: hidden; border: 1px solid var(--border); border-radius: 16px; background: var(--card); box-shadow: 0 6px 24px #0000000d }
-.panel-body { position: relative; display: grid; grid-template-columns: minmax(0, 1fr); align-content: start; gap: 1.5rem; padding: 1.1rem; overflow: auto; overflow-wrap: anywhere }
+.panel [role=tablist] { flex: none; gap: 0; margin: 0; padding: 0 .5rem }
+.panel [role=tab] { flex: 1; justify-content: center; height: 3rem; font-weight: 600 }
+.panel-body { margin: 0; position: relative; display: grid; grid-template-columns: minmax(0, 1fr); align-content: start; gap: 1.5rem; padding: 1.1rem; overflow: auto; overflow-wrap: anywhere }
 .panel section { display: grid; grid-template-columns: minmax(0, 1fr); gap: .6rem }
 .panel section > header { display: flex; align-items: center; gap: .4rem }
-.panel h2 { flex: 1; margin: 0; font-size: 1.25rem }
+.panel h2 { flex: 1; margin: 0; font-size: 1.3rem }
 .hint { margin: 0; color: var(--muted-foreground) }
 
 .rows { margin: 0 -.5rem; padding: 0; list-style: none }
@@ -56,6 +67,10 @@
 .amount { font-size: 1rem; font-variant-numeric: tabular-nums; font-weight: 600; white-space: nowrap }
 .name { padding: .12em .5em; border-radius: 1em; background: var(--tint); color: var(--ink); font-weight: 600 }
 
+@media (width < 1200px) {
+  .ledge { flex-wrap: wrap }
+}
+
 @media (width < 900px) {
   .app { height: auto; min-height: 100dvh }
   .app > main { grid-template: auto 1fr / minmax(0, 1fr); gap: .75rem; padding: 0 .6rem .6rem }
@@ -65,4 +80,6 @@
 
 @media (width < 620px) {
   .easel { aspect-ratio: 400 / 470 }
+  .ledge { align-content: start; min-height: 9.5rem }
+  .untangle { width: 100% }
 }

@@ -2,8 +2,8 @@ import widgets/dialog
 import widgets/shortcuts { Command }
 import widgets/tooltips
 import ./state/trips
-import ./views/board { Board }
-import ./views/settle_panel { SettlePanel }
+import ./views/panel { Panel }
+import ./views/stage { Stage }
 import ./views/top_bar { TopBar }
 
 type Shortcut = undo | redo
@@ -29,10 +29,8 @@ view Page() {
   >
     <TopBar/>
     <main>
-      <section class="stage" aria-label="The picture">
-        <div class="easel"><Board/></div>
-      </section>
-      <aside class="panel"><div class="panel-body"><SettlePanel/></div></aside>
+      <Stage/>
+      <Panel/>
     </main>
     <dialog.ConfirmDialog/>
     <tooltips.Tooltips/>

@@ -36,8 +36,9 @@ pub fn entries(tab: BrowserTab, row: Str) -> List<Text> {
   List.filled_by(people.size, at => "{people[at]} {amounts[at]}")
 }
 
-// The arrows that match a selector, such as "Ana→Ben", in alphabetical order.
-pub fn arrows(tab: BrowserTab, selector: Str = ".yarn") -> List<Text> {
+// The arrows that have a class, such as "Ana→Ben", in alphabetical order.
+pub fn arrows(tab: BrowserTab, look: Str = "") -> List<Text> {
+  selector = ".yarn{look}"
   List
     .filled_by(tab.count(css(selector)), at => {
       yarn = "g:nth-child({at + 1} of {selector})"

@@ -8,6 +8,8 @@ pub type Look = usual | lit | dimmed | gone | unpaid
 // An arrow, and how to show it.
 pub data Thread { arrow: Arrow, label: Text, look: Look = :usual }
 
+pub fn Thread.dimmed(self) -> Thread { Thread { ..self, look: :dimmed } }
+
 // A thread that's ready to draw. `shaft` and `head` are SVG paths.
 pub data Strand { thread: Thread, shaft: Text, head: Text, width: F64, label_at: Point? }
 
@@ -24,7 +26,7 @@ fn Curve.at(self, share: F64) -> Point {
 // it passes, and to its left to clear an arrow that comes back.
 fn Curve.between(from: Point, to: Point, shape: Shape, bow: F64) -> Curve {
   middle = from.toward(to, 0.5)
-  bowed = middle.toward(shape.center(), 0.3) + (to - from).quarter_turn().with_length(shape.radius)
+  bowed = middle.toward(shape.center(), 0.2) + (to - from).quarter_turn().with_length(shape.radius * 0.8)
   control = middle.toward(bowed, bow)
   start = from + (control - from).with_length(shape.radius)
   Curve { start, control, end: to + (control - to).with_length(shape.radius + 3.0) }

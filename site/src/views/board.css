@@ -17,9 +17,19 @@ svg { display: block; width: 100%; height: 100%; overflow: visible }
 .road { stroke: var(--road); stroke-width: 20; transition: opacity .4s }
 
 .yarn { transition: opacity .3s }
-.shaft { fill: none; stroke: var(--yarn); stroke-linecap: round; transition: stroke-width .7s }
+.shaft { fill: none; stroke: var(--yarn); stroke-linecap: round; stroke-dasharray: 8 0; transition: stroke-width .8s, stroke-dasharray .8s }
 .head { fill: var(--yarn); stroke: var(--yarn); stroke-linejoin: round; stroke-width: 1.5 }
-.yarn.dimmed { opacity: .2 }
+.yarn.dimmed { opacity: .22 }
+.yarn.lit { filter: drop-shadow(0 0 4px var(--tint)) }
+.yarn.unpaid, .tag.unpaid { --yarn: var(--trouble); --ink: var(--trouble) }
+.unpaid .shaft { stroke-dasharray: 9 7; stroke-linecap: butt }
+.gone .shaft { stroke-dasharray: 1 7; stroke-width: 2.5 }
+.gone .head { fill: var(--paper) }
+.tag.gone { border-style: dashed; text-decoration: line-through }
+
+@starting-style {
+  .yarn { opacity: 0 }
+}
 
 .tag, .token { position: absolute; translate: -50% -50%; white-space: nowrap }
 

@@ -6,4 +6,5 @@
 .turn { width: 1.1em; color: var(--muted-foreground); font: italic 1.3rem var(--font-heading); text-align: center }
 
 .balances :global(:is(th, td)) { height: auto; padding: .35rem .4rem; font-size: .8rem; white-space: nowrap }
+.balances :global(:is(th, td):first-child) { text-align: start }
 .left-over { color: var(--trouble); font-weight: 700 }

@@ -2,6 +2,7 @@
 import extra/data_table { column }
 import ../rules/arrow { Arrow }
 import ../rules/wording
+import ../state/desk
 import ../state/settlement
 import ../state/trips
 import ./name { Name }
@@ -43,7 +44,11 @@ view Payments() {
 
 view Payment(number: Int, payment: Arrow) {
   <li>
-    <div class="entry payment">
+    <div
+      class="entry payment"
+      on.pointerenter={desk.point_at(:arrow(payment))}
+      on.pointerleave={desk.point_at(none)}
+    >
       <span class="turn">"{number}"</span>
       <span class="what">
         <span><Name person={payment.from}/>" pays "<Name person={payment.to}/></span>

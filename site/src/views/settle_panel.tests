@@ -5,7 +5,11 @@ import ../rules/trip { Trip }
 
 with test_tabs
 
-fn open_plan(trip: Trip) -> BrowserTab { open_trip(trip) }
+fn open_plan(trip: Trip) -> BrowserTab {
+  tab = open_trip(trip)
+  tab.click("Settle up")
+  tab
+}
 
 test "payments are listed in order, and the go-between's say what they wait for" {
   tab = open_plan(picnic())

@@ -1,0 +1,59 @@
+import test_tabs { BrowserTab, css, open_tab, wait }
+import ../helpers { arrows, open_picnic, open_trip, picnic }
+
+with test_tabs
+
+fn caption(tab: BrowserTab) -> Text { tab.texts(css(".caption > *")).join(" ") }
+
+test "the story cancels the circle, routes the rest, and ends at the listed payments" {
+  tab = open_picnic()
+  tab.click("Untangle it")
+  expect arrows(tab) == ["Ana→Ben", "Ben→Cy", "Cy→Ana", "Dee→Cy"]
+
+  wait(1300ms)
+  expect caption(tab).starts_with("Ana → Ben → Cy → Ana is a circle. $10.00 comes off each arrow")
+  expect arrows(tab, ".gone") == ["Cy→Ana"]
+  expect tab.texts(css(".tag.lit")).sorted() == ["$20 → $10", "$40 → $30"]
+  expect tab.texts(css(".arrow-count")) == ["3 arrows"]
+
+  wait(10s)
+  expect caption(tab) == "4 debts become 3 payments. $65.25 changes hands to clear $75.25 of debt."
+  expect arrows(tab) == ["Ana→Dee", "Dee→Ben", "Dee→Cy"]
+  expect tab.texts(css(".tag")).sorted() == ["$15.25", "$20", "$30"]
+  expect tab.is_disabled("Next step") and tab.is_visible("Replay")
+}
+
+test "pausing, stepping and sliding each stop the story where it is" {
+  tab = open_picnic()
+  tab.click("Untangle it")
+  tab.click("Pause")
+  wait(5s)
+  expect tab.value("Step") == "0" and tab.is_disabled("Previous step")
+  tab.click("Play")
+  tab.click("Next step")
+  wait(5s)
+  expect tab.value("Step") == "1"
+  tab.click("Play")
+  tab.type("Step", "3")
+  wait(5s)
+  tab.click("Previous step")
+  expect tab.count(css(".timeline .reached")) == 3 and tab.count(css(".timeline span")) == 5
+}
+
+test "what can't be paid is drawn apart from the payments" {
+  tab = open_trip(picnic([("Ana", "Ben"), ("Cy", "Dee")]))
+  tab.click("Settle up")
+  expect caption(tab).ends_with("$25.25 changes hands, and $10.00 has no line to travel on.")
+  expect arrows(tab, ".usual") == ["Ana→Ben", "Dee→Cy"]
+  expect arrows(tab, ".unpaid") == ["Ana→Cy"] and tab.texts(css(".tag.unpaid")) == ["$10 left over"]
+}
+
+test "if the trip changes while the story plays, the new ending is shown" {
+  tab = open_tab("/")
+  tab.click("Untangle it")
+  wait(2s)
+  other = open_tab("/")
+  other.click("New trip")
+  other.click("Sample: a group that can't settle")
+  expect caption(tab).starts_with("10 debts become") and tab.is_visible("Replay")
+}
