@@ -67,7 +67,7 @@ fn person_on(tab: BrowserTab, path: Str, word: Int) -> Text {
   names[distances.sorted()[0].1]
 }
 
-fn seat(tab: BrowserTab, at: Int) -> Point {
+pub fn seat(tab: BrowserTab, at: Int) -> Point {
   style = tab.attribute(css(":nth-child({at + 1} of .token)"), "style") else ""
   Point { x: percent(style, "left:") * 8.0, y: percent(style, "top:") * 6.4 }
 }

@@ -1,6 +1,6 @@
 // Where people sit. They're on a ring, so a straight line between two never meets a third.
 import math { pi }
-import ../rules/arrow { Person, max_people }
+import ../rules/arrow { Arrow, Person, max_people }
 import ./point { Point }
 
 // A phone gets a board of its own, since the wide one's words would be too small there.
@@ -23,6 +23,46 @@ pub fn seats(shape: Shape, order: [Person]) -> List<Point> {
   }
 
   places
+}
+
+// An order in which no two arrows of a forest cross. People only move if some do cross.
+pub fn untangled(order: [Person], forest: [Arrow]) -> List<Person> {
+  if not has_crossing(order, forest) { return order }
+  var seated = List<Person>()
+  for person in order { seat_branch(person, forest, edit seated) }
+  seated
+}
+
+// Each branch gets an unbroken stretch of the ring, so its arrows can't meet another's.
+fn seat_branch(person: Person, forest: [Arrow], edit seated: List<Person>) {
+  if seated.has(person) { return }
+  seated.push(person)
+  for arrow in forest {
+    if arrow.from == person { seat_branch(arrow.to, forest, edit seated) }
+    if arrow.to == person { seat_branch(arrow.from, forest, edit seated) }
+  }
+}
+
+fn has_crossing(order: [Person], arrows: [Arrow]) -> Bool {
+  chords = arrows.filter_map(arrow => {
+    (from, to) = (try order.find(arrow.from), try order.find(arrow.to))
+    some((min(from, to), max(from, to)))
+  })
+
+  chords.any(a => chords.any(b => a.0 < b.0 < a.1 < b.1))
+}
+
+test "people keep their seats unless arrows cross" {
+  expect untangled([0, 1, 2, 3], [Arrow(0, 3, 5), Arrow(1, 2, 5)]) == [0, 1, 2, 3]
+  expect untangled([0, 1, 2, 3], [Arrow(2, 0, 5), Arrow(1, 3, 5)]) == [0, 2, 1, 3]
+}
+
+test "any forest can be untangled, and nobody loses a seat" (parents: [Person; 12]) {
+  order: List<Person> = [5, 11, 0, 7, 2, 9, 4, 1, 8, 3, 10, 6]
+  forest =
+    order.filter(child => parents[child] < child).map(child => Arrow(child, parents[child], 1))
+  seated = untangled(order, forest)
+  expect not has_crossing(seated, forest) and seated.sorted() == order.sorted()
 }
 
 test "people sit clockwise in the order given, whatever their numbers" {

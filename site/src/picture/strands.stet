@@ -26,7 +26,8 @@ fn Curve.at(self, share: F64) -> Point {
 // it passes, and to its left to clear an arrow that comes back.
 fn Curve.between(from: Point, to: Point, shape: Shape, bow: F64) -> Curve {
   middle = from.toward(to, 0.5)
-  bowed = middle.toward(shape.center(), 0.2) + (to - from).quarter_turn().with_length(shape.radius * 0.8)
+  bowed =
+    middle.toward(shape.center(), 0.2) + (to - from).quarter_turn().with_length(shape.radius * 0.8)
   control = middle.toward(bowed, bow)
   start = from + (control - from).with_length(shape.radius)
   Curve { start, control, end: to + (control - to).with_length(shape.radius + 3.0) }

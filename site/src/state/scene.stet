@@ -2,15 +2,32 @@
 import ../picture/frames
 import ../picture/seating { Shape }
 import ../picture/strands { Thread }
+import ../rules/arrow { everyone }
 import ../rules/tangle
 import ./desk
 import ./playback
 import ./settlement
 import ./trips
 
+const glide_ms = 900.0
+
 pub var shape = shape_for_window()
 
-pub live seats = seating.seats(@shape, trips.trip.people())
+live is_at_ending = desk.part == :settle and playback.is_finished
+
+// At the ending, people glide to seats where no arrows cross, and the arrows are pulled straight.
+// This is how far that has got, from 0 to 1.
+var tidiness = 0.0
+
+live usual_seats = seating.seats(@shape, trips.trip.people())
+
+live tidy_order =
+  seating.untangled(trips.trip.people(), settlement.plan.payments + settlement.unpaid)
+
+live tidy_seats = seating.seats(@shape, @tidy_order)
+
+pub live seats =
+  everyone().map(person => @usual_seats[person].toward(@tidy_seats[person], @tidiness))
 
 live tangled = tangle.combine(trips.debts)
 
@@ -22,13 +39,31 @@ live threads = match desk.part {
   :settle => frames.at_step(playback.steps, playback.at, trips.lines, trips.trip.currency)
 }
 
-pub live drawn = strands.lay_out(spotlit(@threads), @shape, @seats, @thickest, 1.0)
+pub live drawn = strands.lay_out(spotlit(@threads), @shape, @seats, @thickest, 1.0 - @tidiness)
 
 // The middle of the story has its own arrows to point out, so it ignores the spotlight.
 fn spotlit(all: [Thread]) -> List<Thread> {
   if not playback.is_finished { return all }
   spotlight = desk.spotlight else return all
   all.map(thread => if spotlight.shines_on(thread.arrow) { thread } else { thread.dimmed() })
+}
+
+task glide {
+  restart on @is_at_ending
+
+  (from, to) = (@tidiness, if @is_at_ending { 1.0 } else { 0.0 })
+  if from == to or Window.matches_media("(prefers-reduced-motion: reduce)") {
+    @tidiness = to
+    return
+  }
+
+  began = await Window.next_frame()
+  var share = 0.0
+  while share < 1.0 {
+    share = min((await Window.next_frame() - began) / glide_ms, 1.0)
+    eased = share * share * (3.0 - 2.0 * share)
+    @tidiness = from * (1.0 - eased) + to * eased
+  }
 }
 
 fn shape_for_window() -> Shape {

@@ -1,9 +1,11 @@
 // The plan for the trip that's open.
 import ../rules/balances { balance }
 import ../rules/plan { settle }
+import ../rules/story { unpaid_debts }
 import ./trips
 
 pub live plan = settle(trips.debts, trips.lines)
+pub live unpaid = unpaid_debts(trips.debts, @plan.payments)
 
 pub live balance_sheet =
   trips.trip.people().map(person => balance(trips.debts, @plan.payments, person))

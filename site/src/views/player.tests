@@ -1,5 +1,5 @@
 import test_tabs { BrowserTab, css, open_tab, wait }
-import ../helpers { arrows, open_picnic, open_trip, picnic }
+import ../helpers { arrows, open_picnic, open_trip, picnic, seat }
 
 with test_tabs
 
@@ -46,6 +46,18 @@ test "what can't be paid is drawn apart from the payments" {
   expect caption(tab).ends_with("$25.25 changes hands, and $10.00 has no line to travel on.")
   expect arrows(tab, ".usual") == ["Ana→Ben", "Dee→Cy"]
   expect arrows(tab, ".unpaid") == ["Ana→Cy"] and tab.texts(css(".tag.unpaid")) == ["$10 left over"]
+}
+
+test "at the ending people change seats, their arrows follow, and they go back afterward" {
+  tab = open_tab("/")
+  usual_seat = seat(tab, 6)
+  tab.click("Settle up")
+  wait(2s)
+  expect seat(tab, 6) != usual_seat
+  expect arrows(tab).join(" ") == "Ben→Ana Dev→Gus Finn→Elif Gus→Ana Gus→Finn Hana→Ana Hana→Cleo"
+  tab.click("Debts")
+  wait(2s)
+  expect seat(tab, 6) == usual_seat
 }
 
 test "if the trip changes while the story plays, the new ending is shown" {
