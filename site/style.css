@@ -40,6 +40,7 @@ h2 { font-family: var(--font-heading); letter-spacing: 0 }
 
 .stage { display: grid; grid-template: minmax(0, 1fr) auto / minmax(0, 1fr); gap: .5rem }
 .easel { position: relative; display: grid; place-items: center; container-type: size }
+.nobody { display: grid; place-items: center; width: 70cqmin; height: 70cqmin; padding: 10cqmin; border: 3px dashed var(--road); border-radius: 50%; color: var(--muted-foreground); font: italic 1.3rem var(--font-heading); text-align: center }
 
 /* The ledge keeps its height, so the board doesn't jump as captions change. */
 .ledge { display: flex; align-items: center; gap: .5rem 1.25rem; min-height: 5.75rem; padding: .6rem 1.1rem; border: 1px solid var(--border); border-radius: 16px; background: var(--card) }
@@ -56,6 +57,7 @@ h2 { font-family: var(--font-heading); letter-spacing: 0 }
 .panel section { display: grid; grid-template-columns: minmax(0, 1fr); gap: .6rem }
 .panel section > header { display: flex; align-items: center; gap: .4rem }
 .panel h2 { flex: 1; margin: 0; font-size: 1.3rem }
+.problem { margin: 0; color: var(--trouble); font-weight: 600 }
 .hint { margin: 0; color: var(--muted-foreground) }
 
 .rows { margin: 0 -.5rem; padding: 0; list-style: none }

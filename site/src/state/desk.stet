@@ -3,6 +3,7 @@ import ../rules/arrow { Arrow, Person }
 import ./playback
 
 pub table Part | label: Str {
+  friends      | "Friends"
   debts        | "Debts"
   settle       | "Settle up"
 }

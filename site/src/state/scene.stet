@@ -35,7 +35,7 @@ live tangled = tangle.combine(trips.debts)
 live thickest = (@tangled + settlement.plan.payments).map(arrow => arrow.cents).max() else 1
 
 live threads = match desk.part {
-  :debts => frames.still(@tangled, trips.trip.currency)
+  :friends | :debts => frames.still(@tangled, trips.trip.currency)
   :settle => frames.at_step(playback.steps, playback.at, trips.lines, trips.trip.currency)
 }
 

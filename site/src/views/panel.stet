@@ -2,6 +2,7 @@
 import widgets/tabs
 import ../state/desk { Part }
 import ./debts_panel { DebtsPanel }
+import ./friends_panel { FriendsPanel }
 import ./settle_panel { SettlePanel }
 
 pub view Panel() {
@@ -17,6 +18,7 @@ pub view Panel() {
     </tabs.Tabs>
     <tabs.Panel id="parts" class="panel-body" key={desk.part}>
       match desk.part {
+        :friends => <FriendsPanel/>
         :debts => <DebtsPanel/>
         :settle => <SettlePanel/>
       }

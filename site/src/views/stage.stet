@@ -7,7 +7,13 @@ import ./player { Player }
 
 pub view Stage() {
   <section class="stage" aria-label="The picture">
-    <div class="easel"><Board/></div>
+    <div class="easel">
+      if trips.trip.friends.is_empty() {
+        <p class="nobody">"Your friends will gather here as you add them."</p>
+      } else {
+        <Board/>
+      }
+    </div>
     <div class="ledge">
       if desk.part == :settle and not trips.debts.is_empty() { <Player/> } else { <Prompt/> }
     </div>

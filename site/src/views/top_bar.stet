@@ -4,6 +4,7 @@ import widgets/dialog
 import widgets/menus
 import ../rules/samples
 import ../rules/trip { Trip }
+import ../state/desk
 import ../state/trips
 
 pub view TopBar() {
@@ -57,4 +58,6 @@ action start(next: Trip) {
   }
 
   trips.open(next)
+  desk.open(if next.friends.is_empty() { :friends } else { :debts })
+  if next.friends.is_empty() { Window.focus("new-friend") }
 }

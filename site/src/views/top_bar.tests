@@ -21,6 +21,7 @@ test "someone's own trip is only replaced if they agree, and Undo brings it back
   }
 
   expect names(tab) == ""
+  tab.press("tab")  // In the name field, which has the focus, Ctrl+Z would undo typing.
   tab.press("ctrl+z")
   expect names(tab) == "Ana Ben Cy Dee"
   tab.click("Redo")

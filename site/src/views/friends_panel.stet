@@ -1,0 +1,96 @@
+// Who came, and what the trip is called.
+import icons { Icon }
+import widgets/dialog
+import widgets/toasts
+import ../rules/money { Currency }
+import ../rules/trip { Friend }
+import ../state/trips
+
+pub view FriendsPanel() {
+  <section>
+    <h2>"Who came?"</h2>
+    <NewFriend/>
+    <ul class="rows" tabindex="-1">
+      for friend in trips.trip.friends { <FriendRow friend={friend}/> }
+    </ul>
+  </section>
+  <section class="details">
+    <label>
+      "Trip name"
+      <input
+        maxlength="60"
+        value={trips.trip.title}
+        on.change={trips.change(it => it.title = value.trim())}
+      />
+    </label>
+    <label>
+      "Currency"
+      <select value={trips.trip.currency} on.change={trips.change(it => it.currency = value)}>
+        for currency in Currency.all { <option value={currency.name}>{currency.label}</option> }
+      </select>
+    </label>
+  </section>
+}
+
+view NewFriend() {
+  var name = ""
+  var problem = ""
+
+  fn add() {
+    trips.change(it => it.add_friend(@name)) catch refusal {
+      @problem = refusal.message
+      return
+    }
+
+    (@name, @problem) = ("", "")
+    Window.focus("new-friend")
+  }
+
+  <form class="new-friend" on.submit={add()}>
+    <input
+      id="new-friend"
+      aria-label="New friend's name"
+      placeholder="A friend's name"
+      maxlength="24"
+      autocomplete="off"
+      value={edit @name}
+      on.input={@problem = ""}
+    />
+    <button>"Add friend"</button>
+  </form>
+  if not @problem.is_empty() { <p class="problem" role="alert">{@problem}</p> }
+}
+
+view FriendRow(friend: Friend) {
+  fn rename(name: Str) {
+    trips.change(it => it.rename(friend.id, name)) catch refusal {
+      toasts.show(refusal.message, kind: :warning)
+    }
+  }
+
+  <li class="friend person-{friend.id}">
+    <span class="swatch"></span>
+    <input
+      aria-label="Rename {friend.name}"
+      maxlength="24"
+      value={friend.name}
+      on.change={rename(value)}
+    />
+    <button class="ghost icon" aria-label="Remove {friend.name}" on.click={remove(friend)}>
+      <Icon name={icons.x}/>
+    </button>
+  </li>
+}
+
+action remove(friend: Friend) {
+  skip if running
+
+  count = trips.debts.count(debt => debt.touches(friend.id))
+  if count > 0 {
+    question = "Remove {friend.name} and {count.with_noun("debt", "debts")}?"
+    detail = "That changes what the others owe or are owed."
+    if not await dialog.confirm(question, detail, accept: "Remove", is_destructive: true) { return }
+  }
+
+  trips.change(it => it.remove_friend(friend.id))
+}

@@ -1,0 +1,56 @@
+import test_tabs { BrowserTab, css, open_tab, role }
+import ../helpers { arrows, names, open_picnic, roads }
+
+with test_tabs
+
+fn add(tab: BrowserTab, name: Str) {
+  tab.type("New friend's name", name)
+  tab.press("enter")
+}
+
+test "a new trip begins by asking who came, and has room for twelve" {
+  tab = open_tab("/")
+  tab.click("New trip")
+  tab.click("Start from scratch")
+  expect tab.is_focused("New friend's name")
+  for number in 1..=13 { add(tab, "F{number}") }
+  expect names(tab) == "F1 F2 F3 F4 F5 F6 F7 F8 F9 F10 F11 F12"
+  expect tab.is_visible("There's room for 12 friends at most.")
+}
+
+test "a blank or repeated name is refused, with the reason" {
+  tab = open_picnic()
+  tab.click("Friends")
+  add(tab, " ")
+  expect tab.is_visible("Type a name first.")
+  add(tab, "ana")
+  expect tab.has_text(css(".problem"), "already has that name")
+  tab.type("Rename Ben", "Cy")
+  tab.press("enter")
+  expect tab.has_text(css(".toast"), "already has that name") and tab.value("Rename Ben") == "Ben"
+  expect names(tab) == "Ana Ben Cy Dee" and tab.is_disabled("Undo")
+}
+
+test "a new name, title or currency shows at once" {
+  tab = open_picnic()
+  tab.click("Friends")
+  tab.type("Rename Ben", "Benno")
+  tab.type("Trip name", "Lunch")
+  tab.type("Currency", "Pounds")
+  expect names(tab) == "Ana Benno Cy Dee" and tab.texts(css(".trip-title")) == ["Lunch"]
+  expect tab.texts(css(".token small")) == ["−£30", "+£20", "+£15.25", "−£5.25"]
+}
+
+test "removing a friend asks first, and takes their debts and lines too" {
+  tab = open_picnic()
+  tab.click("Friends")
+  for answer in ["Cancel", "Remove"] {
+    tab.click("Remove Ben")
+    expect tab.is_visible("Remove Ben and 2 debts?")
+    tab.click(role(:button, answer))
+  }
+
+  expect arrows(tab) == ["Cy→Ana", "Dee→Cy"] and roads(tab) == ["Ana–Dee", "Cy–Dee"]
+  tab.click("Undo")
+  expect arrows(tab).size == 4
+}
