@@ -60,6 +60,9 @@ h2 { font-family: var(--font-heading); letter-spacing: 0 }
 .problem { margin: 0; color: var(--trouble); font-weight: 600 }
 .hint { margin: 0; color: var(--muted-foreground) }
 
+.actions { display: flex; flex-wrap: wrap; gap: .5rem }
+.actions > * { flex: 1 }
+
 .rows { margin: 0 -.5rem; padding: 0; list-style: none }
 .rows > li { margin: 0 }
 .entry { display: flex; align-items: center; gap: .6rem; width: 100%; padding: .5rem; border-radius: var(--radius); font-weight: 400; text-align: start }
@@ -68,6 +71,11 @@ h2 { font-family: var(--font-heading); letter-spacing: 0 }
 .what small { color: var(--muted-foreground) }
 .amount { font-size: 1rem; font-variant-numeric: tabular-nums; font-weight: 600; white-space: nowrap }
 .name { padding: .12em .5em; border-radius: 1em; background: var(--tint); color: var(--ink); font-weight: 600 }
+
+dialog form h2 { margin: 0; font-size: 1.4rem }
+.side-by-side { display: flex; align-items: end; gap: .6rem }
+.side-by-side > label { flex: 1; min-width: 0 }
+.aside { margin-inline-end: auto }
 
 @media (width < 1200px) {
   .ledge { flex-wrap: wrap }

@@ -2,7 +2,9 @@ import widgets/dialog
 import widgets/shortcuts { Command }
 import widgets/toasts
 import widgets/tooltips
+import ./state/desk
 import ./state/trips
+import ./views/debt_form { DebtForm }
 import ./views/panel { Panel }
 import ./views/stage { Stage }
 import ./views/top_bar { TopBar }
@@ -33,6 +35,11 @@ view Page() {
       <Stage/>
       <Panel/>
     </main>
+    if desk.form is some(form) {
+      match form {
+        :debt(from, to, at) => <DebtForm debtor={from} creditor={to} at={at}/>
+      }
+    }
     <dialog.ConfirmDialog/>
     <toasts.ToastList/>
     <tooltips.Tooltips/>

@@ -1,6 +1,14 @@
 // Amounts are whole cents everywhere but in a field or on the screen.
 import json { Json }
 
+pub type TwoPlaces = Decimal(2)
+
+// What someone may type. The limit keeps every total far from overflowing.
+pub type Amount = TwoPlaces
+  where 0.01 <= it <= 10_000_000.00, "Enter an amount from 0.01 to 10,000,000."
+
+pub fn amount_of(cents: Int) -> Amount? { Amount.of(TwoPlaces.units(cents)) }
+
 // A currency only chooses the symbol. Nothing is ever converted.
 pub table Currency | label: Str | symbol: Str {
   dollar           | "Dollars"  | "$"

@@ -1,6 +1,7 @@
 // Which part of the job is open, and what the person is pointing at.
 import ../rules/arrow { Arrow, Person }
 import ./playback
+import ./trips
 
 pub table Part | label: Str {
   friends      | "Friends"
@@ -11,6 +12,10 @@ pub table Part | label: Str {
 // Its arrows stand out on the board.
 pub type Spotlight = person(Person) | arrow(Arrow)
 
+// `at` is the place of a debt that's being changed.
+pub type Form = debt(from: Person, to: Person, at: Int?)
+
+pub var form: Form? = none
 pub var part = Part.debts
 pub var spotlight: Spotlight? = none
 
@@ -23,6 +28,17 @@ pub fn open(next: Part) {
 pub fn untangle() {
   open(:settle)
   playback.play()
+}
+
+pub fn open_form(wanted: Form) { @form = wanted }
+
+pub fn close_form() { @form = none }
+
+// The form and the spotlight could otherwise refer to something that's gone.
+task follow_changes {
+  restart on trips.trip.debts, trips.trip.friends
+
+  (@form, @spotlight) = (none, none)
 }
 
 pub fn point_at(target: Spotlight?) { @spotlight = target }

@@ -1,4 +1,5 @@
 // The debts, as they were entered.
+import icons { Icon }
 import ../rules/arrow { total }
 import ../rules/trip { Debt }
 import ../state/desk
@@ -6,20 +7,35 @@ import ../state/trips
 import ./name { Name }
 
 pub view DebtsPanel() {
+  live people = trips.trip.people()
+
   <section>
     <header>
       <h2>"{trips.debts.size.with_noun("debt", "debts")}, {trips.money(total(trips.debts))}"</h2>
     </header>
-    if trips.debts.is_empty() { <p class="empty">"Nobody owes anything yet."</p> }
+    <div class="actions">
+      <button
+        disabled={@people.size < 2}
+        on.click={desk.open_form(:debt(@people[0], @people[1], none))}
+      >
+        <Icon name={icons.plus}/>"Add a debt"
+      </button>
+    </div>
+    if @people.size < 2 {
+      <p class="empty">"Add at least two friends first."</p>
+    } else if trips.debts.is_empty() {
+      <p class="empty">"Nobody owes anything yet."</p>
+    }
     <ul class="rows">
-      for at, debt in reverse trips.trip.debts key at { <li><DebtRow debt={debt}/></li> }
+      for at, debt in reverse trips.trip.debts key at { <li><DebtRow at={at} debt={debt}/></li> }
     </ul>
   </section>
 }
 
-view DebtRow(debt: Debt) {
-  <div
-    class="entry debt"
+view DebtRow(at: Int, debt: Debt) {
+  <button
+    class="plain entry debt"
+    on.click={desk.open_form(:debt(debt.arrow.from, debt.arrow.to, at))}
     on.pointerenter={desk.point_at(:arrow(debt.arrow))}
     on.pointerleave={desk.point_at(none)}
   >
@@ -28,5 +44,5 @@ view DebtRow(debt: Debt) {
       if not debt.note.is_empty() { <small>{debt.note}</small> }
     </span>
     <span class="amount">{trips.money(debt.arrow.cents)}</span>
-  </div>
+  </button>
 }

@@ -1,0 +1,73 @@
+// Adds a debt, or changes one.
+import icons { Icon }
+import widgets/dialog
+import ../rules/arrow { Arrow, Person }
+import ../rules/money { Amount, amount_of }
+import ../rules/trip { Debt }
+import ../state/desk
+import ../state/trips
+import ./fields { AmountField, NoteField, PersonField }
+
+// `at` is the debt's place in the trip, or none for a new one.
+pub view DebtForm(debtor: Person, creditor: Person, at: Int?) {
+  var from = debtor
+  var to = creditor
+  var amount = amount_of(existing(at)?.arrow.cents else 0)
+  var note = existing(at)?.note else ""
+
+  fn save() {
+    cents = @amount?.units else return
+    if @from == @to { return }
+    debt = Debt { arrow: Arrow(@from, @to, cents), note: @note.trim() }
+    trips.change(it => if at is some(place) {
+      it.replace_debt(place, debt)
+    } else {
+      it.add_debt(debt)
+    })
+
+    desk.close_form()
+  }
+
+  fn delete(place: Int) {
+    trips.change(it => it.remove_debt(place))
+    desk.close_form()
+  }
+
+  <dialog.Dialog aria-labelledby="debt-title" on.close={desk.close_form()}>
+    <form on.submit={save()}>
+      <h2 id="debt-title">
+        if at is none { "A new debt" } else { "Change this debt" }
+      </h2>
+      <div class="side-by-side">
+        <PersonField label="Who owes" person={edit @from}/>
+        <button
+          type="button"
+          class="ghost icon"
+          aria-label="Swap them"
+          on.click={(@from, @to) = (@to, @from)}
+        >
+          <Icon name={icons.arrow_left_right}/>
+        </button>
+        <PersonField label="To whom" person={edit @to}/>
+      </div>
+      if @from == @to {
+        <p class="problem" role="alert">"Choose two different people."</p>
+      }
+      <div class="side-by-side">
+        <AmountField amount={edit @amount}/>
+        <NoteField note={edit @note}/>
+      </div>
+      <footer>
+        if at is some(place) {
+          <button type="button" class="ghost danger aside" on.click={delete(place)}>
+            "Delete"
+          </button>
+        }
+        <button type="button" on.click={desk.close_form()}>"Cancel"</button>
+        <button class="primary" disabled={@from == @to}>"Save"</button>
+      </footer>
+    </form>
+  </dialog.Dialog>
+}
+
+fn existing(at: Int?) -> Debt? { trips.trip.debts.get(try at) }

@@ -1,0 +1,37 @@
+// The fields that a debt is entered with.
+import ../rules/arrow { Person }
+import ../rules/money { Amount }
+import ../state/trips
+
+pub view PersonField(label: Str, edit person: Person) {
+  <label>
+    {label}
+    <select value={edit @person}>
+      for friend in trips.trip.friends { <option value="{friend.id}">{friend.name}</option> }
+    </select>
+  </label>
+}
+
+pub view AmountField(edit amount: Amount?) {
+  <label>
+    "Amount"
+    <span class="input">
+      {trips.trip.currency.symbol}
+      <input
+        aria-label="Amount"
+        inputmode="decimal"
+        placeholder="0.00"
+        autocomplete="off"
+        required
+        autofocus
+        value={edit @amount}
+      />
+    </span>
+  </label>
+}
+
+pub view NoteField(edit note: Text) {
+  <label>
+    "What for" <input placeholder="Optional" maxlength="60" autocomplete="off" value={edit @note}/>
+  </label>
+}
