@@ -49,7 +49,7 @@ fn rerouting(trip: Trip, path: [Person], amount: Str) -> Caption {
 fn ending(trip: Trip, plan: Plan) -> Caption {
   debts = trip.debts.size.with_noun("debt becomes", "debts become")
   moved = trip.currency.format(total(plan.payments))
-  left_over = plan.stuck.sum(group => max(group.cents, 0))
+  left_over = plan.left_over()
   detail = if left_over > 0 {
     "{moved} changes hands, and {trip.currency.format(left_over)} has no line to travel on."
   } else {

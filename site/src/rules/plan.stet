@@ -21,6 +21,9 @@ pub fn settle(debts: [Arrow], lines: [Line]) -> Plan {
   Plan { payments, stuck: stuck_groups(debts, lines) }
 }
 
+// All the money that has no line to travel on.
+pub fn Plan.left_over(self) -> Int { @stuck.sum(group => max(group.cents, 0)) }
+
 // Each group that doesn't come out even is listed with its amount, and nothing else is.
 pub spec fn names_stuck_groups(debts: [Arrow], lines: [Line], stuck: [StuckGroup]) -> Bool {
   is_complete = every person: Person {

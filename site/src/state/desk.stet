@@ -6,6 +6,7 @@ import ./trips
 pub table Part | label: Str {
   friends      | "Friends"
   debts        | "Debts"
+  lines        | "Lines"
   settle       | "Settle up"
 }
 

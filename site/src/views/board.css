@@ -14,7 +14,9 @@
 
 svg { display: block; width: 100%; height: 100%; overflow: visible }
 
-.road { stroke: var(--road); stroke-width: 20; transition: opacity .4s }
+.road { stroke: var(--road); stroke-width: 20; transition: stroke .3s, stroke-width .3s, opacity .3s }
+.for-lines .road { stroke: var(--primary); stroke-width: 13; opacity: .55 }
+.for-lines .yarn.dimmed { opacity: .12 }
 
 .yarn { transition: opacity .3s }
 .shaft { fill: none; stroke: var(--yarn); stroke-linecap: round; stroke-dasharray: 8 0; transition: stroke-width .8s, stroke-dasharray .8s }

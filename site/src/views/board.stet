@@ -3,11 +3,12 @@ import ../picture/point { Point }
 import ../picture/strands { Strand }
 import ../rules/arrow { net }
 import ../rules/trip { Friend }
+import ../state/desk
 import ../state/scene
 import ../state/trips
 
 pub view Board() {
-  <div class="board board-{scene.shape.name}">
+  <div class="board board-{scene.shape.name} for-{desk.part.name}">
     <svg viewBox="0 0 {scene.shape.width} {scene.shape.height}" aria-hidden="true">
       for line in trips.lines key (line.low, line.high) {
         <path class="road" d="M {scene.seats[line.low].svg()} L {scene.seats[line.high].svg()}"/>

@@ -3,6 +3,7 @@ import widgets/tabs
 import ../state/desk { Part }
 import ./debts_panel { DebtsPanel }
 import ./friends_panel { FriendsPanel }
+import ./lines_panel { LinesPanel }
 import ./settle_panel { SettlePanel }
 
 pub view Panel() {
@@ -20,6 +21,7 @@ pub view Panel() {
       match desk.part {
         :friends => <FriendsPanel/>
         :debts => <DebtsPanel/>
+        :lines => <LinesPanel/>
         :settle => <SettlePanel/>
       }
     </tabs.Panel>

@@ -2,6 +2,7 @@
 .stuck h2 { color: var(--trouble) }
 .stuck ul { margin: 0; padding-left: 1.1rem; font-weight: 600 }
 .stuck p { margin: 0 }
+.stuck button { height: auto; border: 1px solid var(--trouble); background: var(--card); white-space: normal }
 
 .turn { width: 1.1em; color: var(--muted-foreground); font: italic 1.3rem var(--font-heading); text-align: center }
 

@@ -1,6 +1,7 @@
 // The answer: who pays whom in what order, what can't be paid, and how it all adds up.
 import extra/data_table { column }
 import ../rules/arrow { Arrow }
+import ../rules/lines { Line }
 import ../rules/wording
 import ../state/desk
 import ../state/settlement
@@ -27,7 +28,16 @@ view StuckGroups() {
         <li>{wording.stuck(trips.trip, group)}</li>
       }
     </ul>
-    <p>"No line leads from those who owe it to those who are owed."</p>
+    <p>
+      "No line leads from those who owe it to those who are owed. If you can find a way, add it:"
+    </p>
+    <div class="actions">
+      for debt in settlement.unpaid key (debt.from, debt.to) {
+        <button on.click={trips.change(it => it.set_line(Line(debt.from, debt.to), true))}>
+          "Join {wording.names(trips.trip, [debt.from, debt.to])}"
+        </button>
+      }
+    </div>
   </section>
 }
 

@@ -1,6 +1,7 @@
 // The board, and under it either what to do next or the story's controls.
 import icons { Icon }
 import ../state/desk
+import ../state/settlement
 import ../state/trips
 import ./board { Board }
 import ./player { Player }
@@ -20,9 +21,15 @@ pub view Stage() {
   </section>
 }
 
+fn headline() -> Text {
+  if desk.part != :lines or trips.debts.is_empty() { return "Who owes whom?" }
+  if settlement.plan.stuck.is_empty() { return "These lines are enough to settle everything." }
+  "With these lines, {trips.money(settlement.plan.left_over())} is left over."
+}
+
 view Prompt() {
   <div class="caption" role="status">
-    <h2>"Who owes whom?"</h2>
+    <h2>{headline()}</h2>
     <p>"Arrows are debts. The wide lines join people who can pay each other."</p>
   </div>
   <button
