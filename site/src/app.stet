@@ -3,23 +3,26 @@ import widgets/shortcuts { Command }
 import widgets/toasts
 import widgets/tooltips
 import ./state/desk
+import ./state/pen
 import ./state/trips
 import ./views/debt_form { DebtForm }
 import ./views/panel { Panel }
 import ./views/stage { Stage }
 import ./views/top_bar { TopBar }
 
-type Shortcut = undo | redo
+type Shortcut = undo | redo | cancel
 
 const commands = [
   Command { id: Shortcut.undo, label: "Undo", keys: "mod+z" },
   Command { id: Shortcut.redo, label: "Redo", keys: "mod+shift+z" },
+  Command { id: Shortcut.cancel, label: "Stop drawing", keys: "escape" },
 ]
 
 fn run(shortcut: Shortcut) {
   match shortcut {
     :undo => trips.undo_change()
     :redo => trips.redo_change()
+    :cancel => pen.cancel()
   }
 }
 

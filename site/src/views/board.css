@@ -33,6 +33,8 @@ svg { display: block; width: 100%; height: 100%; overflow: visible }
   .yarn { opacity: 0 }
 }
 
+.sketch { stroke: var(--yarn); stroke-dasharray: 2 10; stroke-linecap: round; stroke-width: 5 }
+
 .tag, .token { position: absolute; translate: -50% -50%; white-space: nowrap }
 
 .tag {
@@ -62,7 +64,14 @@ svg { display: block; width: 100%; height: 100%; overflow: visible }
   color: var(--ink);
   font-size: inherit;
   line-height: 1.2;
+  cursor: pointer;
+  touch-action: none;
+  transition: scale .15s, box-shadow .15s;
 }
+
+.for-settle .token { touch-action: auto }
+.token:hover { scale: 1.05 }
+.token.chosen { box-shadow: 0 0 0 .45em color-mix(in srgb, var(--yarn) 35%, transparent); scale: 1.08 }
 
 .token > * { max-width: 96%; overflow: hidden; text-overflow: ellipsis }
 .token b { font-size: 1.25em }

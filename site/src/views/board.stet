@@ -4,17 +4,33 @@ import ../picture/strands { Strand }
 import ../rules/arrow { net }
 import ../rules/trip { Friend }
 import ../state/desk
+import ../state/pen
 import ../state/scene
 import ../state/trips
 
 pub view Board() {
-  <div class="board board-{scene.shape.name} for-{desk.part.name}">
-    <svg viewBox="0 0 {scene.shape.width} {scene.shape.height}" aria-hidden="true">
+  <div
+    class="board board-{scene.shape.name} for-{desk.part.name}"
+    on.pointermove={pen.move_to(on_board(event), event.id)}
+    on.pointerup={pen.release(event.id)}
+    on.pointercancel={pen.cancel()}
+  >
+    <svg
+      viewBox="0 0 {scene.shape.width} {scene.shape.height}"
+      aria-hidden="true"
+      on.click={
+        pen.cancel()
+        desk.point_at(none)
+      }
+    >
       for line in trips.lines key (line.low, line.high) {
         <path class="road" d="M {scene.seats[line.low].svg()} L {scene.seats[line.high].svg()}"/>
       }
       for strand in scene.drawn key (strand.thread.arrow.from, strand.thread.arrow.to) {
         <Yarn strand={strand}/>
+      }
+      if pen.start is some(person) and pen.tip is some(tip) {
+        <path class="sketch person-{person}" d="M {scene.seats[person].svg()} L {tip.svg()}"/>
       }
     </svg>
     for friend in trips.trip.friends { <Token friend={friend}/> }
@@ -22,6 +38,11 @@ pub view Board() {
       <Tag strand={strand}/>
     }
   </div>
+}
+
+// The event gives pixels, and the board may be drawn at any size.
+fn on_board(event: PointerEvent) -> Point {
+  Point { x: event.x, y: event.y } * (scene.shape.width / event.width)
 }
 
 fn percent_across(point: Point) -> F64 { point.x / scene.shape.width * 100.0 }
@@ -52,12 +73,20 @@ view Token(friend: Friend) {
   live seat = scene.seats[friend.id]
   live position = trips.trip.currency.format_position(net(trips.debts, friend.id))
 
-  <div
-    class="token person-{friend.id}"
+  // The empty on.pointermove makes the button keep the pointer, even off the board's edge.
+  <button
+    class="plain token person-{friend.id}"
+    class.chosen={pen.start == friend.id or pen.target == friend.id}
+    aria-label="{friend.name}, {@position}"
+    on.pointerdown={if event.button == 0 { pen.press(friend.id, event.id) }}
+    on.pointermove={}
+    on.click={pen.click(friend.id, is_by_key: event.click_count == 0)}
+    on.pointerenter={desk.point_at(:person(friend.id))}
+    on.pointerleave={desk.point_at(none)}
     style.left="{percent_across(@seat)}%"
     style.top="{percent_down(@seat)}%"
   >
     <b class.long={friend.name.char_count() > 6}>{friend.name}</b>
     <small class.long={@position.char_count() > 9}>{@position}</small>
-  </div>
+  </button>
 }

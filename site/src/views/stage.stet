@@ -1,6 +1,7 @@
 // The board, and under it either what to do next or the story's controls.
 import icons { Icon }
 import ../state/desk
+import ../state/pen
 import ../state/settlement
 import ../state/trips
 import ./board { Board }
@@ -22,15 +23,26 @@ pub view Stage() {
 }
 
 fn headline() -> Text {
-  if desk.part != :lines or trips.debts.is_empty() { return "Who owes whom?" }
+  if pen.start.map(person => trips.name(person)) is some(name) {
+    return if desk.part == :lines { "Whom can {name} pay?" } else { "Whom does {name} owe?" }
+  }
+
+  if desk.part != :lines { return "Arrows are debts. Wide lines show who can pay whom." }
+  if trips.debts.is_empty() { return "Lines show who can pay whom." }
   if settlement.plan.stuck.is_empty() { return "These lines are enough to settle everything." }
   "With these lines, {trips.money(settlement.plan.left_over())} is left over."
+}
+
+table advice(part: desk.Part, is_drawing: Bool) -> Str {
+  _      | true  => "Choose a second friend, or an empty spot to stop."
+  :lines | false => "Drag between two friends to add a line. Do it again to remove it."
+  _      | false => "To add a debt, drag from whoever owes to whoever is owed."
 }
 
 view Prompt() {
   <div class="caption" role="status">
     <h2>{headline()}</h2>
-    <p>"Arrows are debts. The wide lines join people who can pay each other."</p>
+    <p>{advice(desk.part, pen.start is not none)}</p>
   </div>
   <button
     class="primary untangle"
