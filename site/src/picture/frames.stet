@@ -1,16 +1,17 @@
 // Which arrows to show at a step of the story, and which of them to point out.
 import ../rules/arrow { Arrow, total_between }
-import ../rules/lines { Line, can_pay }
+import ../rules/lines { can_pay }
 import ../rules/money { Currency }
 import ../rules/story { Step }
+import ../rules/trip { Trip }
 import ./strands { Thread }
 
-pub fn at_step(steps: [Step], at: Int, lines: [Line], currency: Currency) -> List<Thread> {
-  arrows = steps[at].arrows
+pub fn at_step(steps: [Step], at: Int, trip: Trip) -> List<Thread> {
+  (arrows, currency) = (steps[at].arrows, trip.currency)
   match steps[at].move {
     :start => still(arrows, currency)
     :cancel(_, _) | :reroute(_, _) => changing(steps[at - 1].arrows, arrows, currency)
-    :finish => still(arrows, currency).map(thread => mark_if_unpaid(thread, lines))
+    :finish => still(arrows, currency).map(thread => with_outcome(thread, trip))
   }
 }
 
@@ -32,8 +33,12 @@ fn compare(thread: Thread, before: [Arrow], currency: Currency) -> Thread {
   Thread { ..thread, label, look: :lit }
 }
 
-fn mark_if_unpaid(thread: Thread, lines: [Line]) -> Thread {
-  if can_pay(lines, thread.arrow.from, thread.arrow.to) { return thread }
+fn with_outcome(thread: Thread, trip: Trip) -> Thread {
+  if trip.paid.has(thread.arrow) {
+    return Thread { ..thread, label: "✓ {thread.label}", look: :paid }
+  }
+
+  if can_pay(trip.lines, thread.arrow.from, thread.arrow.to) { return thread }
   Thread { ..thread, label: "{thread.label} left over", look: :unpaid }
 }
 

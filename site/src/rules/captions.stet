@@ -17,9 +17,19 @@ pub fn describe(move: Move, trip: Trip, plan: Plan) -> Caption {
   }
 }
 
+fn entries(trip: Trip) -> Text {
+  debts = trip.entered().size.with_noun("debt", "debts")
+  repayments = trip.debts.count(debt => debt.is_repayment)
+  if repayments == 0 {
+    debts
+  } else {
+    "{debts} and {repayments.with_noun("repayment", "repayments")}"
+  }
+}
+
 fn opening(trip: Trip) -> Caption {
   Caption {
-    headline: "It starts with {trip.debts.size.with_noun("debt", "debts")}.",
+    headline: "It starts with {entries(trip)}.",
     detail: "The figure under each name is their net position, and no step changes it.",
   }
 }
@@ -47,11 +57,13 @@ fn rerouting(trip: Trip, path: [Person], amount: Str) -> Caption {
 }
 
 fn ending(trip: Trip, plan: Plan) -> Caption {
-  debts = trip.debts.size.with_noun("debt becomes", "debts become")
+  debts = "{entries(trip)} {if trip.debts.size == 1 { "becomes" } else { "become" }}"
   moved = trip.currency.format(total(plan.payments))
   left_over = plan.left_over()
   detail = if left_over > 0 {
     "{moved} changes hands, and {trip.currency.format(left_over)} has no line to travel on."
+  } else if trip.debts.any(debt => debt.is_repayment) {
+    "{moved} changes hands to clear what's still owed."
   } else {
     "{moved} changes hands to clear {trip.currency.format(total(trip.arrows()))} of debt."
   }

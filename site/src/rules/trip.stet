@@ -1,14 +1,16 @@
 // Everything that someone enters. The plan and the pictures are all worked out from this.
 import json { Json }
 import unicode
-import ./arrow { Arrow, Person, everyone, max_people }
+import ./arrow { Arrow, Person, everyone, gain, max_people, position }
 import ./lines { Line }
 import ./money { Currency }
+import ./progress
 
 pub data Friend { key id: Person, name: Text }
 pub Friend is Json
 
-pub data Debt { arrow: Arrow, note: Text = "" }
+// A repayment is money that has already been handed over. Its arrow points back at whoever paid.
+pub data Debt { arrow: Arrow, note: Text = "", is_repayment: Bool = false }
 pub Debt is Json
 
 pub table NameProblem | message: Str {
@@ -25,6 +27,8 @@ pub type Trip {
   pub readonly friends: List<Friend> = [],
   pub readonly debts: List<Debt> = [],
   pub readonly lines: List<Line> = [],
+  // The payments of the present plan that have been ticked off.
+  pub readonly paid: List<Arrow> = [],
 }
   // allow(slow-guard): Of any 13 friends, two have the same number, so this stops early.
   claim every later in 0..@friends.size {
@@ -35,6 +39,8 @@ pub type Trip {
   claim every debt in @debts { has_both(@friends, debt.arrow.from, debt.arrow.to) }
   // allow(slow-guard): There are 12 friends at most.
   claim every line in @lines { has_both(@friends, line.low, line.high) }
+  // allow(slow-guard): There are 12 friends at most.
+  claim every made in @paid { has_both(@friends, made.from, made.to) }
 
 pub Trip is Json
 
@@ -47,6 +53,11 @@ pub fn Trip.new(title: Str = "", currency: Currency = :dollar) -> Trip { Trip { 
 pub fn Trip.people(self) -> List<Person> { @friends.map(friend => friend.id) }
 
 pub fn Trip.arrows(self) -> List<Arrow> { @debts.map(debt => debt.arrow) }
+
+// The debts that were entered, without the repayments.
+pub fn Trip.entered(self) -> List<Arrow> {
+  @debts.filter(debt => not debt.is_repayment).map(debt => debt.arrow)
+}
 
 // A view may ask for the name of someone who has just been removed, before it's taken away.
 pub fn Trip.name(self, person: Person) -> Text {
@@ -80,31 +91,45 @@ fn Trip.accept_name(self, person: Person, typed: Str) -> Text {
 
 // Their debts and lines go with them.
 pub fn Trip.remove_friend(edit self, person: Person) {
+  @record_payments()
   @debts.retain(debt => not debt.arrow.touches(person))
   @lines.retain(line => not line.touches(person))
   @friends.retain(friend => friend.id != person)
 }
 
 pub fn Trip.add_debt(edit self, debt: Debt) {
+  claim if succeeds {
+    every person: Person {
+      outstanding(self, person) == outstanding(old self, person) + gain(debt.arrow, person)
+    }
+  }
+
   if not has_both(@friends, debt.arrow.from, debt.arrow.to) { fail NotOnTrip {} }
+  @record_payments()
   @debts.push(debt)
 }
 
 pub fn Trip.replace_debt(edit self, at: Int, debt: Debt) {
   if not has_both(@friends, debt.arrow.from, debt.arrow.to) { fail NotOnTrip {} }
+  @record_payments()
   @debts[at] = debt
 }
 
-pub fn Trip.remove_debt(edit self, at: Int) { _ = @debts.remove(at) }
+pub fn Trip.remove_debt(edit self, at: Int) {
+  @record_payments()
+  _ = @debts.remove(at)
+}
 
 pub fn Trip.set_line(edit self, line: Line, is_drawn: Bool) {
   claim if succeeds { @lines.has(line) == is_drawn }
+  claim every person: Person { outstanding(self, person) == outstanding(old self, person) }
   claim every other: Line {
     other == line or @lines.has(other) == (old @lines).has(other)
   }
 
   if not has_both(@friends, line.low, line.high) { fail NotOnTrip {} }
   if @lines.has(line) == is_drawn { return }
+  @record_payments()
   if is_drawn { @lines.push(line) } else { @lines.retain(other => other != line) }
 }
 
@@ -115,4 +140,25 @@ pub fn Trip.possible_lines(self) -> List<Line> {
 
 pub fn Trip.set_all_lines(edit self, are_drawn: Bool) {
   for line in @possible_lines() { @set_line(line, are_drawn) }
+}
+
+pub fn Trip.toggle_paid(edit self, payments: [Arrow], payment: Arrow) {
+  if not has_both(@friends, payment.from, payment.to) { fail NotOnTrip {} }
+  progress.toggle(payments, edit @paid, payment)
+}
+
+// A person's net position, once the ticked payments are counted.
+pub spec fn outstanding(trip: Trip, person: Person) -> Int {
+  position(trip.debts.map(debt => debt.arrow), person) - position(trip.paid, person)
+}
+
+// Changing a debt or a line makes a new plan. What was paid under the old one is first written down
+// as repayments, so that nobody is asked to pay twice.
+fn Trip.record_payments(edit self) {
+  claim @paid.is_empty()
+  claim every person: Person { outstanding(self, person) == outstanding(old self, person) }
+
+  for made in replace(edit @paid, []) {
+    @debts.push(Debt { arrow: Arrow(made.to, made.from, made.cents), is_repayment: true })
+  }
 }

@@ -1,3 +1,5 @@
+import ./arrow { net }
+
 fn three_friends() -> Trip {
   var trip = Trip()
   for name in ["Ana", "Ben", "Cy"] { trip.add_friend(name) }
@@ -36,4 +38,20 @@ test "saved text that mentions a stranger isn't read" {
   text = json.encode(trip)
   expect json.try_decode<Trip>(text) == trip
   expect json.try_decode<Trip>(text.replace(`"to":2`, `"to":3`)) is none
+}
+
+test "a ticked payment still counts after any change to the debts or the lines" {
+  var trip = three_friends()
+  trip.add_debt(Debt { arrow: Arrow(0, 1, 500) })
+  trip.add_debt(Debt { arrow: Arrow(2, 1, 100) })
+  trip.toggle_paid([Arrow(0, 1, 500)], Arrow(0, 1, 500))
+  match each(0..5) {
+    0 => trip.add_debt(Debt { arrow: Arrow(1, 2, 7) })
+    1 => trip.replace_debt(1, Debt { arrow: Arrow(1, 2, 7) })
+    2 => trip.remove_debt(1)
+    3 => trip.set_line(Line(0, 2), true)
+    else => trip.remove_friend(2)
+  }
+
+  expect trip.paid.is_empty() and net(trip.arrows(), 0) == 0
 }

@@ -37,7 +37,7 @@ live thickest = (@tangled + settlement.plan.payments).map(arrow => arrow.cents).
 live threads = match desk.part {
   :friends | :debts => frames.still(@tangled, trips.trip.currency)
   :lines => frames.still(@tangled, trips.trip.currency).map(thread => thread.dimmed())
-  :settle => frames.at_step(playback.steps, playback.at, trips.lines, trips.trip.currency)
+  :settle => frames.at_step(playback.steps, playback.at, trips.trip)
 }
 
 pub live drawn = strands.lay_out(spotlit(@threads), @shape, @seats, @thickest, 1.0 - @tidiness)

@@ -25,6 +25,8 @@ svg { display: block; width: 100%; height: 100%; overflow: visible }
 .yarn.lit { filter: drop-shadow(0 0 4px var(--tint)) }
 .yarn.unpaid, .tag.unpaid { --yarn: var(--trouble); --ink: var(--trouble) }
 .unpaid .shaft { stroke-dasharray: 9 7; stroke-linecap: butt }
+.yarn.paid { opacity: .4 }
+.tag.paid { border-color: var(--primary); background: var(--primary); color: var(--primary-foreground) }
 .gone .shaft { stroke-dasharray: 1 7; stroke-width: 2.5 }
 .gone .head { fill: var(--paper) }
 .tag.gone { border-style: dashed; text-decoration: line-through }

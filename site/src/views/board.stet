@@ -17,7 +17,7 @@ pub view Board() {
   >
     <svg
       viewBox="0 0 {scene.shape.width} {scene.shape.height}"
-      aria-hidden="true"
+      role="presentation"
       on.click={
         pen.cancel()
         desk.point_at(none)

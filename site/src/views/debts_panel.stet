@@ -1,5 +1,6 @@
 // The debts, as they were entered.
 import icons { Icon }
+import widgets/dialog
 import ../rules/arrow { total }
 import ../rules/trip { Debt }
 import ../state/desk
@@ -8,10 +9,11 @@ import ./name { Name }
 
 pub view DebtsPanel() {
   live people = trips.trip.people()
+  live entered = trips.trip.entered()
 
   <section>
     <header>
-      <h2>"{trips.debts.size.with_noun("debt", "debts")}, {trips.money(total(trips.debts))}"</h2>
+      <h2>"{@entered.size.with_noun("debt", "debts")}, {trips.money(total(@entered))}"</h2>
     </header>
     <div class="actions">
       <button
@@ -27,7 +29,15 @@ pub view DebtsPanel() {
       <p class="empty">"Nobody owes anything yet."</p>
     }
     <ul class="rows">
-      for at, debt in reverse trips.trip.debts key at { <li><DebtRow at={at} debt={debt}/></li> }
+      for at, debt in reverse trips.trip.debts key at {
+        <li>
+          if debt.is_repayment {
+            <RepaymentRow debt={debt}/>
+          } else {
+            <DebtRow at={at} debt={debt}/>
+          }
+        </li>
+      }
     </ul>
   </section>
 }
@@ -45,4 +55,23 @@ view DebtRow(at: Int, debt: Debt) {
     </span>
     <span class="amount">{trips.money(debt.arrow.cents)}</span>
   </button>
+}
+
+view RepaymentRow(debt: Debt) {
+  <button class="plain entry repayment" on.click={forget(debt)}>
+    <span class="what">
+      <span><Name person={debt.arrow.to}/>" paid "<Name person={debt.arrow.from}/></span>
+      <small>"Ticked off earlier, and drawn as an arrow back"</small>
+    </span>
+    <span class="amount">{trips.money(debt.arrow.cents)}</span>
+  </button>
+}
+
+action forget(repayment: Debt) {
+  skip if running
+
+  detail = "Only do this if the money never changed hands."
+  if not await dialog.confirm("Forget this payment?", detail, accept: "Forget it") { return }
+  at = trips.trip.debts.find(repayment) else return
+  trips.change(it => it.remove_debt(at))
 }

@@ -4,6 +4,11 @@
 .stuck p { margin: 0 }
 .stuck button { height: auto; border: 1px solid var(--trouble); background: var(--card); white-space: normal }
 
+.done { padding: .5rem .8rem; border-radius: var(--radius); background: var(--primary); color: var(--primary-foreground); font-weight: 600 }
+
+.payment { color: inherit; opacity: 1 }
+.payment input { flex: none; width: 1.2rem; height: 1.2rem; margin: 0 }
+.payment:has(:checked) .amount { color: var(--muted-foreground); text-decoration: line-through }
 .turn { width: 1.1em; color: var(--muted-foreground); font: italic 1.3rem var(--font-heading); text-align: center }
 
 .balances :global(:is(th, td)) { height: auto; padding: .35rem .4rem; font-size: .8rem; white-space: nowrap }

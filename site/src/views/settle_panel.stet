@@ -2,6 +2,7 @@
 import extra/data_table { column }
 import ../rules/arrow { Arrow }
 import ../rules/lines { Line }
+import ../rules/progress { can_toggle }
 import ../rules/wording
 import ../state/desk
 import ../state/settlement
@@ -44,6 +45,7 @@ view StuckGroups() {
 view Payments() {
   <section>
     <header><h2>"Pay in this order"</h2></header>
+    <Progress/>
     <ol class="rows">
       for at, payment in settlement.plan.payments key (payment.from, payment.to) {
         <Payment number={at + 1} payment={payment}/>
@@ -52,9 +54,28 @@ view Payments() {
   </section>
 }
 
+view Progress() {
+  live count = settlement.plan.payments.size
+  live paid = settlement.plan.payments.count(payment => trips.trip.paid.has(payment))
+
+  <p class="hint" class.done={@paid == @count} role="status">
+    if @paid == 0 {
+      "Tick each one off when it's been made."
+    } else if @paid < @count {
+      "{@paid} of {@count} paid."
+    } else if settlement.plan.stuck.is_empty() {
+      "All paid. Everyone is square!"
+    } else {
+      "All paid, apart from what's left over."
+    }
+  </p>
+}
+
 view Payment(number: Int, payment: Arrow) {
+  live payments = settlement.plan.payments
+
   <li>
-    <div
+    <label
       class="entry payment"
       on.pointerenter={desk.point_at(:arrow(payment))}
       on.pointerleave={desk.point_at(none)}
@@ -62,12 +83,19 @@ view Payment(number: Int, payment: Arrow) {
       <span class="turn">"{number}"</span>
       <span class="what">
         <span><Name person={payment.from}/>" pays "<Name person={payment.to}/></span>
-        if wording.condition(trips.trip, settlement.plan.payments, payment) is some(condition) {
+        if wording.condition(trips.trip, @payments, payment) is some(condition) {
           <small>"As a go-between, {condition}"</small>
         }
       </span>
       <span class="amount">{trips.money(payment.cents)}</span>
-    </div>
+      <input
+        type="checkbox"
+        aria-label="{trips.name(payment.from)} has paid {trips.name(payment.to)}"
+        checked={trips.trip.paid.has(payment)}
+        disabled={not can_toggle(@payments, trips.trip.paid, payment)}
+        on.change={trips.change(it => it.toggle_paid(@payments, payment))}
+      />
+    </label>
   </li>
 }
 

@@ -1,5 +1,5 @@
 import test_tabs { BrowserTab, css }
-import ../helpers { open_trip, payments, picnic }
+import ../helpers { entries, open_trip, payments, picnic }
 import ../rules/samples
 import ../rules/trip { Trip }
 
@@ -39,4 +39,44 @@ test "a trip with nothing to pay says why" {
   even =
     samples.build("", :euro, ["Ana", "Ben"], [("Ana", "Ben", 5, ""), ("Ben", "Ana", 5, "")], [])
   expect open_plan(even).is_visible("Everything cancels out. Nobody needs to pay.")
+}
+
+test "a go-between's payments can only be ticked once their money has come" {
+  tab = open_plan(picnic())
+  expect tab.is_disabled("Dee has paid Ben")
+  tab.click("Ana has paid Dee")
+  tab.click("Dee has paid Ben")
+  expect tab.is_disabled("Ana has paid Dee") and tab.is_visible("2 of 3 paid.")
+  tab.reload()
+  tab.click("Settle up")
+  tab.click("Dee has paid Ben")
+  expect tab.is_checked("Ana has paid Dee") and not tab.is_checked("Dee has paid Ben")
+  tab.hover("Replay")  // While the pointer is on a payment, the board labels only that one.
+  expect tab.texts(css(".tag.paid")) == ["✓ $30"]
+  tab.click("Dee has paid Ben")
+  tab.click("Dee has paid Cy")
+  expect tab.is_visible("All paid. Everyone is square!")
+}
+
+test "nobody is called square while money is left over" {
+  tab = open_plan(picnic([("Cy", "Dee")]))
+  tab.click("Dee has paid Cy")
+  expect tab.is_visible("All paid, apart from what's left over.")
+}
+
+test "if the plan changes halfway, nobody pays twice and a go-between passes on what they hold" {
+  tab = open_plan(picnic())
+  tab.click("Ana has paid Dee")
+  tab.click("Lines")
+  tab.click("Join everyone")
+  tab.click("Settle up")
+  expect payments(tab) == ["Dee pays Ben $20.00", "Dee pays Cy $15.25"]
+  expect tab.is_visible("4 debts and 1 repayment become 2 payments.")
+
+  tab.click("Debts")
+  expect entries(tab, ".repayment") == ["Ana paid Dee $30.00"] and tab.is_visible("4 debts, $75.25")
+  tab.click(css(".repayment"))
+  tab.click("Forget it")
+  tab.click("Settle up")
+  expect tab.texts(css(".token small"))[0] == "−$30"
 }
