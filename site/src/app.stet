@@ -5,6 +5,7 @@ import widgets/tooltips
 import ./state/desk
 import ./state/pen
 import ./state/trips
+import ./views/bill_form { BillForm }
 import ./views/debt_form { DebtForm }
 import ./views/panel { Panel }
 import ./views/stage { Stage }
@@ -41,6 +42,7 @@ view Page() {
     if desk.form is some(form) {
       match form {
         :debt(from, to, at) => <DebtForm debtor={from} creditor={to} at={at}/>
+        :bill => <BillForm/>
       }
     }
     <dialog.ConfirmDialog/>

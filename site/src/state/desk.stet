@@ -14,7 +14,7 @@ pub table Part | label: Str {
 pub type Spotlight = person(Person) | arrow(Arrow)
 
 // `at` is the place of a debt that's being changed.
-pub type Form = debt(from: Person, to: Person, at: Int?)
+pub type Form = debt(from: Person, to: Person, at: Int?) | bill
 
 pub var form: Form? = none
 pub var part = Part.debts

@@ -22,6 +22,9 @@ pub view DebtsPanel() {
       >
         <Icon name={icons.plus}/>"Add a debt"
       </button>
+      <button disabled={@people.size < 2} on.click={desk.open_form(:bill)}>
+        <Icon name={icons.receipt_text}/>"Split a bill"
+      </button>
     </div>
     if @people.size < 2 {
       <p class="empty">"Add at least two friends first."</p>

@@ -1,0 +1,26 @@
+import test_tabs { role }
+import ../helpers { entries, open_picnic }
+
+with test_tabs
+
+test "a bill becomes a debt for each sharer but the payer, and one Undo takes them all back" {
+  tab = open_picnic()
+  tab.click("Split a bill")
+  tab.type("Who paid", "Dee")
+  tab.type("Amount", "100")
+  tab.click(role(:checkbox, "Ben"))
+  expect tab.is_visible("The others will owe Dee $66.67 for this.")
+  tab.click("Save")
+  expect entries(tab, ".debt")[..3]
+    == ["Cy owes Dee $33.33", "Ana owes Dee $33.34", "Dee owes Cy $5.25"]
+  tab.click("Undo")
+  expect tab.is_visible("4 debts, $75.25")
+}
+
+test "a bill that nobody else shared can't be saved" {
+  tab = open_picnic()
+  tab.click("Split a bill")
+  tab.type("Amount", "100")
+  for name in ["Ben", "Cy", "Dee", "Ana"] { tab.click(role(:checkbox, name)) }
+  expect tab.is_disabled("Save") and tab.is_visible("Tick someone other than Ana.")
+}
