@@ -1,6 +1,6 @@
 // The sentences that describe a plan.
 import ./arrow { Arrow, Person, total }
-import ./plan { StuckGroup }
+import ./plan { Plan, StuckGroup }
 import ./trip { Trip }
 
 // Gives "Ana", "Ana and Ben", or "Ana, Ben and Cy".
@@ -28,4 +28,19 @@ pub fn condition(trip: Trip, payments: [Arrow], payment: Arrow) -> Text? {
   if incoming.is_empty() { return none }
   senders = names(trip, incoming.map(other => other.from))
   "after getting {trip.currency.format(total(incoming))} from {senders}"
+}
+
+// The whole plan, to paste into a group chat.
+pub fn message(trip: Trip, plan: Plan) -> Text {
+  var rows: List<Text> = [trip.title, "Pay in this order:"]
+  for at, payment in plan.payments {
+    amount = trip.currency.format(payment.cents)
+    var row = "{at + 1}. {trip.name(payment.from)} pays {trip.name(payment.to)} {amount}"
+    if condition(trip, plan.payments, payment) is some(wait) { row.add(", {wait}") }
+    if trip.paid.has(payment) { row.add(" (paid)") }
+    rows.push(row)
+  }
+
+  for group in plan.stuck { rows.push(stuck(trip, group)) }
+  rows.join("\n").trim()
 }

@@ -1,4 +1,5 @@
 // The answer: who pays whom in what order, what can't be paid, and how it all adds up.
+import icons { Icon }
 import extra/data_table { column }
 import ../rules/arrow { Arrow }
 import ../rules/lines { Line }
@@ -6,6 +7,7 @@ import ../rules/progress { can_toggle }
 import ../rules/wording
 import ../state/desk
 import ../state/settlement
+import ../state/sharing
 import ../state/trips
 import ./name { Name }
 
@@ -44,7 +46,12 @@ view StuckGroups() {
 
 view Payments() {
   <section>
-    <header><h2>"Pay in this order"</h2></header>
+    <header>
+      <h2>"Pay in this order"</h2>
+      <button class="ghost small" on.click={sharing.copy_plan()}>
+        <Icon name={icons.clipboard_list}/>"Copy list"
+      </button>
+    </header>
     <Progress/>
     <ol class="rows">
       for at, payment in settlement.plan.payments key (payment.from, payment.to) {

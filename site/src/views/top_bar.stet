@@ -5,6 +5,7 @@ import widgets/menus
 import ../rules/samples
 import ../rules/trip { Trip }
 import ../state/desk
+import ../state/sharing
 import ../state/trips
 
 pub view TopBar() {
@@ -31,33 +32,36 @@ pub view TopBar() {
     >
       <Icon name={icons.redo_2}/>
     </button>
+    <button class="ghost" aria-label="Copy link" on.click={sharing.copy_link()}>
+      <Icon name={icons.link}/><span class="wide-only">"Copy link"</span>
+    </button>
     <menus.Menu>
       view label() { "New trip" <Icon name={icons.chevron_down}/> }
-      <menus.MenuItem on.click={start(Trip())}>"Start from scratch"</menus.MenuItem>
-      <menus.MenuItem on.click={start(samples.lisbon())}>"Sample: a week in Lisbon"</menus.MenuItem>
-      <menus.MenuItem on.click={start(samples.ski_cabin())}>
+      <menus.MenuItem on.click={sharing.propose(Trip(), :friends)}>
+        "Start from scratch"
+      </menus.MenuItem>
+      <menus.MenuItem on.click={sharing.propose(samples.lisbon(), :debts)}>
+        "Sample: a week in Lisbon"
+      </menus.MenuItem>
+      <menus.MenuItem on.click={sharing.propose(samples.ski_cabin(), :debts)}>
         "Sample: a group that can't settle"
       </menus.MenuItem>
     </menus.Menu>
   </header>
+  if sharing.offer is some(offer) { <ReplaceQuestion next={offer.trip}/> }
 }
 
-action start(next: Trip) {
-  skip if running
+view ReplaceQuestion(next: Trip) {
+  live title = if next.title.is_empty() { "a new one" } else { "“{next.title}”" }
 
-  if trips.has_own_work {
-    detail = "This page keeps one trip at a time."
-    if not await dialog.confirm(
-      "Replace your trip?",
-      detail,
-      accept: "Replace",
-      is_destructive: true,
-    ) {
-      return
-    }
-  }
-
-  trips.open(next)
-  desk.open(if next.friends.is_empty() { :friends } else { :debts })
-  if next.friends.is_empty() { Window.focus("new-friend") }
+  <dialog.AlertDialog aria-labelledby="replace-title" on.close={sharing.decline()}>
+    <form on.submit={sharing.accept()}>
+      <h2 id="replace-title">"Replace your trip with {@title}?"</h2>
+      <p>"This page keeps one trip at a time. To keep yours, cancel and copy its link first."</p>
+      <footer>
+        <button type="button" on.click={sharing.decline()}>"Cancel"</button>
+        <button class="danger">"Replace"</button>
+      </footer>
+    </form>
+  </dialog.AlertDialog>
 }

@@ -1,0 +1,46 @@
+import test_tabs { css, open_tab }
+import ../helpers { names, open_picnic, open_trip, payments, picnic }
+import ../rules/samples
+
+with test_tabs
+
+test "a link opens the same plan on a friend's phone" {
+  tab = open_picnic()
+  tab.click("Copy link")
+  link = tab.copied() else panic("nothing was copied")
+  friend = open_tab("/#{link.cut('#').1 else ""}", browser: "phone")
+  expect payments(friend) == ["Ana pays Dee $30.00", "Dee pays Ben $20.00", "Dee pays Cy $15.25"]
+  expect not friend.address().contains("trip=")
+}
+
+test "a link only replaces someone's own trip if they agree" {
+  tab = open_picnic()
+  for answer in ["Cancel", "Replace"] {
+    expect names(tab) == "Ana Ben Cy Dee"
+    tab.visit("/#trip={links.pack(samples.ski_cabin())}")
+    tab.click(answer)
+  }
+
+  expect names(tab) == "Ines Jon Kemi Lars Mei Noor"
+}
+
+test "a damaged link says so, and changes nothing" {
+  tab = open_picnic()
+  tab.visit("/#trip=eyJ0aXRs")
+  expect tab.has_text(css(".toast"), "damaged") and names(tab) == "Ana Ben Cy Dee"
+}
+
+test "the copied list has the order, the go-betweens, the ticks and what's left over" {
+  tab = open_trip(picnic([("Ana", "Dee"), ("Cy", "Dee")]))
+  tab.click("Settle up")
+  tab.click("Ana has paid Dee")
+  tab.click("Copy list")
+  expect tab.copied() == """
+    Picnic
+    Pay in this order:
+    1. Ana pays Dee $10.00 (paid)
+    2. Dee pays Cy $15.25, after getting $10.00 from Ana
+    Ana, Cy and Dee together will still owe $20.00.
+    Ben will still be owed $20.00.
+    """
+}
