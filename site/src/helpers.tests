@@ -17,6 +17,24 @@ pub fn picnic(lines: [(Str, Str)] = [("Ana", "Dee"), ("Ben", "Dee"), ("Cy", "Dee
   samples.build("Picnic", :dollar, ["Ana", "Ben", "Cy", "Dee"], debts, lines)
 }
 
+// As many friends as there can be, who all owe each other and can all pay each other.
+pub fn crowd() -> Trip {
+  names = "Alexandria Bo Christopher Dee Eleanor Fitzgerald-Montgomery Gil Hyun-woo Io Jo Kai Lu"
+  all = names.words().list()
+  var debts = List<samples.Owing>(), lines = List<(Str, Str)>()
+  for i, from in all {
+    for j, to in all {
+      if i != j {
+        debts.push((from, to, 1 + (i * 7919 + j * j * 104_729) % 90_000, ""))
+      }
+
+      if i < j { lines.push((from, to)) }
+    }
+  }
+
+  samples.build("Reunion", :franc, all, debts, lines)
+}
+
 pub fn open_picnic() -> BrowserTab { open_trip(picnic()) }
 
 pub fn open_trip(trip: Trip) -> BrowserTab {

@@ -53,7 +53,21 @@ fn rerouting(trip: Trip, path: [Person], amount: Str) -> Caption {
     "{trip.name(debtor)} has no line to {trip.name(creditor)}."
   }
 
-  Caption { headline, detail: "That debt of {amount} is passed along through {between}." }
+  detail = if is_along_lines(trip, path) {
+    "That debt of {amount} is passed along through {between}."
+  } else {
+    "That debt of {amount} is pooled with what's left over, by way of {between}."
+  }
+
+  Caption { headline, detail }
+}
+
+fn is_along_lines(trip: Trip, path: [Person]) -> Bool {
+  for at in 1..path.size {
+    if not can_pay(trip.lines, path[at - 1], path[at]) { return false }
+  }
+
+  true
 }
 
 fn ending(trip: Trip, plan: Plan) -> Caption {

@@ -47,7 +47,7 @@ fn stuck_groups(debts: [Arrow], lines: [Line]) -> List<StuckGroup> {
 }
 
 // Each person makes all their payments in a row, once nobody has anything more to pay them.
-fn in_safe_order(take payments: List<Arrow>) -> List<Arrow> {
+fn in_safe_order(payments: [Arrow]) -> List<Arrow> {
   var waiting = payments.sorted_by(payment => (payment.from, payment.to))
   var ordered = List<Arrow>()
   while not waiting.is_empty() {

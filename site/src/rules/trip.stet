@@ -1,7 +1,7 @@
 // Everything that someone enters. The plan and the pictures are all worked out from this.
 import json { Json }
 import unicode
-import ./arrow { Arrow, Person, everyone, gain, max_people, position }
+import ./arrow { Arrow, Person, everyone, gain, position }
 import ./lines { Line }
 import ./money { Currency }
 import ./progress
@@ -63,8 +63,6 @@ pub fn Trip.entered(self) -> List<Arrow> {
 pub fn Trip.name(self, person: Person) -> Text {
   @friends.first_where(friend => friend.id == person)?.name else ""
 }
-
-pub fn Trip.is_full(self) -> Bool { @friends.size >= max_people }
 
 pub fn Trip.add_friend(edit self, typed: Str) {
   id = everyone().first_where(person => @friends.all(friend => friend.id != person))

@@ -18,7 +18,7 @@ test "a name is trimmed, and can't be blank or someone else's" {
 test "a thirteenth friend is refused" {
   var trip = Trip()
   for number in 1..=12 { trip.add_friend("Friend {number}") }
-  expect trip.is_full()
+  expect trip.friends.size == 12
   expect trip.add_friend("One more") fails NameProblem.no_room
 }
 

@@ -11,6 +11,7 @@ live saved = storage.slot("trip", samples.lisbon(), on.outside_change: @history.
 pub var history = undo.History<Trip>.new(max_steps: 200)
 
 pub live trip = @saved.value
+pub live is_unreadable = @saved.is_unreadable
 pub live debts = @trip.arrows()
 pub live lines = @trip.lines
 

@@ -85,10 +85,11 @@ view FriendRow(friend: Friend) {
 action remove(friend: Friend) {
   skip if running
 
-  count = trips.debts.count(debt => debt.touches(friend.id))
+  count = (trips.debts + trips.trip.paid).count(arrow => arrow.touches(friend.id))
   if count > 0 {
-    question = "Remove {friend.name} and {count.with_noun("debt", "debts")}?"
-    detail = "That changes what the others owe or are owed."
+    question = "Remove {friend.name}?"
+    lost = count.with_noun("debt or payment", "debts or payments")
+    detail = "That erases {lost}, which changes what the others owe or are owed."
     if not await dialog.confirm(question, detail, accept: "Remove", is_destructive: true) { return }
   }
 

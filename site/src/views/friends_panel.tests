@@ -1,5 +1,6 @@
 import test_tabs { BrowserTab, css, open_tab, role }
-import ../helpers { arrows, names, open_picnic, roads }
+import ../helpers { arrows, names, open_picnic, open_trip, roads }
+import ../rules/samples
 
 with test_tabs
 
@@ -46,11 +47,21 @@ test "removing a friend asks first, and takes their debts and lines too" {
   tab.click("Friends")
   for answer in ["Cancel", "Remove"] {
     tab.click("Remove Ben")
-    expect tab.is_visible("Remove Ben and 2 debts?")
+    expect tab.has_text(css("dialog"), "That erases 2 debts or payments")
     tab.click(role(:button, answer))
   }
 
   expect arrows(tab) == ["Cy→Ana", "Dee→Cy"] and roads(tab) == ["Ana–Dee", "Cy–Dee"]
   tab.click("Undo")
   expect arrows(tab).size == 4
+}
+
+test "a go-between who has no debts, but is holding money, isn't removed without a question" {
+  lines = [("Ana", "Ben"), ("Ben", "Cy")]
+  tab = open_trip(samples.build("", :euro, ["Ana", "Ben", "Cy"], [("Ana", "Cy", 500, "")], lines))
+  tab.click("Settle up")
+  tab.click("Ana has paid Ben")
+  tab.click("Friends")
+  tab.click("Remove Ben")
+  expect tab.is_visible("Remove Ben?")
 }

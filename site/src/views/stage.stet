@@ -27,6 +27,11 @@ fn headline() -> Text {
     return if desk.part == :lines { "Whom can {name} pay?" } else { "Whom does {name} owe?" }
   }
 
+  if trips.is_unreadable {
+    return "Your saved trip couldn't be read, so this is a sample."
+  }
+
+  if trips.trip.friends.size < 2 { return "Start by adding your friends." }
   if desk.part != :lines { return "Arrows are debts. Wide lines show who can pay whom." }
   if trips.debts.is_empty() { return "Lines show who can pay whom." }
   if settlement.plan.stuck.is_empty() { return "These lines are enough to settle everything." }
@@ -34,9 +39,10 @@ fn headline() -> Text {
 }
 
 table advice(part: desk.Part, is_drawing: Bool) -> Str {
-  _      | true  => "Choose a second friend, or an empty spot to stop."
-  :lines | false => "Drag between two friends to add a line. Do it again to remove it."
-  _      | false => "To add a debt, drag from whoever owes to whoever is owed."
+  _       | true  => "Choose a second friend, or an empty spot to stop."
+  :settle | false => "Add some debts, and then come back to see them untangled."
+  :lines  | false => "Drag between two friends to add a line. Do it again to remove it."
+  _       | false => "To add a debt, drag from whoever owes to whoever is owed."
 }
 
 view Prompt() {

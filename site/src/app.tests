@@ -1,0 +1,30 @@
+import test_tabs { css, open_tab }
+import ./helpers { crowd, open_picnic, open_trip, payments }
+
+with test_tabs
+
+test "the largest trip settles, and every tab fits a phone" {
+  set_time_limit(3m)
+  tab = open_trip(crowd())
+  tab.resize(360, 740)
+  for part in ["Friends", "Debts", "Lines", "Settle up"] {
+    tab.click(part)
+    expect not tab.overflows_horizontally(css("html"))
+    expect not tab.overflows_horizontally(css(".panel-body"))
+  }
+
+  expect payments(tab).size == 11 and tab.count(css(".left-over")) == 0
+}
+
+test "if the saved trip can't be read, the page says so" {
+  tab = open_tab("/")
+  tab.store(:local, "trip", "not a trip")
+  tab.reload()
+  expect tab.is_visible("Your saved trip couldn't be read, so this is a sample.")
+}
+
+test "clicking and typing at random never breaks the page" {
+  set_time_limit(5m)
+  tab = open_picnic()
+  tab.run_random_steps(300)
+}
