@@ -33,27 +33,88 @@
 
 h2 { font-family: var(--font-heading); letter-spacing: 0 }
 
-.app { display: grid; grid-template: auto minmax(0, 1fr) / minmax(0, 1fr); height: 100dvh; background: var(--paper) }
-.app > main { display: grid; grid-template: minmax(0, 1fr) / minmax(0, 1fr) 25.5rem; gap: 1.25rem; padding: 0 1.25rem 1.25rem }
+.app {
+  display: grid;
+  grid-template: auto minmax(0, 1fr) / minmax(0, 1fr);
+  height: 100dvh;
+  background: var(--paper);
+}
+
+.app > main {
+  display: grid;
+  grid-template: minmax(0, 1fr) / minmax(0, 1fr) 25.5rem;
+  gap: 1.25rem;
+  padding: 0 1.25rem 1.25rem;
+}
 
 .top { display: flex; align-items: center; gap: .5rem; padding: .7rem 1.25rem }
 
 .stage { display: grid; grid-template: minmax(0, 1fr) auto / minmax(0, 1fr); gap: .5rem }
 .easel { position: relative; display: grid; place-items: center; container-type: size }
-.nobody { display: grid; place-items: center; width: 70cqmin; height: 70cqmin; padding: 10cqmin; border: 3px dashed var(--road); border-radius: 50%; color: var(--muted-foreground); font: italic 1.3rem var(--font-heading); text-align: center }
+
+.nobody {
+  display: grid;
+  place-items: center;
+  width: 70cqmin;
+  height: 70cqmin;
+  padding: 10cqmin;
+  border: 3px dashed var(--road);
+  border-radius: 50%;
+  color: var(--muted-foreground);
+  font: italic 1.3rem var(--font-heading);
+  text-align: center;
+}
 
 /* The ledge keeps its height, so the board doesn't jump as captions change. */
-.ledge { display: flex; align-items: center; gap: .5rem 1.25rem; min-height: 5.75rem; padding: .6rem 1.1rem; border: 1px solid var(--border); border-radius: 16px; background: var(--card) }
+.ledge {
+  display: flex;
+  align-items: center;
+  gap: .5rem 1.25rem;
+  min-height: 5.75rem;
+  padding: .6rem 1.1rem;
+  border: 1px solid var(--border);
+  border-radius: 16px;
+  background: var(--card);
+}
+
 .caption { flex: 1 1 14rem; overflow-wrap: anywhere }
 .caption h2 { margin: 0 0 .15rem; font-size: 1.3rem }
 .caption p { margin: 0; color: var(--muted-foreground) }
 .untangle { height: 3rem; padding-inline: 1.4rem; font-size: 1.05rem }
 
 /* The panel beside the board, and the rows that its lists share. */
-.panel { display: flex; flex-direction: column; overflow: hidden; border: 1px solid var(--border); border-radius: 16px; background: var(--card); box-shadow: 0 6px 24px #0000000d }
+.panel {
+  display: flex;
+  flex-direction: column;
+  overflow: hidden;
+  border: 1px solid var(--border);
+  border-radius: 16px;
+  background: var(--card);
+  box-shadow: 0 6px 24px #0000000d;
+}
+
 .panel [role=tablist] { flex: none; gap: 0; margin: 0; padding: 0 .5rem }
-.panel [role=tab] { flex: 1; justify-content: center; height: 3rem; font-weight: 600 }
-.panel-body { margin: 0; position: relative; display: grid; grid-template-columns: minmax(0, 1fr); align-content: start; gap: 1.5rem; padding: 1.1rem; overflow: auto; overflow-wrap: anywhere }
+
+.panel [role=tab] {
+  flex: 1;
+  padding-inline: 0;
+  justify-content: center;
+  height: 3rem;
+  font-weight: 600;
+}
+
+.panel-body {
+  margin: 0;
+  position: relative;
+  display: grid;
+  grid-template-columns: minmax(0, 1fr);
+  align-content: start;
+  gap: 1.5rem;
+  padding: 1.1rem;
+  overflow: auto;
+  overflow-wrap: anywhere;
+}
+
 .panel section { display: grid; grid-template-columns: minmax(0, 1fr); gap: .6rem }
 .panel section > header { display: flex; align-items: center; gap: .4rem }
 .panel h2 { flex: 1; margin: 0; font-size: 1.3rem }
@@ -65,12 +126,36 @@ h2 { font-family: var(--font-heading); letter-spacing: 0 }
 
 .rows { margin: 0 -.5rem; padding: 0; list-style: none }
 .rows > li { margin: 0 }
-.entry { display: flex; align-items: center; gap: .6rem; width: 100%; padding: .5rem; border-radius: var(--radius); font-weight: 400; text-align: start }
+
+.entry {
+  display: flex;
+  align-items: center;
+  gap: .6rem;
+  width: 100%;
+  padding: .5rem;
+  border-radius: var(--radius);
+  font-weight: 400;
+  text-align: start;
+}
+
 .entry:hover { background: var(--muted) }
 .what { display: grid; flex: 1; gap: .15rem; min-width: 0 }
 .what small { color: var(--muted-foreground) }
-.amount { font-size: 1rem; font-variant-numeric: tabular-nums; font-weight: 600; white-space: nowrap }
-.name { padding: .12em .5em; border-radius: 1em; background: var(--tint); color: var(--ink); font-weight: 600 }
+
+.amount {
+  font-size: 1rem;
+  font-variant-numeric: tabular-nums;
+  font-weight: 600;
+  white-space: nowrap;
+}
+
+.name {
+  padding: .12em .5em;
+  border-radius: 1em;
+  background: var(--tint);
+  color: var(--ink);
+  font-weight: 600;
+}
 
 dialog form h2 { margin: 0; font-size: 1.4rem }
 .side-by-side { display: flex; align-items: end; gap: .6rem }

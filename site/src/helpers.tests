@@ -70,7 +70,7 @@ pub fn roads(tab: BrowserTab) -> List<Text> {
   List
     .filled_by(tab.count(css(".road")), at => {
       road = "path:nth-child({at + 1} of .road)"
-      "{person_on(tab, road, 1)}–{person_on(tab, road, 4)}"
+      "{person_on(tab, road, 1)}–{person_on(tab, road, 12)}"
     })
     .sorted()
 }

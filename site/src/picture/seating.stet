@@ -1,4 +1,4 @@
-// Where people sit. They're on a ring, so a straight line between two never meets a third.
+// Where people sit. They're on a ring, which leaves the middle free for what joins them.
 import math { pi }
 import ../rules/arrow { Arrow, Person, max_people }
 import ./point { Point }
@@ -10,6 +10,27 @@ pub table Shape | width: F64 | height: F64 | radius: F64 | most_labels: Int {
 }
 
 pub fn Shape.center(self) -> Point { Point { x: @width / 2.0, y: @height / 2.0 } }
+
+// `seats` is indexed by person, and `count` of them are in use.
+pub data Ring { shape: Shape, seats: List<Point>, count: Int }
+
+// The control point of a curve between two people. On a crowded ring it's pulled inward, since a
+// straight line would seem to pass through whoever sits between them.
+pub fn Ring.bend(self, a: Person, b: Person, least_pull: F64 = 0.0) -> Point {
+  pull = max(F64(@count - 7) * 0.08, least_pull)
+  @seats[a].toward(@seats[b], 0.5).toward(@shape.center(), pull)
+}
+
+// The SVG path of the line between two people.
+pub fn Ring.road(self, a: Person, b: Person) -> Text {
+  (start, control, end) = (@seats[a], @bend(a, b), @seats[b])
+  "M {start.svg()} L {@edge(a, control).svg()} Q {control.svg()} {@edge(b, control).svg()} L {end.svg()}"
+}
+
+// The point on a person's disc that faces another point.
+pub fn Ring.edge(self, person: Person, facing: Point) -> Point {
+  @seats[person] + (facing - @seats[person]).with_length(@shape.radius)
+}
 
 // Seats people clockwise from the top. The result is indexed by person.
 pub fn seats(shape: Shape, order: [Person]) -> List<Point> {

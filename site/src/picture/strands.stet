@@ -1,7 +1,7 @@
 // Works out the curve, the head and the label's place for each arrow on the board.
 import ../rules/arrow { Arrow }
 import ./point { Point }
-import ./seating { Shape }
+import ./seating { Ring }
 
 pub type Look = usual | lit | dimmed | gone | paid | unpaid
 
@@ -22,15 +22,14 @@ fn Curve.at(self, share: F64) -> Point {
   @start.toward(@control, share).toward(@control.toward(@end, share), share)
 }
 
-// The curve runs between the edges of two people's discs. It bows inward to clear the people that
-// it passes, and to its left to clear an arrow that comes back.
-fn Curve.between(from: Point, to: Point, shape: Shape, bow: F64) -> Curve {
-  middle = from.toward(to, 0.5)
-  bowed =
-    middle.toward(shape.center(), 0.2) + (to - from).quarter_turn().with_length(shape.radius * 0.8)
-  control = middle.toward(bowed, bow)
-  start = from + (control - from).with_length(shape.radius)
-  Curve { start, control, end: to + (control - to).with_length(shape.radius + 3.0) }
+// With no bow, an arrow lies on its line. With one, it swings left to clear an arrow that comes
+// back.
+fn Curve.of(arrow: Arrow, ring: Ring, bow: F64) -> Curve {
+  (from, to) = (arrow.from, arrow.to)
+  left = (ring.seats[to] - ring.seats[from]).quarter_turn().with_length(ring.shape.radius * 0.8)
+  control = ring.bend(from, to).toward(ring.bend(from, to, least_pull: 0.2) + left, bow)
+  end = ring.edge(to, control) + (control - ring.seats[to]).with_length(3.0)
+  Curve { start: ring.edge(from, control), control, end }
 }
 
 // The room that a label or a person takes.
@@ -42,23 +41,22 @@ fn Patch.overlap(self, other: Patch) -> F64 {
   max(across, 0.0) * max(down, 0.0)
 }
 
-// An arrow for `thickest` cents is as thick as any gets. `bow` goes from 0, for straight arrows,
-// to 1.
-pub fn lay_out(
-  threads: [Thread],
-  shape: Shape,
-  seats: [Point],
-  thickest: Int,
-  bow: F64,
-) -> List<Strand> {
+// An arrow for `thickest` cents is as thick as any gets. `bow` goes from 0 to 1.
+pub fn lay_out(threads: [Thread], ring: Ring, thickest: Int, bow: F64) -> List<Strand> {
+  (shape, seats) = (ring.shape, ring.seats)
   is_crowded = threads.count(thread => thread.look != :dimmed) > shape.most_labels
   var taken =
     seats.map(center => Patch { center, width: shape.radius * 2.0, height: shape.radius * 2.0 })
   var strands = List<Strand>()
   for thread in threads {
-    curve = Curve.between(seats[thread.arrow.from], seats[thread.arrow.to], shape, bow)
+    curve = Curve.of(thread.arrow, ring, bow)
     has_label = thread.look != :dimmed and not is_crowded
-    label_at = if has_label { some(place_label(thread.label, curve, edit taken)) } else { none }
+    label_at = if has_label {
+      some(place_label(thread.label, curve, shape.center(), edit taken))
+    } else {
+      none
+    }
+
     share = min(F64(thread.arrow.cents) / F64(thickest), 1.0)
     strands.push(strand(thread, curve, 1.5 + share * shape.radius / 6.0, label_at))
   }
@@ -76,10 +74,11 @@ fn strand(thread: Thread, curve: Curve, width: F64, label_at: Point?) -> Strand 
 }
 
 // Slides a label along its arrow to where it covers the least.
-fn place_label(label: Str, curve: Curve, edit taken: List<Patch>) -> Point {
+fn place_label(label: Str, curve: Curve, middle: Point, edit taken: List<Patch>) -> Point {
   width = 14.0 + 7.5 * F64(label.char_count())
+  aside = curve.room_for_label(width, middle)
   options = [0.47, 0.38, 0.57, 0.3, 0.66, 0.22, 0.74, 0.14].map(share => Patch {
-    center: curve.at(share),
+    center: curve.at(share) + aside,
     width,
     height: label_height,
   })
@@ -89,14 +88,25 @@ fn place_label(label: Str, curve: Curve, edit taken: List<Patch>) -> Point {
   best.center
 }
 
+// A label would hide a short arrow, so it stands beside it, toward the middle of the board.
+fn Curve.room_for_label(self, width: F64, middle: Point) -> Point {
+  if @start.distance_to(@end) > width + 20.0 { return Point {} }
+  inward = (middle - @at(0.5)).with_length(1.0)
+  Point { x: inward.x * (width / 2.0 + 2.0), y: inward.y * label_height }
+}
+
 fn covered_area(patch: Patch, others: [Patch]) -> Int {
   others.sum(other => patch.overlap(other).to_int_clamped(0, 1_000_000))
 }
 
-const two_seats = [Point { x: 100.0, y: 100.0 }, Point { x: 700.0, y: 100.0 }]
+const pair = Ring {
+  shape: :wide,
+  seats: [Point { x: 100.0, y: 100.0 }, Point { x: 700.0, y: 100.0 }],
+  count: 2,
+}
 
 test "an arrow starts at whoever owes, and its tip is at whoever is owed" {
-  drawn = lay_out([Thread { arrow: Arrow(0, 1, 5), label: "" }], :wide, two_seats, 5, 0.0)[0]
+  drawn = lay_out([Thread { arrow: Arrow(0, 1, 5), label: "" }], pair, 5, 0.0)[0]
   expect drawn.shaft.starts_with("M 141.0 100.0") and drawn.head.starts_with("M 656.0 100.0")
 }
 
@@ -105,7 +115,7 @@ test "a larger amount is thicker, and labels move out of each other's way" {
     Thread { arrow: Arrow(0, 1, 500), label: "$5" },
     Thread { arrow: Arrow(0, 1, 900), label: "$9" },
   ]
-  [small, large] = lay_out(threads, :wide, two_seats, 900, 0.0) else panic("not two strands")
+  [small, large] = lay_out(threads, pair, 900, 0.0) else panic("not two strands")
   expect small.width < large.width
   expect small.label_at is some(a) and large.label_at is some(b) and a.distance_to(b) > 29.0
 }

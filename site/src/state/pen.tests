@@ -84,3 +84,11 @@ test "in the plan, pressing a friend picks out their payments and draws nothing"
   tab.click(ben)
   expect arrows(tab, ".usual") == ["Dee→Ben"] and tab.is_disabled("Undo")
 }
+
+test "a crowded phone leaves the amounts off, until a friend is tapped" {
+  tab = open_tab("/")
+  tab.resize(390, 800)
+  expect tab.count(css(".tag")) == 0
+  tab.tap(ben)
+  expect tab.texts(css(".tag")) == ["€64", "€18.20", "€12.40", "€27", "€6.80"]
+}

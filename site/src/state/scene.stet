@@ -1,10 +1,12 @@
 // What the board shows at this moment.
 import ../picture/frames
-import ../picture/seating { Shape }
+import ../picture/seating { Ring, Shape }
 import ../picture/strands { Thread }
 import ../rules/arrow { everyone }
+import ../rules/lines { Line }
 import ../rules/tangle
-import ./desk
+import ./desk { Spotlight }
+import ./pen
 import ./playback
 import ./settlement
 import ./trips
@@ -15,8 +17,8 @@ pub var shape = shape_for_window()
 
 live is_at_ending = desk.part == :settle and playback.is_finished
 
-// At the ending, people glide to seats where no arrows cross, and the arrows are pulled straight.
-// This is how far that has got, from 0 to 1.
+// At the ending, people glide to seats where no arrows cross, and the arrows settle onto their
+// lines. This is how far that has got, from 0 to 1.
 var tidiness = 0.0
 
 live usual_seats = seating.seats(@shape, trips.trip.people())
@@ -29,6 +31,8 @@ live tidy_seats = seating.seats(@shape, @tidy_order)
 pub live seats =
   everyone().map(person => @usual_seats[person].toward(@tidy_seats[person], @tidiness))
 
+pub live ring = Ring { shape: @shape, seats: @seats, count: trips.trip.friends.size }
+
 live tangled = tangle.combine(trips.debts)
 
 // One scale serves the whole story, so an arrow only gets thinner when its amount does.
@@ -40,12 +44,19 @@ live threads = match desk.part {
   :settle => frames.at_step(playback.steps, playback.at, trips.trip)
 }
 
-pub live drawn = strands.lay_out(spotlit(@threads), @shape, @seats, @thickest, 1.0 - @tidiness)
+pub live drawn = strands.lay_out(spotlit(@threads), @ring, @thickest, 1.0 - @tidiness)
+
+// A line that no payment needs fades at the ending.
+pub fn is_idle(line: Line) -> Bool {
+  @is_at_ending and settlement.plan.payments.all(payment => Line(payment.from, payment.to) != line)
+}
 
 // The middle of the story has its own arrows to point out, so it ignores the spotlight.
 fn spotlit(all: [Thread]) -> List<Thread> {
   if not playback.is_finished { return all }
-  spotlight = desk.spotlight else return all
+
+  // A finger can't hover, so whoever has been pressed gets the spotlight too.
+  spotlight = desk.spotlight else Spotlight.person(pen.start else return all)
   all.map(thread => if spotlight.shines_on(thread.arrow) { thread } else { thread.dimmed() })
 }
 

@@ -15,8 +15,8 @@ pub live is_unreadable = @saved.is_unreadable
 pub live debts = @trip.arrows()
 pub live lines = @trip.lines
 
-pub live has_own_work =
-  not @trip.friends.is_empty() and @trip != samples.lisbon() and @trip != samples.ski_cabin()
+pub live is_sample = @trip == samples.lisbon() or @trip == samples.ski_cabin()
+pub live has_own_work = not @is_sample and not @trip.friends.is_empty()
 
 pub fn name(person: Person) -> Text { @trip.name(person) }
 

@@ -1,2 +1,2 @@
 .sharers { display: flex; flex-flow: row wrap; gap: .6rem 1rem }
-.sharers label { gap: .35rem; margin: 0 }
+.sharers label { display: flex; align-items: center; gap: .35rem; margin: 0 }

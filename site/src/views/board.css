@@ -14,19 +14,48 @@
 
 svg { display: block; width: 100%; height: 100%; overflow: visible }
 
-.road { stroke: var(--road); stroke-width: 20; transition: stroke .3s, stroke-width .3s, opacity .3s }
-.for-lines .road { stroke: var(--primary); stroke-width: 13; opacity: .55 }
+.road {
+  fill: none;
+  stroke: var(--road);
+  stroke-width: calc(var(--disc) * .24px);
+  transition: stroke .3s, stroke-width .3s, opacity .3s;
+}
+
+.many-lines .road:not(.idle) { stroke-width: calc(var(--disc) * .08px) }
+.road.idle { stroke-width: 3; opacity: .6 }
+
+.for-lines .road {
+  fill: none;
+  stroke: var(--primary);
+  stroke-width: calc(var(--disc) * .13px);
+  opacity: .55;
+}
+
 .for-lines .yarn.dimmed { opacity: .12 }
 
 .yarn { transition: opacity .3s }
-.shaft { fill: none; stroke: var(--yarn); stroke-linecap: round; stroke-dasharray: 8 0; transition: stroke-width .8s, stroke-dasharray .8s }
+
+.shaft {
+  fill: none;
+  stroke: var(--yarn);
+  stroke-linecap: round;
+  stroke-dasharray: 8 0;
+  transition: stroke-width .8s, stroke-dasharray .8s;
+}
+
 .head { fill: var(--yarn); stroke: var(--yarn); stroke-linejoin: round; stroke-width: 1.5 }
 .yarn.dimmed { opacity: .22 }
 .yarn.lit { filter: drop-shadow(0 0 4px var(--tint)) }
 .yarn.unpaid, .tag.unpaid { --yarn: var(--trouble); --ink: var(--trouble) }
 .unpaid .shaft { stroke-dasharray: 9 7; stroke-linecap: butt }
 .yarn.paid { opacity: .4 }
-.tag.paid { border-color: var(--primary); background: var(--primary); color: var(--primary-foreground) }
+
+.tag.paid {
+  border-color: var(--primary);
+  background: var(--primary);
+  color: var(--primary-foreground);
+}
+
 .gone .shaft { stroke-dasharray: 1 7; stroke-width: 2.5 }
 .gone .head { fill: var(--paper) }
 .tag.gone { border-style: dashed; text-decoration: line-through }
@@ -73,7 +102,11 @@ svg { display: block; width: 100%; height: 100%; overflow: visible }
 
 .for-settle .token { touch-action: auto }
 .token:hover { scale: 1.05 }
-.token.chosen { box-shadow: 0 0 0 .45em color-mix(in srgb, var(--yarn) 35%, transparent); scale: 1.08 }
+
+.token.chosen {
+  box-shadow: 0 0 0 .45em color-mix(in srgb, var(--yarn) 35%, transparent);
+  scale: 1.08;
+}
 
 .token > * { max-width: 96%; overflow: hidden; text-overflow: ellipsis }
 .token b { font-size: 1.25em }

@@ -11,6 +11,7 @@ import ../state/trips
 pub view Board() {
   <div
     class="board board-{scene.shape.name} for-{desk.part.name}"
+    class.many-lines={trips.lines.size > 16}
     on.pointermove={pen.move_to(on_board(event), event.id)}
     on.pointerup={pen.release(event.id)}
     on.pointercancel={pen.cancel()}
@@ -24,7 +25,11 @@ pub view Board() {
       }
     >
       for line in trips.lines key (line.low, line.high) {
-        <path class="road" d="M {scene.seats[line.low].svg()} L {scene.seats[line.high].svg()}"/>
+        <path
+          class="road"
+          class.idle={scene.is_idle(line)}
+          d={scene.ring.road(line.low, line.high)}
+        />
       }
       for strand in scene.drawn key (strand.thread.arrow.from, strand.thread.arrow.to) {
         <Yarn strand={strand}/>

@@ -16,7 +16,7 @@ pub view AmountField(edit amount: Amount?) {
   <label>
     "Amount"
     <span class="input">
-      {trips.trip.currency.symbol}
+      <span>{trips.trip.currency.symbol}</span>
       <input
         aria-label="Amount"
         inputmode="decimal"

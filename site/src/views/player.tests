@@ -53,7 +53,7 @@ test "at the ending people change seats, their arrows follow, and they go back a
   usual_seat = seat(tab, 6)
   tab.click("Settle up")
   wait(2s)
-  expect seat(tab, 6) != usual_seat
+  expect seat(tab, 6) != usual_seat and tab.count(css(".road.idle")) == 3
   expect arrows(tab).join(" ") == "Ben→Ana Dev→Gus Finn→Elif Gus→Ana Gus→Finn Hana→Ana Hana→Cleo"
   tab.click("Debts")
   wait(2s)

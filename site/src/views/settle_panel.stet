@@ -91,7 +91,7 @@ view Payment(number: Int, payment: Arrow) {
       <span class="what">
         <span><Name person={payment.from}/>" pays "<Name person={payment.to}/></span>
         if wording.condition(trips.trip, @payments, payment) is some(condition) {
-          <small>"As a go-between, {condition}"</small>
+          <small>"Go-between, {condition}"</small>
         }
       </span>
       <span class="amount">{trips.money(payment.cents)}</span>

@@ -16,7 +16,7 @@ test "payments are listed in order, and the go-between's say what they wait for"
   expect payments(tab) == ["Ana pays Dee $30.00", "Dee pays Ben $20.00", "Dee pays Cy $15.25"]
   expect tab.texts(css(".turn")) == ["1", "2", "3"]
   expect tab.texts(css(".payment small"))
-    == List.filled(2, "As a go-between, after getting $30.00 from Ana")
+    == List.filled(2, "Go-between, after getting $30.00 from Ana")
   expect tab.count(css(".stuck")) == 0
   expect tab.texts(css(".balances td")).join(" ")
     == "Ana −$30 $30 $0 even Ben +$20 $0 $20 even "

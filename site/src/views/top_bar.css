@@ -1,4 +1,12 @@
-h1 { display: flex; align-items: baseline; gap: .45rem; margin: 0; font-size: 1.7rem; white-space: nowrap }
+h1 {
+  display: flex;
+  align-items: baseline;
+  gap: .45rem;
+  margin: 0;
+  font-size: 1.7rem;
+  white-space: nowrap;
+}
+
 h1 img { align-self: center; width: 1.25em; height: 1.25em }
 h1 small { color: var(--muted-foreground); font-size: .7em; font-style: italic; font-weight: 400 }
 

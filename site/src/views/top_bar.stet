@@ -14,6 +14,7 @@ pub view TopBar() {
       <img src="/logo.svg" alt=""/>"Untangle " <small class="wide-only">"who owes whom"</small>
     </h1>
     <p class="trip-title wide-only">{trips.trip.title}</p>
+    if trips.is_sample { <span class="badge wide-only">"Sample"</span> }
     <button
       class="ghost icon end"
       aria-label="Undo"
