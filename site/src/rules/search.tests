@@ -1,6 +1,8 @@
 import ./arrow { total }
 
 type OneOfFive = Int where 0 <= it < 5
+type Debtor = Int where 0 <= it < 2
+type Creditor = Int where 2 <= it < 5
 type FewCents = Int where 1 <= it <= 3
 
 // Tries every amount on every line, up to a budget, and knows nothing about trees. It returns the
@@ -27,6 +29,16 @@ fn brute_force(owed: [Int], edit left: List<Int>, lines: [Line], budget: Int) ->
   outcomes.min()
 }
 
+fn expect_the_best(debts: [Arrow], lines: [Line]) {
+  payments = best_payments(debts, lines)
+  people: List<Person> = [0, 1, 2, 3, 4]
+  unsettled = people.sum(person => (net(debts, person) - net(payments, person)).abs())
+  owed = people.map(person => net(debts, person))
+  var left = copy owed
+  expect brute_force(owed, edit left, lines, total(payments))
+    == some((unsettled, total(payments), payments.size))
+}
+
 test "no other payments move less money, or as little in fewer steps" (
   owings: [(OneOfFive, OneOfFive, FewCents); 3],
   pairs: [(OneOfFive, OneOfFive); 7],
@@ -38,11 +50,14 @@ test "no other payments move less money, or as little in fewer steps" (
     if a != b and not lines.has(Line(a, b)) { lines.push(Line(a, b)) }
   }
 
-  payments = best_payments(debts, lines)
-  people: List<Person> = [0, 1, 2, 3, 4]
-  unsettled = people.sum(person => (net(debts, person) - net(payments, person)).abs())
-  owed = people.map(person => net(debts, person))
-  var left = copy owed
-  expect brute_force(owed, edit left, lines, total(payments))
-    == some((unsettled, total(payments), payments.size))
+  expect_the_best(debts, lines)
+}
+
+// Here every plan moves the same money, so only the number of payments decides.
+test "when each debtor can pay each creditor, the list is the shortest" (
+  owings: [(Debtor, Creditor, FewCents); 3],
+) {
+  set_time_limit(2m)
+  lines = [Line(0, 2), Line(0, 3), Line(0, 4), Line(1, 2), Line(1, 3), Line(1, 4)]
+  expect_the_best(owings.map(it => Arrow(it.0, it.1, it.2)), lines)
 }

@@ -92,3 +92,15 @@ test "a crowded phone leaves the amounts off, until a friend is tapped" {
   tab.tap(ben)
   expect tab.texts(css(".tag")) == ["€64", "€18.20", "€12.40", "€27", "€6.80"]
 }
+
+test "a second finger that brushes the board doesn't end the drag" {
+  tab = open_picnic()
+  tab.click("Lines")
+  tab.finger_down(ana, 30.0, 30.0)
+  tab.finger_move(ben, 30.0, 30.0)
+  tab.finger_down(board, 500.0, 450.0, finger: 2)
+  tab.finger_up(finger: 2)
+  expect tab.count(css(".sketch")) == 1 and tab.count(css(".road")) == 3
+  tab.finger_up()
+  expect roads(tab).has("Ana–Ben")
+}

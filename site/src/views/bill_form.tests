@@ -1,4 +1,4 @@
-import test_tabs { role }
+import test_tabs { css, role }
 import ../helpers { entries, open_picnic }
 
 with test_tabs
@@ -8,11 +8,13 @@ test "a bill becomes a debt for each sharer but the payer, and one Undo takes th
   tab.click("Split a bill")
   tab.type("Who paid", "Dee")
   tab.type("Amount", "100")
+  tab.type("What for", "Taxi")
   tab.click(role(:checkbox, "Ben"))
   expect tab.is_visible("The others will owe Dee $66.67 for this.")
   tab.click("Save")
   expect entries(tab, ".debt")[..3]
     == ["Cy owes Dee $33.33", "Ana owes Dee $33.34", "Dee owes Cy $5.25"]
+  expect tab.count(css(".debt", showing: "Taxi")) == 2
   tab.click("Undo")
   expect tab.is_visible("4 debts, $75.25")
 }

@@ -69,3 +69,12 @@ test "if the trip changes while the story plays, the new ending is shown" {
   other.click("Sample: a group that can't settle")
   expect caption(tab).starts_with("10 debts become") and tab.is_visible("Replay")
 }
+
+test "each bar of the timeline is as tall as its step has arrows" {
+  tab = open_picnic()
+  tab.click("Settle up")
+  for at, percent in [100, 75, 75, 75, 75] {
+    bar = css(".timeline span:nth-of-type({at + 1})")
+    expect tab.attribute(bar, "style") == "height: {percent}%;"
+  }
+}
