@@ -62,7 +62,6 @@ pub proof fn leftover_is_unavoidable(lines: [Line], payments: [Arrow], group: [P
     earlier = payments[..payments.size - 1]
     leftover_is_unavoidable(lines, earlier, group)
     one_more_payment(earlier, last, group)
-    prove earlier + [last] == payments
   }
 }
 
