@@ -61,3 +61,12 @@ test "when each debtor can pay each creditor, the list is the shortest" (
   lines = [Line(0, 2), Line(0, 3), Line(0, 4), Line(1, 2), Line(1, 3), Line(1, 4)]
   expect_the_best(owings.map(it => Arrow(it.0, it.1, it.2)), lines)
 }
+
+// Five people are too few for this case, where the first plan that's found takes four payments.
+test "six people who can pair off make three payments" {
+  debts = [Arrow(0, 3, 1), Arrow(1, 4, 1), Arrow(2, 5, 1), Arrow(0, 5, 1)]
+  lines = [
+    Line(0, 3), Line(0, 4), Line(0, 5), Line(1, 3), Line(1, 4), Line(1, 5), Line(2, 4), Line(2, 5),
+  ]
+  expect best_payments(debts, lines) == [Arrow(0, 5, 2), Arrow(1, 3, 1), Arrow(2, 4, 1)]
+}
