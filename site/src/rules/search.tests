@@ -1,4 +1,7 @@
-import ./arrow { total }
+import random
+import ./arrow { everyone, total }
+import ./flows { Score }
+import ./plan
 
 type OneOfFive = Int where 0 <= it < 5
 type Debtor = Int where 0 <= it < 2
@@ -37,6 +40,9 @@ fn expect_the_best(debts: [Arrow], lines: [Line]) {
   var left = copy owed
   expect brute_force(owed, edit left, lines, total(payments))
     == some((unsettled, total(payments), payments.size))
+
+  // The larger trips below are judged by flows.tests, so the brute force vouches for that too.
+  expect flows.best_score(debts, lines, 5) == (unsettled, total(payments), payments.size)
 }
 
 test "no other payments move less money, or as little in fewer steps" (
@@ -69,4 +75,70 @@ test "six people who can pair off make three payments" {
     Line(0, 3), Line(0, 4), Line(0, 5), Line(1, 3), Line(1, 4), Line(1, 5), Line(2, 4), Line(2, 5),
   ]
   expect best_payments(debts, lines) == [Arrow(0, 5, 2), Arrow(1, 3, 1), Arrow(2, 4, 1)]
+}
+
+// Round sums make many ties, and many sets of people who come out even. Sums that are a cent off
+// make plans that differ by a cent and a payment.
+type Sums = round | nearly_round | any_size
+
+// With few lines some groups are stuck, and with some, go-betweens are needed.
+table Reach | lines_each: F64 {
+  few       | 1.5
+  several   | 3.5
+  many      | 6.5
+}
+
+fn made_up_debts(edit rng: random.Rng, people: [Person], sums: Sums) -> List<Arrow> {
+  var debts = List<Arrow>()
+  for _ in 0..people.size / 2 + rng.below(people.size) {
+    pair = rng.sample(people, 2)
+    cents = match sums {
+      :round => 500 * (1 + rng.below(3))
+      :nearly_round => 500 * (1 + rng.below(3)) + rng.below(2)
+      :any_size => 1 + rng.below(1_000_000_000)
+    }
+
+    debts.push(Arrow(pair[0], pair[1], cents))
+  }
+
+  debts
+}
+
+fn made_up_lines(edit rng: random.Rng, people: [Person], reach: Reach) -> List<Line> {
+  var lines = List<Line>()
+  for high in people {
+    for low in people[..high] {
+      if rng.chance(reach.lines_each / F64(people.size - 1)) { lines.push(Line(low, high)) }
+    }
+  }
+
+  rng.shuffle(edit lines)
+  lines
+}
+
+fn score_of_plan(debts: [Arrow], lines: [Line]) -> Score {
+  payments = plan.settle(debts, lines).payments
+  unsettled = everyone().sum(person => (net(debts, person) - net(payments, person)).abs())
+  (unsettled, total(payments), payments.size)
+}
+
+fn expect_the_best_among(count: Int, seed: u32) {
+  var rng = random.new(seed)
+  for sums in Sums.all {
+    for reach in Reach.all {
+      debts = made_up_debts(edit rng, everyone()[..count], sums)
+      lines = made_up_lines(edit rng, everyone()[..count], reach)
+      expect score_of_plan(debts, lines) == flows.best_score(debts, lines, count)
+    }
+  }
+}
+
+test "eight friends get the best plan, whatever the amounts" (seed: u32) {
+  set_time_limit(5m)
+  expect_the_best_among(8, seed)
+}
+
+test "twelve friends get the best plan, whatever the amounts" (seed: u32) {
+  set_time_limit(5m)
+  expect_the_best_among(12, seed)
 }
