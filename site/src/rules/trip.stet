@@ -6,6 +6,8 @@ import ./lines { Line }
 import ./money { Currency }
 import ./progress
 
+part reading
+
 pub data Friend { key id: Person, name: Text }
 pub Friend is Json
 
@@ -30,19 +32,23 @@ pub type Trip {
   // The payments of the present plan that have been ticked off.
   pub readonly paid: List<Arrow> = [],
 }
-  // allow(slow-guard): Of any 13 friends, two have the same number, so this stops early.
   claim every later in 0..@friends.size {
     every earlier in 0..later { @friends[earlier].id != @friends[later].id }
   }
+  // A list of payments would be ambiguous if someone had no name, or another's.
+  claim every friend in @friends { not is_blank(friend.name) }
+  claim every a in @friends {
+    every b in @friends {
+      a.id == b.id or unicode.name_key(a.name) != unicode.name_key(b.name)
+    }
+  }
   // Nothing mentions someone who has left, so a newcomer who gets their number inherits nothing.
-  // allow(slow-guard): There are 12 friends at most.
   claim every debt in @debts { has_both(@friends, debt.arrow.from, debt.arrow.to) }
-  // allow(slow-guard): There are 12 friends at most.
   claim every line in @lines { has_both(@friends, line.low, line.high) }
-  // allow(slow-guard): There are 12 friends at most.
   claim every made in @paid { has_both(@friends, made.from, made.to) }
+  claim @lines.all_distinct(line => line)
 
-pub Trip is Json
+fn is_blank(name: Str) -> Bool { unicode.trim(name).is_empty() }
 
 fn has_both(friends: [Friend], a: Person, b: Person) -> Bool {
   friends.any(friend => friend.id == a) and friends.any(friend => friend.id == b)
@@ -75,16 +81,16 @@ pub fn Trip.rename(edit self, person: Person, typed: Str) {
   @friends[at].name = @accept_name(person, typed)
 }
 
-// A list of payments would be ambiguous if two people had the same name.
 fn Trip.accept_name(self, person: Person, typed: Str) -> Text {
   name = unicode.trim(typed)
-  if name.is_empty() { fail NameProblem.blank }
-  spelling = unicode.name_key(name)
-  if @friends.any(other => other.id != person and unicode.name_key(other.name) == spelling) {
-    fail NameProblem.taken
-  }
-
+  if is_blank(name) { fail NameProblem.blank }
+  if @is_taken(name, person) { fail NameProblem.taken }
   name
+}
+
+fn Trip.is_taken(self, name: Str, asker: Person) -> Bool {
+  spelling = unicode.name_key(name)
+  @friends.any(other => other.id != asker and unicode.name_key(other.name) == spelling)
 }
 
 // Their debts and lines go with them.

@@ -40,6 +40,27 @@ test "saved text that mentions a stranger isn't read" {
   expect json.try_decode<Trip>(text.replace(`"to":2`, `"to":3`)) is none
 }
 
+test "a trip that the first version saved is read as it was, and is written the same way" {
+  text = `{"title":"Tea","currency":"euro","friends":[{"id":2,"name":"Cy"},{"id":0,"name":"Ana"}],`
+    + `"debts":[{"arrow":{"from":0,"to":2,"cents":9},"note":"Buns","is_repayment":false},`
+    + `{"arrow":{"from":2,"to":0,"cents":4},"note":"","is_repayment":true}],`
+    + `"lines":[{"low":0,"high":2}],"paid":[{"from":0,"to":2,"cents":5}]}`
+  trip = json.decode<Trip>(text)
+  expect trip.entered() == [Arrow(0, 2, 9)] and trip.paid == [Arrow(0, 2, 5)]
+  expect json.encode(trip) == text
+}
+
+test "a saved trip whose names clash is kept, and the later ones are numbered" {
+  text = json.encode(three_friends())
+  triplets = json.decode<Trip>(text.replace("Ben", "Ana").replace("Cy", "ANA"))
+  expect triplets.friends.map(friend => friend.name) == ["Ana", "Ana 2", "ANA 3"]
+  expect json.decode<Trip>(text.replace("Ben", " ")).name(1) == "Friend 1"
+}
+
+test "saved text that gives two friends one number isn't read" {
+  expect json.try_decode<Trip>(json.encode(three_friends()).replace(`"id":1`, `"id":0`)) is none
+}
+
 test "a ticked payment still counts after any change to the debts or the lines" {
   var trip = three_friends()
   trip.add_debt(Debt { arrow: Arrow(0, 1, 500) })

@@ -1,3 +1,5 @@
+import codec
+import json
 import test_tabs { css, open_tab }
 import ../helpers { names, open_picnic, open_trip, payments, picnic }
 import ../rules/samples
@@ -28,6 +30,12 @@ test "a damaged link says so, and changes nothing" {
   tab = open_picnic()
   tab.visit("/#trip=eyJ0aXRs")
   expect tab.has_text(css(".toast"), "damaged") and names(tab) == "Ana Ben Cy Dee"
+}
+
+test "a link with two friends called Ana is damaged" {
+  tab = open_picnic()
+  tab.visit("/#trip={codec.base64_url(json.encode(picnic()).replace("Dee", "Ana"))}")
+  expect tab.has_text(css(".toast"), "damaged") and not tab.is_visible("Replace")
 }
 
 test "the copied list has the order, the go-betweens, the ticks and what's left over" {
