@@ -1,5 +1,5 @@
 import test_tabs { css, open_tab }
-import ./helpers { crowd, open_picnic, open_trip, payments }
+import ./helpers { crowd, open_picnic, open_saved, open_trip, payments, picnic, text_of }
 
 with test_tabs
 
@@ -20,6 +20,11 @@ test "if the saved trip can't be read, the page says so" {
   tab = open_tab("/")
   tab.store(:local, "trip", "not a trip")
   tab.reload()
+  expect tab.is_visible("Your saved trip couldn't be read, so this is a sample.")
+}
+
+test "a saved trip whose amounts would overflow the search isn't read" {
+  tab = open_saved(text_of(picnic()).replace("4000", "{Int.max_value()}"))
   expect tab.is_visible("Your saved trip couldn't be read, so this is a sample.")
 }
 

@@ -2,6 +2,7 @@
 import json
 import test_tabs { BrowserTab, css, open_tab }
 import ./picture/point { Point }
+import ./rules/arrow { Arrow }
 import ./rules/samples
 import ./rules/trip { Trip }
 
@@ -35,11 +36,20 @@ pub fn crowd() -> Trip {
   samples.build("Reunion", :franc, all, debts, lines)
 }
 
+pub fn text_of(trip: Trip) -> Text { json.encode(trip.written()) }
+
+// The picnic's text, with ticks that were written in by hand.
+pub fn picnic_ticked(paid: List<Arrow>) -> Text {
+  text_of(picnic()).replace(`"paid":[]`, `"paid":` + json.encode(paid))
+}
+
 pub fn open_picnic() -> BrowserTab { open_trip(picnic()) }
 
-pub fn open_trip(trip: Trip) -> BrowserTab {
+pub fn open_trip(trip: Trip) -> BrowserTab { open_saved(text_of(trip)) }
+
+pub fn open_saved(text: Str) -> BrowserTab {
   tab = open_tab("/")
-  tab.store(:local, "trip", json.encode(trip))
+  tab.store(:local, "trip", text)
   tab.reload()
   tab
 }

@@ -1,9 +1,10 @@
-import ../helpers { picnic }
+import ../helpers { picnic, picnic_ticked, text_of }
+import ./arrow { Arrow }
 import ./samples
 
 // The picnic's link, after someone has edited the text inside it.
 fn altered(from: Str, to: Str) -> Trip? {
-  unpack(codec.base64_url(json.encode(picnic()).replace(from, to)))
+  unpack(codec.base64_url(text_of(picnic()).replace(from, to)))
 }
 
 test "a trip comes back from its link, unless that was cut short" {
@@ -25,4 +26,18 @@ test "a link is refused if a friend has no name, or another's" {
 test "a link is refused if it has a line twice" {
   expect altered(`"lines":[`, `"lines":[{"low":0,"high":2},`) is not none
   expect altered(`"lines":[`, `"lines":[{"low":0,"high":3},`) is none
+}
+
+test "a link is refused unless its ticks are payments of its plan, once each and in turn" {
+  // The plan is that Ana pays Dee $30, and then Dee pays Ben $20 and Cy $15.25.
+  in_turn: List<Arrow> = [Arrow(0, 3, 3000), Arrow(3, 2, 1525)]
+  expect unpack(codec.base64_url(picnic_ticked(in_turn)))?.paid == in_turn
+
+  wrong: List<List<Arrow>> = [
+    [Arrow(0, 3, 2000)],
+    [Arrow(0, 1, 3000)],
+    [Arrow(3, 2, 1525)],
+    [Arrow(0, 3, 3000), Arrow(0, 3, 3000)],
+  ]
+  for paid in wrong { expect unpack(codec.base64_url(picnic_ticked(paid))) is none }
 }

@@ -9,16 +9,30 @@ import ./search
 // them.
 pub data StuckGroup { members: List<Person>, cents: Int }
 
-// Only `settle` can make one of these.
-pub type Plan { pub readonly payments: List<Arrow>, pub readonly stuck: List<StuckGroup> }
+// Only `settle` can make one of these. It keeps what it was made from, so that a trip can tell its
+// own plan without searching again.
+pub type Plan {
+  pub readonly debts: List<Arrow>,
+  pub readonly lines: List<Line>,
+  pub readonly payments: List<Arrow>,
+  pub readonly stuck: List<StuckGroup>,
+}
+  claim if payments_for(@debts, @lines) returns found { @payments == found }
 
 pub fn settle(debts: [Arrow], lines: [Line]) -> Plan {
+  claim result.debts == debts and result.lines == lines
   claim promises.keeps_promises(debts, lines, result.payments)
   claim names_stuck_groups(debts, lines, result.stuck)
 
+  Plan { debts, lines, payments: payments_for(debts, lines), stuck: stuck_groups(debts, lines) }
+}
+
+pub fn payments_for(debts: [Arrow], lines: [Line]) -> List<Arrow> {
+  claim promises.keeps_promises(debts, lines, result)
+
   payments = in_safe_order(search.best_payments(debts, lines))
   if not check.is_sound(debts, lines, payments) { panic("the search's payments break a promise") }
-  Plan { payments, stuck: stuck_groups(debts, lines) }
+  payments
 }
 
 // All the money that has no line to travel on.

@@ -2,8 +2,12 @@
 // by a version of this page that checked less.
 part of trip
 
-// A trip as it's written down, which may break any of a Trip's rules.
-pub data Written {
+// Typing can't come near this total, but text that was made by hand could overflow the search.
+const most_cents = 50_000_000_000_000
+
+// A trip as it's written down. Its claims are tested as it's read. They leave out the rules that
+// `mend` can restore, so that the saved type doesn't depend on the search.
+pub type Written {
   title: Text = "",
   currency: Currency = :dollar,
   friends: List<Friend> = [],
@@ -11,13 +15,28 @@ pub data Written {
   lines: List<Line> = [],
   paid: List<Arrow> = [],
 }
+  // allow(slow-guard): Of any 13 friends, two have the same number, so this stops early.
+  claim every later in 0..@friends.size {
+    every earlier in 0..later { @friends[earlier].id != @friends[later].id }
+  }
+  // allow(slow-guard): There are 12 friends at most.
+  claim every debt in @debts { has_both(@friends, debt.arrow.from, debt.arrow.to) }
+  // allow(slow-guard): There are 12 friends at most.
+  claim every line in @lines { has_both(@friends, line.low, line.high) }
+  // allow(slow-guard): There are 12 friends at most.
+  claim every made in @paid { has_both(@friends, made.from, made.to) }
 
 pub Written is Json
 
-pub Trip is StandIn {
-  fn stand_in(self) -> Written { @written() }
+pub fn parse(text: Str) -> Written? {
+  written = try json.try_decode<Written>(text)
+  var room: Int = most_cents
+  for arrow in written.debts.map(debt => debt.arrow) + written.paid {
+    if arrow.cents > room { return none }
+    room -= arrow.cents
+  }
 
-  fn from_stand_in(take written: Written) -> Trip? { mend(written) }
+  written
 }
 
 pub fn Trip.written(self) -> Written {
@@ -31,26 +50,33 @@ pub fn Trip.written(self) -> Written {
   }
 }
 
-// A saved trip may be someone's only copy, so this mends whatever it can without losing a cent.
-pub fn mend(written: Written) -> Trip? {
+// A saved trip may be someone's only copy, so one that breaks a rule is mended, and loses no cent.
+pub fn mend(written: Written) -> Trip {
+  claim every person: Person {
+    outstanding(result, person)
+      == position(written.debts.map(debt => debt.arrow), person) - position(written.paid, person)
+  }
+
   var trip = Trip(written.title, written.currency)
-  for friend in written.friends {
-    if trip.friends.any(other => other.id == friend.id) { return none }
+  for at, friend in written.friends {
+    invariant trip.friends.size == at
+    invariant every done in 0..at { trip.friends[done].id == written.friends[done].id }
+
     trip.friends.push(Friend { id: friend.id, name: trip.unused_name(friend) })
   }
 
   for line in written.lines {
-    if not has_both(trip.friends, line.low, line.high) { return none }
     if not trip.lines.has(line) { trip.lines.push(line) }
   }
 
-  if written.debts.any(debt => not has_both(trip.friends, debt.arrow.from, debt.arrow.to)) {
-    return none
+  trip.debts = written.debts
+  if written.paid.is_empty() { return trip }  // This saves a search.
+  if progress.are_valid(payments_for(trip.arrows(), trip.lines), written.paid) {
+    trip.paid = written.paid
+  } else {
+    trip.debts.append(repayments(written.paid))
   }
 
-  if written.paid.any(made => not has_both(trip.friends, made.from, made.to)) { return none }
-  trip.debts = written.debts
-  trip.paid = written.paid
   trip
 }
 

@@ -4,6 +4,7 @@ import unicode
 import ./arrow { Arrow, Person, everyone, gain, position }
 import ./lines { Line }
 import ./money { Currency }
+import ./plan { Plan, payments_for }
 import ./progress
 
 part reading
@@ -22,6 +23,7 @@ pub table NameProblem | message: Str {
 }
 
 pub data NotOnTrip {}
+pub data WrongPlan {}
 
 pub type Trip {
   pub title: Text = "",
@@ -47,6 +49,10 @@ pub type Trip {
   claim every line in @lines { has_both(@friends, line.low, line.high) }
   claim every made in @paid { has_both(@friends, made.from, made.to) }
   claim @lines.all_distinct(line => line)
+  // The ticks belong to the plan for these debts and lines.
+  claim if payments_for(@debts.map(debt => debt.arrow), @lines) returns payments {
+    progress.ticks_fit(payments, @paid)
+  }
 
 fn is_blank(name: Str) -> Bool { unicode.trim(name).is_empty() }
 
@@ -146,9 +152,18 @@ pub fn Trip.set_all_lines(edit self, are_drawn: Bool) {
   for line in @possible_lines() { @set_line(line, are_drawn) }
 }
 
-pub fn Trip.toggle_paid(edit self, payments: [Arrow], payment: Arrow) {
+pub fn Trip.toggle_paid(edit self, plan: Plan, payment: Arrow) {
+  spec is_own_plan = plan.debts == (old @debts).map(debt => debt.arrow) and plan.lines == old @lines
+  claim succeeds == (is_own_plan and has_both(@friends, payment.from, payment.to))
+  claim if succeeds and progress.can_toggle(plan.payments, old @paid, payment) {
+    @paid == progress.toggled(old @paid, payment)
+  }
+
+  claim @debts == old @debts and @lines == old @lines
+
+  if plan.debts != @arrows() or plan.lines != @lines { fail WrongPlan {} }
   if not has_both(@friends, payment.from, payment.to) { fail NotOnTrip {} }
-  progress.toggle(payments, edit @paid, payment)
+  progress.toggle(plan.payments, edit @paid, payment)
 }
 
 // A person's net position, once the ticked payments are counted.
@@ -162,7 +177,13 @@ fn Trip.record_payments(edit self) {
   claim @paid.is_empty()
   claim every person: Person { outstanding(self, person) == outstanding(old self, person) }
 
-  for made in replace(edit @paid, []) {
-    @debts.push(Debt { arrow: Arrow(made.to, made.from, made.cents), is_repayment: true })
+  @debts.append(repayments(replace(edit @paid, [])))
+}
+
+fn repayments(paid: [Arrow]) -> List<Debt> {
+  claim every person: Person {
+    position(result.map(debt => debt.arrow), person) == -position(paid, person)
   }
+
+  paid.map(made => Debt { arrow: Arrow(made.to, made.from, made.cents), is_repayment: true })
 }

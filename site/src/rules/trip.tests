@@ -6,6 +6,8 @@ fn three_friends() -> Trip {
   trip
 }
 
+fn reread(text: Str) -> Trip { mend(parse(text) else panic("it can't be read")) }
+
 test "a name is trimmed, and can't be blank or someone else's" {
   var trip = three_friends()
   expect trip.add_friend("  ") fails NameProblem.blank
@@ -35,9 +37,9 @@ test "a newcomer inherits nothing from someone who left" {
 test "saved text that mentions a stranger isn't read" {
   var trip = three_friends()
   trip.add_debt(Debt { arrow: Arrow(0, 2, 5) })
-  text = json.encode(trip)
-  expect json.try_decode<Trip>(text) == trip
-  expect json.try_decode<Trip>(text.replace(`"to":2`, `"to":3`)) is none
+  text = json.encode(trip.written())
+  expect reread(text) == trip
+  expect parse(text.replace(`"to":2`, `"to":3`)) is none
 }
 
 test "a trip that the first version saved is read as it was, and is written the same way" {
@@ -45,27 +47,28 @@ test "a trip that the first version saved is read as it was, and is written the 
     + `"debts":[{"arrow":{"from":0,"to":2,"cents":9},"note":"Buns","is_repayment":false},`
     + `{"arrow":{"from":2,"to":0,"cents":4},"note":"","is_repayment":true}],`
     + `"lines":[{"low":0,"high":2}],"paid":[{"from":0,"to":2,"cents":5}]}`
-  trip = json.decode<Trip>(text)
+  trip = reread(text)
   expect trip.entered() == [Arrow(0, 2, 9)] and trip.paid == [Arrow(0, 2, 5)]
-  expect json.encode(trip) == text
+  expect json.encode(trip.written()) == text
 }
 
 test "a saved trip whose names clash is kept, and the later ones are numbered" {
-  text = json.encode(three_friends())
-  triplets = json.decode<Trip>(text.replace("Ben", "Ana").replace("Cy", "ANA"))
+  text = json.encode(three_friends().written())
+  triplets = reread(text.replace("Ben", "Ana").replace("Cy", "ANA"))
   expect triplets.friends.map(friend => friend.name) == ["Ana", "Ana 2", "ANA 3"]
-  expect json.decode<Trip>(text.replace("Ben", " ")).name(1) == "Friend 1"
+  expect reread(text.replace("Ben", " ")).name(1) == "Friend 1"
 }
 
 test "saved text that gives two friends one number isn't read" {
-  expect json.try_decode<Trip>(json.encode(three_friends()).replace(`"id":1`, `"id":0`)) is none
+  expect parse(json.encode(three_friends().written()).replace(`"id":1`, `"id":0`)) is none
 }
 
 test "a ticked payment still counts after any change to the debts or the lines" {
   var trip = three_friends()
   trip.add_debt(Debt { arrow: Arrow(0, 1, 500) })
   trip.add_debt(Debt { arrow: Arrow(2, 1, 100) })
-  trip.toggle_paid([Arrow(0, 1, 500)], Arrow(0, 1, 500))
+  trip.set_line(Line(0, 1), true)
+  trip.toggle_paid(plan.settle(trip.arrows(), trip.lines), Arrow(0, 1, 500))
   match each(0..5) {
     0 => trip.add_debt(Debt { arrow: Arrow(1, 2, 7) })
     1 => trip.replace_debt(1, Debt { arrow: Arrow(1, 2, 7) })
@@ -75,4 +78,15 @@ test "a ticked payment still counts after any change to the debts or the lines" 
   }
 
   expect trip.paid.is_empty() and net(trip.arrows(), 0) == 0
+}
+
+test "a payment of an earlier plan can't be ticked" {
+  var trip = three_friends()
+  trip.set_all_lines(true)
+  trip.add_debt(Debt { arrow: Arrow(0, 1, 2000) })
+  earlier = plan.settle(trip.arrows(), trip.lines)
+  trip.add_debt(Debt { arrow: Arrow(0, 1, 3000) })
+  expect trip.toggle_paid(earlier, Arrow(0, 1, 2000)) fails WrongPlan {}
+  trip.toggle_paid(plan.settle(trip.arrows(), trip.lines), Arrow(0, 1, 2000))
+  expect trip.paid.is_empty()
 }

@@ -1,7 +1,7 @@
 import codec
-import json
 import test_tabs { css, open_tab }
-import ../helpers { names, open_picnic, open_trip, payments, picnic }
+import ../helpers { names, open_picnic, open_trip, payments, picnic, picnic_ticked, text_of }
+import ../rules/arrow { Arrow }
 import ../rules/samples
 
 with test_tabs
@@ -34,7 +34,13 @@ test "a damaged link says so, and changes nothing" {
 
 test "a link with two friends called Ana is damaged" {
   tab = open_picnic()
-  tab.visit("/#trip={codec.base64_url(json.encode(picnic()).replace("Dee", "Ana"))}")
+  tab.visit("/#trip={codec.base64_url(text_of(picnic()).replace("Dee", "Ana"))}")
+  expect tab.has_text(css(".toast"), "damaged") and not tab.is_visible("Replace")
+}
+
+test "a link with a tick that isn't one of its payments is damaged" {
+  tab = open_picnic()
+  tab.visit("/#trip={codec.base64_url(picnic_ticked([Arrow(0, 3, 2000)]))}")
   expect tab.has_text(css(".toast"), "damaged") and not tab.is_visible("Replace")
 }
 

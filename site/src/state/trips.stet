@@ -3,14 +3,21 @@ import storage
 import extra/undo
 import ../rules/arrow { Person }
 import ../rules/samples
-import ../rules/trip { Trip }
+import ../rules/trip { Trip, mend, parse }
 
-// Undoing past another tab's change would erase that tab's work.
-live saved = storage.slot("trip", samples.lisbon(), on.outside_change: @history.clear())
+live saved = storage.slot(
+  "trip",
+  samples.lisbon().written(),
+  from_text: parse,
+  on.outside_change: follow_other_tab(),
+)
 
+// This isn't a live value, since mending would then repeat the search at each tick.
+pub var trip = mend(@saved.value)
 pub var history = undo.History<Trip>.new(max_steps: 200)
 
-pub live trip = @saved.value
+tested claim @trip == mend(@saved.value)
+
 pub live is_unreadable = @saved.is_unreadable
 pub live debts = @trip.arrows()
 pub live lines = @trip.lines
@@ -28,17 +35,28 @@ pub fn change<E>(make_change: fn(edit Trip) fails E) fails E {
   make_change(edit next)
   if next == @trip { return }
   @history.record(@trip)
-  @saved.set(next)
+  save(next)
 }
 
 pub fn open(other: Trip) { change(it => it = other) }
 
 pub fn undo_change() {
   var next = copy @trip
-  if @history.undo(edit next) { @saved.set(next) }
+  if @history.undo(edit next) { save(next) }
 }
 
 pub fn redo_change() {
   var next = copy @trip
-  if @history.redo(edit next) { @saved.set(next) }
+  if @history.redo(edit next) { save(next) }
+}
+
+fn save(next: Trip) {
+  @trip = next
+  @saved.set(next.written())
+}
+
+// Undoing past another tab's change would erase that tab's work.
+fn follow_other_tab() {
+  @trip = mend(@saved.value)
+  @history.clear()
 }

@@ -100,7 +100,7 @@ view Payment(number: Int, payment: Arrow) {
         aria-label="{trips.name(payment.from)} has paid {trips.name(payment.to)}"
         checked={trips.trip.paid.has(payment)}
         disabled={not can_toggle(@payments, trips.trip.paid, payment)}
-        on.change={trips.change(it => it.toggle_paid(@payments, payment))}
+        on.change={trips.change(it => it.toggle_paid(settlement.plan, payment))}
       />
     </label>
   </li>

@@ -1,5 +1,6 @@
-import test_tabs { BrowserTab, css }
-import ../helpers { entries, open_trip, payments, picnic }
+import test_tabs { BrowserTab, css, open_tab }
+import ../helpers { entries, open_saved, open_trip, payments, picnic, picnic_ticked }
+import ../rules/arrow { Arrow }
 import ../rules/samples
 import ../rules/trip { Trip }
 
@@ -79,4 +80,22 @@ test "if the plan changes halfway, nobody pays twice and a go-between passes on 
   tab.click("Forget it")
   tab.click("Settle up")
   expect tab.texts(css(".token small"))[0] == "−$30"
+}
+
+test "a saved tick that isn't one of the payments counts as a repayment" {
+  tab = open_saved(picnic_ticked([Arrow(0, 3, 2000)]))
+  expect entries(tab, ".repayment") == ["Ana paid Dee $20.00"]
+  tab.click("Settle up")
+  expect payments(tab) == ["Ana pays Dee $10.00", "Dee pays Ben $20.00", "Dee pays Cy $15.25"]
+  expect tab.texts(css(".balances td"))[..5].join(" ") == "Ana −$10 $10 $0 even"
+}
+
+test "two tabs take turns to tick, and neither loses the other's" {
+  tab = open_plan(picnic())
+  other = open_tab("/")
+  other.click("Settle up")
+  tab.click("Ana has paid Dee")
+  other.click("Dee has paid Ben")
+  tab.click("Dee has paid Cy")
+  expect other.is_visible("All paid. Everyone is square!")
 }
