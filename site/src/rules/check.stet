@@ -8,6 +8,7 @@ pub fn is_sound(debts: [Arrow], lines: [Line], payments: [Arrow]) -> Bool {
 
   payments.all(payment => can_pay(lines, payment.from, payment.to))
     and is_well_ordered(payments)
+    and not repeats_a_pair(payments)
     and everyone().all(person => has_fair_remainder(debts, lines, payments, person))
 }
 
@@ -19,6 +20,16 @@ fn is_well_ordered(payments: [Arrow]) -> Bool {
   }
 
   true
+}
+
+fn repeats_a_pair(payments: [Arrow]) -> Bool {
+  claim result == not promises.has_no_repeats(payments)
+
+  for at, payment in payments {
+    if payments[..at].any(earlier => earlier.goes(payment.from, payment.to)) { return true }
+  }
+
+  false
 }
 
 fn has_fair_remainder(debts: [Arrow], lines: [Line], payments: [Arrow], person: Person) -> Bool {

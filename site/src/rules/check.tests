@@ -30,3 +30,7 @@ test "a group that can't settle still has to pay what it can" {
   expect not is_sound(debts, [Line(0, 1)], [])
   expect is_sound(debts, [Line(0, 1)], [Arrow(0, 1, 200)])
 }
+
+test "a payment may not be made in two halves, since one tick would mark both" {
+  expect not is_sound(debt, chain, [Arrow(0, 1, 250), Arrow(0, 1, 250), Arrow(1, 2, 500)])
+}

@@ -1,5 +1,7 @@
 // Ticking off payments as they're made.
-import ./arrow { Arrow }
+import ./arrow { Arrow, Person, gain, position }
+import ./lines { Line }
+import ./promises
 
 // Each tick is one of the payments, is there only once, and wasn't made ahead of its turn.
 pub spec fn ticks_fit(payments: [Arrow], paid: [Arrow]) -> Bool {
@@ -50,4 +52,35 @@ pub fn toggle(payments: [Arrow], edit paid: List<Arrow>, payment: Arrow) {
 
   if not can_toggle(payments, paid, payment) { return }
   if paid.has(payment) { paid.retain(made => made != payment) } else { paid.push(payment) }
+}
+
+// In whatever order the payments are ticked, nobody is out of pocket by more than they owed.
+pub proof fn ticks_front_no_money(
+  debts: [Arrow],
+  lines: [Line],
+  payments: [Arrow],
+  paid: [Arrow],
+  person: Person,
+) {
+  require promises.keeps_promises(debts, lines, payments) and ticks_fit(payments, paid)
+  claim position(paid, person) >= min(position(debts, person), 0)
+
+  if paid.any(made => made.from == person) { has_had_everything(payments, paid, person) }
+}
+
+// Someone who has had all that's coming to them can only lose by the other payments.
+proof fn has_had_everything(payments: [Arrow], paid: [Arrow], person: Person) {
+  require promises.has_no_repeats(payments) and paid.all_distinct(made => made)
+  require every made in paid { payments.has(made) }
+  require every payment in payments { payment.to != person or paid.has(payment) }
+  claim position(paid, person) >= position(payments, person)
+
+  if payments.last() is some(last) {
+    earlier = payments[..payments.size - 1]
+    if paid.find(last) is some(at) {
+      has_had_everything(earlier, paid.without(at), person)
+    } else {
+      has_had_everything(earlier, paid, person)
+    }
+  }
 }

@@ -5,6 +5,7 @@ import ./lines { Line, can_pay, group_of, is_cut_off, is_in_order }
 pub spec fn keeps_promises(debts: [Arrow], lines: [Line], payments: [Arrow]) -> Bool {
   follows_lines(lines, payments)
     and receives_first(payments)
+    and has_no_repeats(payments)
     and every person: Person { is_settled(debts, lines, payments, person) }
 }
 
@@ -17,6 +18,11 @@ pub spec fn receives_first(payments: [Arrow]) -> Bool {
   every later in 0..payments.size {
     every earlier in 0..later { payments[earlier].from != payments[later].to }
   }
+}
+
+// Nobody pays the same person twice, so a tick can only mean one payment.
+pub spec fn has_no_repeats(arrows: [Arrow]) -> Bool {
+  arrows.all_distinct(arrow => (arrow.from, arrow.to))
 }
 
 // What a person is still owed afterward is part of what they were owed, and part of what their

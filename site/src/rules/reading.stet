@@ -57,15 +57,20 @@ pub fn mend(written: Written) -> Trip {
       == position(written.debts.map(debt => debt.arrow), person) - position(written.paid, person)
   }
 
+  claim if is_sound(written) { result.written() == written }
+
   var trip = Trip(written.title, written.currency)
   for at, friend in written.friends {
+    invariant if has_clear_names(written.friends) { trip.friends == written.friends[..at] }
     invariant trip.friends.size == at
     invariant every done in 0..at { trip.friends[done].id == written.friends[done].id }
 
     trip.friends.push(Friend { id: friend.id, name: trip.unused_name(friend) })
   }
 
-  for line in written.lines {
+  for at, line in written.lines {
+    invariant if written.lines.all_distinct(it => it) { trip.lines == written.lines[..at] }
+
     if not trip.lines.has(line) { trip.lines.push(line) }
   }
 
@@ -78,6 +83,17 @@ pub fn mend(written: Written) -> Trip {
   }
 
   trip
+}
+
+spec fn is_sound(written: Written) -> Bool {
+  has_clear_names(written.friends)
+    and written.lines.all_distinct(line => line)
+    and ticks_fit_the_plan(written.debts, written.lines, written.paid)
+}
+
+// What the page itself wrote never needs mending.
+pub proof fn mending_keeps_a_sound_trip(trip: Trip) {
+  claim if mend(trip.written()) returns mended { mended == trip }
 }
 
 // A second Ana becomes "Ana 2".

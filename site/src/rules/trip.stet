@@ -37,22 +37,28 @@ pub type Trip {
   claim every later in 0..@friends.size {
     every earlier in 0..later { @friends[earlier].id != @friends[later].id }
   }
-  // A list of payments would be ambiguous if someone had no name, or another's.
-  claim every friend in @friends { not is_blank(friend.name) }
-  claim every a in @friends {
-    every b in @friends {
-      a.id == b.id or unicode.name_key(a.name) != unicode.name_key(b.name)
-    }
-  }
+  claim has_clear_names(@friends)
   // Nothing mentions someone who has left, so a newcomer who gets their number inherits nothing.
   claim every debt in @debts { has_both(@friends, debt.arrow.from, debt.arrow.to) }
   claim every line in @lines { has_both(@friends, line.low, line.high) }
   claim every made in @paid { has_both(@friends, made.from, made.to) }
   claim @lines.all_distinct(line => line)
-  // The ticks belong to the plan for these debts and lines.
-  claim if payments_for(@debts.map(debt => debt.arrow), @lines) returns payments {
-    progress.ticks_fit(payments, @paid)
+  claim ticks_fit_the_plan(@debts, @lines, @paid)
+
+spec fn ticks_fit_the_plan(debts: [Debt], lines: [Line], paid: [Arrow]) -> Bool {
+  if payments_for(debts.map(debt => debt.arrow), lines) returns payments {
+    progress.ticks_fit(payments, paid)
   }
+}
+
+// A list of payments would be ambiguous if someone had no name, or another's.
+spec fn has_clear_names(friends: [Friend]) -> Bool {
+  every a in friends {
+    unicode.trim(a.name).size > 0 and every b in friends {
+      a.id == b.id or unicode.name_key(a.name) != unicode.name_key(b.name)
+    }
+  }
+}
 
 fn is_blank(name: Str) -> Bool { unicode.trim(name).is_empty() }
 
