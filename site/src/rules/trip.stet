@@ -2,6 +2,7 @@
 import json { Json }
 import unicode
 import ./arrow { Arrow, Person, everyone, gain, position }
+import ./bills
 import ./lines { Line }
 import ./money { Currency }
 import ./plan { Plan, payments_for }
@@ -123,6 +124,19 @@ pub fn Trip.add_debt(edit self, debt: Debt) {
   if not has_both(@friends, debt.arrow.from, debt.arrow.to) { fail NotOnTrip {} }
   @record_payments()
   @debts.push(debt)
+}
+
+pub fn Trip.add_bill(edit self, cents: Int, payer: Person, sharers: [Person], note: Str) {
+  claim if succeeds and sharers.size > 0 {
+    every person: Person {
+      outstanding(self, person) == outstanding(old self, person) + bills.effect(cents, payer, sharers, person)
+    }
+  }
+  claim succeeds == every sharer in sharers { has_both(old @friends, sharer, payer) }
+
+  if sharers.any(sharer => not has_both(@friends, sharer, payer)) { fail NotOnTrip {} }
+  @record_payments()
+  @debts.append(bills.split(cents, payer, sharers).map(arrow => Debt { arrow, note }))
 }
 
 pub fn Trip.replace_debt(edit self, at: Int, debt: Debt) {

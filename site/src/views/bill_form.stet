@@ -3,7 +3,6 @@ import widgets/dialog
 import ../rules/arrow { Person, total }
 import ../rules/bills
 import ../rules/money { Amount }
-import ../rules/trip { Debt }
 import ../state/desk
 import ../state/trips
 import ./fields { AmountField, NoteField, PersonField }
@@ -17,13 +16,11 @@ pub view BillForm() {
 
   live sharers = trips.trip.people().filter(person => not @excused.has(person))
   live has_debtors = @sharers.any(person => person != @payer)
-  live debts = bills.split(@amount?.units else 0, @payer, @sharers)
+  live cents = @amount?.units else 0
+  live debts = bills.split(@cents, @payer, @sharers)
 
   fn save() {
-    trips.change(it => {
-      for arrow in @debts { it.add_debt(Debt { arrow, note: @note.trim() }) }
-    })
-
+    trips.change(it => it.add_bill(@cents, @payer, @sharers, @note.trim()))
     desk.close_form()
   }
 

@@ -26,3 +26,18 @@ test "a bill that nobody else shared can't be saved" {
   for name in ["Ben", "Cy", "Dee", "Ana"] { tab.click(role(:checkbox, name)) }
   expect tab.is_disabled("Save") and tab.is_visible("Tick someone other than Ana.")
 }
+
+test "a bill that its payer didn't share is saved in full, beside a payment that was ticked" {
+  tab = open_picnic()
+  tab.click("Settle up")
+  tab.click("Ana has paid Dee")
+  tab.click("Debts")
+  tab.click("Split a bill")
+  tab.type("Amount", "10.01")
+  tab.click(role(:checkbox, "Ana"))
+  tab.click("Save")
+  tab.reload()
+  expect entries(tab, ".debt")[..3]
+    == ["Dee owes Ana $3.33", "Cy owes Ana $3.34", "Ben owes Ana $3.34"]
+  expect tab.texts(css(".token small")) == ["+$10.01", "+$16.66", "+$11.91", "−$38.58"]
+}
