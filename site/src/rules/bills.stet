@@ -16,11 +16,14 @@ pub proof fn shares_are_fair(cents: Int, sharers: [Person]) {
   require cents >= 0 and sharers.size > 0 and has_each_once(sharers)
   claim sharers.sum(person => share_of(cents, sharers, person)) == cents
   claim every a in sharers {
-    every b in sharers { share_of(cents, sharers, a) - share_of(cents, sharers, b) <= 1 }
+    every b in sharers {
+      share_of(cents, sharers, a) - share_of(cents, sharers, b) <= 1
+    }
   }
 
   prove every at in 0..=sharers.size {
-    sharers[..at].sum(person => share_of(cents, sharers, person)) == at * (cents / sharers.size) + min(at, cents % sharers.size)
+    sharers[..at].sum(person => share_of(cents, sharers, person))
+      == at * (cents / sharers.size) + min(at, cents % sharers.size)
   }
 }
 
@@ -41,7 +44,10 @@ fn shares(cents: Int, count: Int) -> List<Int> {
   claim every a in result {
     every b in result { a - b <= 1 }
   }
-  claim every at, share in result { share == cents / count + if at < cents % count { 1 } else { 0 } }
+
+  claim every at, share in result {
+    share == cents / count + if at < cents % count { 1 } else { 0 }
+  }
 
   var parts = List<Int>()
   for at in 0..count {
@@ -58,7 +64,9 @@ pub fn split(cents: Int, payer: Person, sharers: [Person]) -> List<Arrow> {
   require has_each_once(sharers)
   claim every debt in result { debt.to == payer and sharers.has(debt.from) }
   claim if sharers.size > 0 {
-    every person: Person { position(result, person) == effect(cents, payer, sharers, person) }
+    every person: Person {
+      position(result, person) == effect(cents, payer, sharers, person)
+    }
   }
 
   if sharers.is_empty() { return [] }
@@ -66,7 +74,9 @@ pub fn split(cents: Int, payer: Person, sharers: [Person]) -> List<Arrow> {
   parts = shares(cents, sharers.size)
   for at, share in parts {
     invariant every person: Person {
-      position(debts, person) == (if person == payer { parts[..at].sum() } else { 0 }) - (if sharers[..at].has(person) { share_of(cents, sharers, person) } else { 0 })
+      position(debts, person)
+        == (if person == payer { parts[..at].sum() } else { 0 })
+          - (if sharers[..at].has(person) { share_of(cents, sharers, person) } else { 0 })
     }
 
     if sharers[at] != payer and share > 0 { debts.push(Arrow(sharers[at], payer, share)) }

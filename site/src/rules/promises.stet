@@ -39,6 +39,11 @@ pub spec fn group_position(arrows: [Arrow], group: [Person]) -> Int {
   group.sum(person => position(arrows, person))
 }
 
+// What the creditors among these people are still owed after the payments.
+pub spec fn still_owed(debts: [Arrow], payments: [Arrow], people: [Person]) -> Int {
+  people.sum(person => max(position(debts, person) - position(payments, person), 0))
+}
+
 // In a group that can settle, the payments give everyone their net position, to the cent.
 pub proof fn settles_to_the_cent(debts: [Arrow], lines: [Line], payments: [Arrow], person: Person) {
   require keeps_promises(debts, lines, payments)
@@ -69,6 +74,23 @@ pub proof fn leftover_is_unavoidable(lines: [Line], payments: [Arrow], group: [P
     leftover_is_unavoidable(lines, earlier, group)
     one_more_payment(earlier, last, group)
   }
+}
+
+// Whatever anyone owes is owed to someone.
+pub proof fn positions_cancel(arrows: [Arrow], people: [Person]) {
+  require is_in_order(people) and every person: Person { people.has(person) }
+  claim group_position(arrows, people) == 0
+
+  if arrows.last() is some(last) {
+    earlier = arrows[..arrows.size - 1]
+    positions_cancel(earlier, people)
+    one_more_payment(earlier, last, people)
+  }
+}
+
+pub proof fn remainders_add_up(debts: [Arrow], payments: [Arrow], people: [Person]) {
+  claim people.sum(person => position(debts, person) - position(payments, person))
+    == group_position(debts, people) - group_position(payments, people)
 }
 
 proof fn one_more_payment(earlier: [Arrow], payment: Arrow, group: [Person]) {

@@ -1,5 +1,6 @@
 // The steps by which a tangle of debts shrinks to its plan.
-import ./arrow { Arrow, Person, everyone, net, total_between }
+import ./arrow { Arrow, Person, everyone, total_between }
+import ./leftovers { unpaid_debts }
 import ./lines { Line }
 import ./paths { Hop, shortest_path, spanning_forest }
 import ./tangle { has_same_positions }
@@ -70,21 +71,4 @@ fn rerouted(arrows: [Arrow], debt: Arrow, roads: [Hop]) -> Step {
   var after: List<Arrow> = arrows
   tangle.reroute(edit after, path, debt.cents)
   Step { move: :reroute(path, debt.cents), arrows: after }
-}
-
-// Pairs those who still owe after the payments with those who are still owed, starting with the
-// pairs who had a debt in the first place.
-pub fn unpaid_debts(debts: [Arrow], payments: [Arrow]) -> List<Arrow> {
-  var left = everyone().map(person => net(debts, person) - net(payments, person))
-  var unpaid = List<Arrow>()
-  all_pairs = everyone().flat_map(from => everyone().map(to => (from, to)))
-  for (from, to) in hops(debts) + all_pairs {
-    cents = min(-left[from], left[to])
-    if cents <= 0 { continue }
-    unpaid.push(Arrow(from, to, cents))
-    left[from] += cents
-    left[to] -= cents
-  }
-
-  unpaid
 }

@@ -129,9 +129,11 @@ pub fn Trip.add_debt(edit self, debt: Debt) {
 pub fn Trip.add_bill(edit self, cents: Int, payer: Person, sharers: [Person], note: Str) {
   claim if succeeds and sharers.size > 0 {
     every person: Person {
-      outstanding(self, person) == outstanding(old self, person) + bills.effect(cents, payer, sharers, person)
+      outstanding(self, person)
+        == outstanding(old self, person) + bills.effect(cents, payer, sharers, person)
     }
   }
+
   claim succeeds == every sharer in sharers { has_both(old @friends, sharer, payer) }
 
   if sharers.any(sharer => not has_both(@friends, sharer, payer)) { fail NotOnTrip {} }

@@ -1,7 +1,7 @@
 // The plan for the trip that's open.
 import ../rules/balances { balance }
+import ../rules/leftovers { unpaid_debts }
 import ../rules/plan { settle }
-import ../rules/story { unpaid_debts }
 import ./trips
 
 pub live plan = settle(trips.debts, trips.lines)
