@@ -65,6 +65,7 @@ fn find_leaders(lines: [Line]) -> List<Person> {
 // Every group, once each. Someone who has no lines is a group of one.
 pub fn groups(lines: [Line]) -> List<List<Person>> {
   claim every person: Person { result.has(group_of(lines, person)) }
+  claim result.all_distinct(group => group)
   claim every group in result {
     any person: Person { group == group_of(lines, person) }
   }

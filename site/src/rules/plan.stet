@@ -1,9 +1,11 @@
 // The page's answer: the payments to make, and the groups that can't settle.
-import ./arrow { Arrow, Person }
+import ./arrow { Arrow, Person, everyone, position }
 import ./check
-import ./lines { Line, group_of, groups }
+import ./lines { Line, group_of, groups, is_in_order }
 import ./promises
 import ./search
+
+part proofs/plan
 
 // A group that has no line to anyone else. Outsiders owe it `cents`, which is negative if it owes
 // them.
@@ -18,6 +20,8 @@ pub type Plan {
   pub readonly stuck: List<StuckGroup>,
 }
   claim if payments_for(@debts, @lines) returns found { @payments == found }
+  claim promises.keeps_promises(@debts, @lines, @payments)
+  claim names_stuck_groups(@debts, @lines, @stuck)
 
 pub fn settle(debts: [Arrow], lines: [Line]) -> Plan {
   claim result.debts == debts and result.lines == lines
@@ -36,16 +40,23 @@ pub fn payments_for(debts: [Arrow], lines: [Line]) -> List<Arrow> {
 }
 
 // All the money that has no line to travel on.
-pub fn Plan.left_over(self) -> Int { @stuck.sum(group => max(group.cents, 0)) }
+pub fn Plan.left_over(self) -> Int {
+  claim result == promises.still_owed(@debts, @payments, everyone())
+  claim (result == 0) == @stuck.is_empty()
 
-// Each group that doesn't come out even is listed with its amount, and nothing else is.
+  proof groups_add_up(@debts, @lines, @payments, @stuck)
+  proof nothing_owed_is_even(@debts, @lines, @payments)
+  @stuck.sum(group => max(group.cents, 0))
+}
+
+// Each group that doesn't come out even is listed once with its amount, and nothing else is.
 pub spec fn names_stuck_groups(debts: [Arrow], lines: [Line], stuck: [StuckGroup]) -> Bool {
   is_complete = every person: Person {
     members = group_of(lines, person)
     promises.group_position(debts, members) == 0 or any group in stuck { group.members == members }
   }
 
-  is_complete and every group in stuck {
+  is_complete and stuck.all_distinct(group => group.members) and every group in stuck {
     group.cents != 0
       and group.cents == promises.group_position(debts, group.members)
       and any person: Person { group.members == group_of(lines, person) }

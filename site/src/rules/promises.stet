@@ -39,6 +39,10 @@ pub spec fn group_position(arrows: [Arrow], group: [Person]) -> Int {
   group.sum(person => position(arrows, person))
 }
 
+pub spec fn can_all_settle(debts: [Arrow], lines: [Line]) -> Bool {
+  every person: Person { group_position(debts, group_of(lines, person)) == 0 }
+}
+
 // What the creditors among these people are still owed after the payments.
 pub spec fn still_owed(debts: [Arrow], payments: [Arrow], people: [Person]) -> Int {
   people.sum(person => max(position(debts, person) - position(payments, person), 0))
@@ -73,6 +77,17 @@ pub proof fn leftover_is_unavoidable(lines: [Line], payments: [Arrow], group: [P
     earlier = payments[..payments.size - 1]
     leftover_is_unavoidable(lines, earlier, group)
     one_more_payment(earlier, last, group)
+  }
+}
+
+// No group is called stuck if there's any way at all to settle along the lines.
+pub proof fn settling_leaves_nobody_stuck(debts: [Arrow], lines: [Line], payments: [Arrow]) {
+  require follows_lines(lines, payments)
+  require every person: Person { position(payments, person) == position(debts, person) }
+  claim can_all_settle(debts, lines)
+
+  prove every person: Person { group_position(debts, group_of(lines, person)) == 0 } by {
+    leftover_is_unavoidable(lines, payments, group_of(lines, person))
   }
 }
 

@@ -20,11 +20,6 @@ test "a pair's debts cancel, then a longer circle, and then what's left takes th
   expect steps.map(step => step.arrows.size) == [4, 3, 1, 2, 2]
 }
 
-test "a debt that can't be paid stays with the people who had it" {
-  debts = [Arrow(0, 3, 500), Arrow(1, 2, 500)]
-  expect unpaid_debts(debts, []) == debts
-}
-
 test "every story ends at the plan, and each move uses debts that are there" (
   owed: List<(Person, Person, u8)>,
   lines: List<Line>,

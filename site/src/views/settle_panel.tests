@@ -1,5 +1,5 @@
 import test_tabs { BrowserTab, css, open_tab }
-import ../helpers { entries, open_saved, open_trip, payments, picnic, picnic_ticked }
+import ../helpers { arrows, entries, open_saved, open_trip, payments, picnic, picnic_ticked }
 import ../rules/arrow { Arrow }
 import ../rules/samples
 import ../rules/trip { Trip }
@@ -98,4 +98,16 @@ test "two tabs take turns to tick, and neither loses the other's" {
   other.click("Dee has paid Ben")
   tab.click("Dee has paid Cy")
   expect other.is_visible("All paid. Everyone is square!")
+}
+
+test "the total left over, its arrows and the suggested lines all agree" {
+  tab = open_plan(picnic([]))
+  expect tab.is_visible("$0.00 changes hands, and $35.25 has no line to travel on.")
+  expect arrows(tab, ".unpaid") == ["Ana→Ben", "Ana→Cy", "Dee→Cy"]
+  expect tab.texts(css(".tag.unpaid")).sorted()
+    == ["$10 left over", "$20 left over", "$5.25 left over"]
+  expect tab.texts(css(".stuck button"))
+    == ["Join Ana and Ben", "Join Dee and Cy", "Join Ana and Cy"]
+  tab.click("Lines")
+  expect tab.is_visible("With these lines, $35.25 is left over.")
 }

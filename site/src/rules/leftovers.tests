@@ -1,0 +1,17 @@
+test "a debt that can't be paid stays with the people who had it" {
+  debts = [Arrow(0, 3, 500), Arrow(1, 2, 500)]
+  expect unpaid_debts(debts, []) == debts
+}
+
+test "any one suggested line takes at least its arrow's amount off what's left over" (
+  owed: List<(Person, Person, u16)>,
+  pairs: [Line; 6],
+) {
+  set_time_limit(2m)
+  debts = owed.filter(it => it.0 != it.1).map(it => Arrow(it.0, it.1, Int(it.2) + 1))
+  before = plan.settle(debts, pairs)
+  for debt in unpaid_debts(debts, before.payments) {
+    after = plan.settle(debts, before.lines + [Line(debt.from, debt.to)])
+    expect after.left_over() <= before.left_over() - debt.cents
+  }
+}
