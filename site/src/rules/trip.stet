@@ -115,6 +115,7 @@ pub fn Trip.remove_friend(edit self, person: Person) {
 }
 
 pub fn Trip.add_debt(edit self, debt: Debt) {
+  claim succeeds == has_both(@friends, debt.arrow.from, debt.arrow.to)
   claim if succeeds {
     every person: Person {
       outstanding(self, person) == outstanding(old self, person) + gain(debt.arrow, person)
@@ -142,12 +143,29 @@ pub fn Trip.add_bill(edit self, cents: Int, payer: Person, sharers: [Person], no
 }
 
 pub fn Trip.replace_debt(edit self, at: Int, debt: Debt) {
+  require 0 <= at < @debts.size
+  claim succeeds == has_both(@friends, debt.arrow.from, debt.arrow.to)
+  claim if succeeds {
+    @debts[at] == debt and every person: Person {
+      outstanding(self, person)
+        == outstanding(old self, person)
+          - gain((old @debts)[at].arrow, person)
+          + gain(debt.arrow, person)
+    }
+  }
+
   if not has_both(@friends, debt.arrow.from, debt.arrow.to) { fail NotOnTrip {} }
   @record_payments()
   @debts[at] = debt
 }
 
 pub fn Trip.remove_debt(edit self, at: Int) {
+  require 0 <= at < @debts.size
+  claim every person: Person {
+    outstanding(self, person)
+      == outstanding(old self, person) - gain((old @debts)[at].arrow, person)
+  }
+
   @record_payments()
   _ = @debts.remove(at)
 }
@@ -171,6 +189,8 @@ pub fn Trip.possible_lines(self) -> List<Line> {
 }
 
 pub fn Trip.set_all_lines(edit self, are_drawn: Bool) {
+  claim every person: Person { outstanding(self, person) == outstanding(old self, person) }
+
   for line in @possible_lines() { @set_line(line, are_drawn) }
 }
 

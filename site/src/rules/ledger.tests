@@ -1,0 +1,102 @@
+// Plays whole sessions on a trip, and on a plain record of what was owed and what was handed over.
+import ./arrow { Arrow, Person }
+import ./lines { Line }
+import ./links
+import ./plan { settle }
+import ./samples
+import ./trip { Debt, Trip }
+
+type OneOfFive = Int where 0 <= it < 5
+
+data Owing { from: OneOfFive, to: OneOfFive, cents: u8 } where from != to
+
+type Action =
+  | add(Owing)
+  | change(place: u8, to: Owing)
+  | delete(place: u8)
+  | flip_line(Owing)
+  | press(place: u8)
+  | pay_all
+
+type Session = List<Action> where it.size <= 30
+
+data Ledger { owed: List<Arrow> = [], handed_over: List<Arrow> = [] }
+
+fn Owing.arrow(self) -> Arrow { Arrow(@from, @to, Int(@cents) + 1) }
+
+fn drop_one(edit arrows: List<Arrow>, arrow: Arrow) {
+  _ = arrows.remove(arrows.find(arrow) else panic("the ledger doesn't have that"))
+}
+
+fn Ledger.forget(edit self, debt: Debt) {
+  if debt.is_repayment {
+    drop_one(edit @handed_over, Arrow(debt.arrow.to, debt.arrow.from, debt.arrow.cents))
+  } else {
+    drop_one(edit @owed, debt.arrow)
+  }
+}
+
+fn Ledger.positions(self) -> List<Int> {
+  var positions = List.filled(5, 0)
+  for (arrows, sign) in [(@owed, 1), (@handed_over, -1)] {
+    for arrow in arrows {
+      positions[arrow.from] -= sign * arrow.cents
+      positions[arrow.to] += sign * arrow.cents
+    }
+  }
+
+  positions
+}
+
+fn press(edit trip: Trip, edit ledger: Ledger, payment: Arrow) {
+  was_paid = trip.paid.has(payment)
+  trip.toggle_paid(settle(trip.arrows(), trip.lines), payment)
+  if trip.paid.has(payment) and not was_paid { ledger.handed_over.push(payment) }
+  if was_paid and not trip.paid.has(payment) { drop_one(edit ledger.handed_over, payment) }
+}
+
+fn act(edit trip: Trip, edit ledger: Ledger, action: Action) {
+  payments = settle(trip.arrows(), trip.lines).payments
+  match action {
+    :add(owing) => {
+      trip.add_debt(Debt { arrow: owing.arrow() })
+      ledger.owed.push(owing.arrow())
+    }
+    :change(place, owing) => if not trip.debts.is_empty() {
+      at = place % trip.debts.size
+      ledger.forget(trip.debts[at])
+      ledger.owed.push(owing.arrow())
+      trip.replace_debt(at, Debt { arrow: owing.arrow() })
+    }
+    :delete(place) => if not trip.debts.is_empty() {
+      at = place % trip.debts.size
+      ledger.forget(trip.debts[at])
+      trip.remove_debt(at)
+    }
+    :flip_line(pair) => {
+      line = Line(pair.from, pair.to)
+      trip.set_line(line, not trip.lines.has(line))
+    }
+    :press(place) => if not payments.is_empty() {
+      press(edit trip, edit ledger, payments[place % payments.size])
+    }
+    :pay_all => {
+      for payment in payments {
+        if not trip.paid.has(payment) { press(edit trip, edit ledger, payment) }
+      }
+
+      expect trip.paid.size == payments.size
+    }
+  }
+}
+
+test "whatever is changed, every cent that was handed over counts once" (session: Session) {
+  set_time_limit(2m)
+  chain = [("A", "B"), ("B", "C"), ("C", "D"), ("D", "E")]
+  var trip = samples.build("", :euro, ["A", "B", "C", "D", "E"], [], chain), ledger = Ledger {}
+  for action in session {
+    act(edit trip, edit ledger, action)
+    expect Ledger { owed: trip.arrows(), handed_over: trip.paid }.positions() == ledger.positions()
+    expect links.unpack(links.pack(trip)) == trip
+  }
+}
