@@ -1,13 +1,17 @@
 // Everything that someone enters. The plan and the pictures are all worked out from this.
 import json { Json }
 import unicode
-import ./arrow { Arrow, Person, everyone, gain, position }
+import ./arrow { Arrow, Person, everyone, gain, net, position }
 import ./bills
 import ./lines { Line }
 import ./money { Currency }
+import ./pairing { pair_off }
 import ./plan { Plan, payments_for }
 import ./progress
+import ./promises { is_part_of }
 
+part leaving
+part proofs/trip
 part reading
 
 pub data Friend { key id: Person, name: Text }
@@ -104,14 +108,6 @@ fn Trip.accept_name(self, person: Person, typed: Str) -> Text {
 fn Trip.is_taken(self, name: Str, asker: Person) -> Bool {
   spelling = unicode.name_key(name)
   @friends.any(other => other.id != asker and unicode.name_key(other.name) == spelling)
-}
-
-// Their debts and lines go with them.
-pub fn Trip.remove_friend(edit self, person: Person) {
-  @record_payments()
-  @debts.retain(debt => not debt.arrow.touches(person))
-  @lines.retain(line => not line.touches(person))
-  @friends.retain(friend => friend.id != person)
 }
 
 pub fn Trip.add_debt(edit self, debt: Debt) {

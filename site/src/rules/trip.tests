@@ -90,3 +90,35 @@ test "a payment of an earlier plan can't be ticked" {
   trip.toggle_paid(plan.settle(trip.arrows(), trip.lines), Arrow(0, 1, 2000))
   expect trip.paid.is_empty()
 }
+
+// Ana can only reach Cy through Ben. This ticks the first few payments, and then removes Ben. It
+// does so both while they're ticks, and after a change has made them repayments.
+fn without_ben(debts: [Arrow], ticks: Int) -> List<Int> {
+  var trip = three_friends()
+  for line in [Line(0, 1), Line(1, 2)] { trip.set_line(line, true) }
+  for arrow in debts { trip.add_debt(Debt { arrow }) }
+  agreed = plan.settle(trip.arrows(), trip.lines)
+  for payment in agreed.payments[..ticks] { trip.toggle_paid(agreed, payment) }
+
+  var changed = copy trip
+  changed.set_line(Line(0, 2), true)
+  changed.remove_friend(1)
+  trip.remove_friend(1)
+  expect changed.debts == trip.debts and trip.paid.is_empty()
+  trip.people().map(person => net(trip.arrows(), person))
+}
+
+test "what a go-between passed on still counts once they've been removed" {
+  expect without_ben([Arrow(0, 2, 500)], 2) == [0, 0]
+  expect without_ben([Arrow(0, 2, 500), Arrow(1, 2, 70)], 2) == [0, 0]
+  expect without_ben([Arrow(0, 2, 500), Arrow(0, 1, 70)], 2) == [0, 0]
+}
+
+test "money that a go-between was still holding, or kept, leaves with them" {
+  expect without_ben([Arrow(0, 2, 500)], 1) == [-500, 500]
+  expect without_ben([Arrow(0, 2, 500), Arrow(2, 1, 70)], 2) == [-70, 70]
+}
+
+test "payments that settled a friend's own debts go with those debts" {
+  expect without_ben([Arrow(0, 1, 500), Arrow(1, 2, 500)], each(0, 1, 2)) == [0, 0]
+}

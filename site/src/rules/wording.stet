@@ -1,5 +1,5 @@
-// The sentences that describe a plan.
-import ./arrow { Arrow, Person, total }
+// The sentences that describe a plan, or a change to it.
+import ./arrow { Arrow, Person, net, total }
 import ./plan { Plan, StuckGroup }
 import ./trip { Trip }
 
@@ -43,4 +43,21 @@ pub fn message(trip: Trip, plan: Plan) -> Text {
 
   for group in plan.stuck { rows.push(stuck(trip, group)) }
   rows.join("\n").trim()
+}
+
+// What to say before a friend is removed. It's none if no money is involved.
+pub fn removal_warning(trip: Trip, leaver: Person) -> Text? {
+  count = (trip.arrows() + trip.paid).count(arrow => arrow.touches(leaver))
+  if count == 0 { return none }
+  var after = copy trip
+  after.remove_friend(leaver)
+  is_harmless = after.people()
+    .all(other => net(after.arrows(), other) == net(trip.arrows(), other) - net(trip.paid, other))
+
+  var warning = "That erases {count.with_noun("debt or payment", "debts or payments")}"
+  warning.add(if is_harmless { "." } else { ", which changes what the others owe or are owed." })
+  passed_on = total(trip.passed_on_by(leaver))
+  if passed_on == 0 { return warning }
+  amount = trip.currency.format(passed_on)
+  "{warning} The {amount} that {trip.name(leaver)} passed on still counts as paid."
 }

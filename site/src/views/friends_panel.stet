@@ -4,6 +4,7 @@ import widgets/dialog
 import widgets/toasts
 import ../rules/money { Currency }
 import ../rules/trip { Friend }
+import ../rules/wording
 import ../state/trips
 
 pub view FriendsPanel() {
@@ -85,11 +86,8 @@ view FriendRow(friend: Friend) {
 action remove(friend: Friend) {
   skip if running
 
-  count = (trips.debts + trips.trip.paid).count(arrow => arrow.touches(friend.id))
-  if count > 0 {
+  if wording.removal_warning(trips.trip, friend.id) is some(detail) {
     question = "Remove {friend.name}?"
-    lost = count.with_noun("debt or payment", "debts or payments")
-    detail = "That erases {lost}, which changes what the others owe or are owed."
     if not await dialog.confirm(question, detail, accept: "Remove", is_destructive: true) { return }
   }
 

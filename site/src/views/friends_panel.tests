@@ -1,5 +1,5 @@
 import test_tabs { BrowserTab, css, open_tab, role }
-import ../helpers { arrows, names, open_picnic, open_trip, roads }
+import ../helpers { arrows, entries, names, open_picnic, open_trip, roads }
 import ../rules/samples
 
 with test_tabs
@@ -64,4 +64,33 @@ test "a go-between who has no debts, but is holding money, isn't removed without
   tab.click("Friends")
   tab.click("Remove Ben")
   expect tab.is_visible("Remove Ben?")
+}
+
+test "once a go-between has passed the money on, removing them makes nobody pay twice" {
+  tab = open_picnic()
+  tab.click("Settle up")
+  for box in ["Ana has paid Dee", "Dee has paid Ben", "Dee has paid Cy"] { tab.click(box) }
+  tab.click("Friends")
+  tab.click("Remove Dee")
+  question = tab.texts(css("dialog p"))
+  tab.click(role(:button, "Remove"))
+  expect tab.texts(css(".token small")) == ["even", "even", "even"]
+  expect question
+    == ["That erases 4 debts or payments. The $30.00 that Dee passed on still counts as paid."]
+  tab.click("Debts")
+  expect entries(tab, ".repayment") == ["Ana paid Cy $10.00", "Ana paid Ben $20.00"]
+}
+
+test "removing a go-between who has passed on only some of the money warns of the rest" {
+  tab = open_picnic()
+  tab.click("Settle up")
+  for box in ["Ana has paid Dee", "Dee has paid Ben"] { tab.click(box) }
+  tab.click("Friends")
+  tab.click("Remove Dee")
+  expect tab.is_visible(
+    "That erases 3 debts or payments, which changes what the others owe or are owed. "
+      + "The $20.00 that Dee passed on still counts as paid."
+  )
+  tab.click(role(:button, "Remove"))
+  expect tab.texts(css(".token small")) == ["−$10", "even", "+$10"]
 }
