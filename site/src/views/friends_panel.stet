@@ -87,8 +87,15 @@ action remove(friend: Friend) {
   skip if running
 
   if wording.removal_warning(trips.trip, friend.id) is some(detail) {
+    asked_about = copy trips.trip
     question = "Remove {friend.name}?"
     if not await dialog.confirm(question, detail, accept: "Remove", is_destructive: true) { return }
+
+    // Another tab may have given this friend's number to someone else, or made the warning untrue.
+    if trips.trip != asked_about {
+      toasts.show("The trip has just changed, so nobody was removed.", kind: :warning)
+      return
+    }
   }
 
   trips.change(it => it.remove_friend(friend.id))

@@ -1,5 +1,5 @@
 import test_tabs { BrowserTab, css, open_tab, role }
-import ../helpers { arrows, entries, names, open_picnic, open_trip, roads }
+import ../helpers { arrows, entries, names, open_picnic, open_trip, roads, text_of }
 import ../rules/samples
 
 with test_tabs
@@ -93,4 +93,14 @@ test "removing a go-between who has passed on only some of the money warns of th
   )
   tab.click(role(:button, "Remove"))
   expect tab.texts(css(".token small")) == ["−$10", "even", "+$10"]
+}
+
+test "if another tab replaces the trip during the question, nobody else is removed" {
+  tab = open_picnic()
+  tab.click("Friends")
+  tab.click("Remove Ben")
+  tab.store(:local, "trip", text_of(samples.ski_cabin()))
+  tab.click(role(:button, "Remove"))
+  expect names(tab) == "Ines Jon Kemi Lars Mei Noor"
+  expect tab.has_text(css(".toast"), "nobody was removed")
 }
