@@ -58,3 +58,16 @@ test "the copied list has the order, the go-betweens, the ticks and what's left 
     Ben will still be owed $20.00.
     """
 }
+
+test "the most that a link may hold goes through ten go-betweens, to the cent" {
+  set_time_limit(2m)
+  all = "A B C D E F G H I J K L".words().list()
+  chain = List.filled_by(11, at => (all[at], all[at + 1]))
+  debts = [("A", "L", 49_999_999_999_999, ""), ("L", "A", 1, "")]
+  tab = open_tab("/#trip={links.pack(samples.build("", :euro, all, debts, chain))}")
+  expect tab.texts(css(".payment .amount")) == List.filled(11, "€499,999,999,999.98")
+
+  too_much = [("A", "L", 49_999_999_999_999, ""), ("L", "A", 2, "")]
+  tab.visit("/#trip={links.pack(samples.build("", :euro, all, too_much, chain))}")
+  expect tab.has_text(css(".toast"), "damaged")
+}

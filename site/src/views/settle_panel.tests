@@ -111,3 +111,14 @@ test "the total left over, its arrows and the suggested lines all agree" {
   tab.click("Lines")
   expect tab.is_visible("With these lines, $35.25 is left over.")
 }
+
+test "a tick that couldn't be saved stays on the screen, and is saved with the next" {
+  tab = open_plan(picnic())
+  tab.set_storage_full(true)
+  tab.click("Ana has paid Dee")
+  tab.set_storage_full(false)
+  tab.click("Dee has paid Ben")
+  tab.reload()
+  tab.click("Settle up")
+  expect tab.is_visible("2 of 3 paid.")
+}
