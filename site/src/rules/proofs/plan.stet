@@ -59,10 +59,7 @@ proof fn same_people(a: [Person], b: [Person]) {
 
   if a.size > 0 { prove b.has(a[0]) }
   if b.size > 0 { prove a.has(b[0]) }
-  if a.size > 0 {
-    prove a[0] == b[0]
-    same_people(a[1..], b[1..])
-  }
+  if a.size > 0 { same_people(a[1..], b[1..]) }
 }
 
 proof fn row_adds_up(debts: [Arrow], lines: [Line], payments: [Arrow], group: StuckGroup) {
@@ -125,8 +122,6 @@ proof fn nothing_owed_is_even(debts: [Arrow], lines: [Line], payments: [Arrow]) 
     promises.positions_cancel(debts, everyone())
     promises.positions_cancel(payments, everyone())
     promises.remainders_add_up(debts, payments, everyone())
-    prove every person in everyone() { position(debts, person) <= position(payments, person) }
-    prove every person in everyone() { position(debts, person) == position(payments, person) }
     promises.settling_leaves_nobody_stuck(debts, lines, payments)
   }
 }
