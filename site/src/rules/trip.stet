@@ -193,6 +193,7 @@ pub fn Trip.set_all_lines(edit self, are_drawn: Bool) {
 pub fn Trip.toggle_paid(edit self, plan: Plan, payment: Arrow) {
   spec is_own_plan = plan.debts == (old @debts).map(debt => debt.arrow) and plan.lines == old @lines
   claim succeeds == (is_own_plan and has_both(@friends, payment.from, payment.to))
+  claim if is_own_plan and plan.payments.has(payment) { succeeds }
   claim if succeeds and progress.can_toggle(plan.payments, old @paid, payment) {
     @paid == progress.toggled(old @paid, payment)
   }
