@@ -122,3 +122,20 @@ test "a tick that couldn't be saved stays on the screen, and is saved with the n
   tab.click("Settle up")
   expect tab.is_visible("2 of 3 paid.")
 }
+
+// Eli's money could go through either Ben or Cy, so a new search might choose the other.
+test "correcting a debt's note leaves the list and its ticks as they were" {
+  debts = [("Ana", "Ben", 500, "Wine"), ("Ana", "Cy", 500, ""), ("Ana", "Eli", 500, "")]
+  lines = [("Ana", "Dee"), ("Dee", "Ben"), ("Dee", "Cy"), ("Ben", "Eli"), ("Cy", "Eli")]
+  tab = open_plan(samples.build("", :dollar, ["Ana", "Ben", "Cy", "Dee", "Eli"], debts, lines))
+  agreed = payments(tab)
+  tab.click("Ana has paid Dee")
+  tab.click("Debts")
+  tab.click(css(".debt", showing: "Wine"))
+  tab.type("What for", "Port")
+  tab.click("Save")
+  expect tab.is_visible("Port")
+  tab.click("Settle up")
+  expect payments(tab) == agreed
+  expect tab.is_checked("Ana has paid Dee")
+}
