@@ -46,6 +46,8 @@ pub fn Trip.remove_friend(edit self, leaver: Person) {
     }
   }
 
+  claim if not (old self).involves(leaver) { has_same_plan(self, old self) }
+
   proof what_is_erased(self, leaver)
   passed_on = @passed_on_by(leaver)
   kept = @paid.filter(made => not made.touches(leaver)) + passed_on
@@ -62,6 +64,12 @@ pub fn Trip.remove_friend(edit self, leaver: Person) {
 
   @lines.retain(line => not line.touches(leaver))
   @friends.retain(friend => friend.id != leaver)
+}
+
+fn Trip.involves(self, person: Person) -> Bool {
+  @debts.any(debt => debt.arrow.touches(person))
+    or @lines.any(line => line.touches(person))
+    or @paid.any(made => made.touches(person))
 }
 
 // The money that went through someone's hands, as payments from whoever gave it to whoever got it.

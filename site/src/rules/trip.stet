@@ -88,12 +88,16 @@ pub fn Trip.name(self, person: Person) -> Text {
 }
 
 pub fn Trip.add_friend(edit self, typed: Str) {
+  claim has_same_plan(self, old self)
+
   id = everyone().first_where(person => @friends.all(friend => friend.id != person))
     else fail NameProblem.no_room
   @friends.push(Friend { id, name: @accept_name(id, typed) })
 }
 
 pub fn Trip.rename(edit self, person: Person, typed: Str) {
+  claim has_same_plan(self, old self)
+
   at = @friends.find_where(friend => friend.id == person) else return
   @friends[at].name = @accept_name(person, typed)
 }
@@ -132,6 +136,9 @@ pub fn Trip.add_bill(edit self, cents: Int, payer: Person, sharers: [Person], no
   }
 
   claim succeeds == every sharer in sharers { has_both(old @friends, sharer, payer) }
+  claim if succeeds and bills.split(cents, payer, sharers).is_empty() {
+    has_same_plan(self, old self)
+  }
 
   if sharers.any(sharer => not has_both(@friends, sharer, payer)) { fail NotOnTrip {} }
   @record_payments()
@@ -149,6 +156,8 @@ pub fn Trip.replace_debt(edit self, at: Int, debt: Debt) {
           + gain(debt.arrow, person)
     }
   }
+
+  claim if debt.arrow == (old @debts)[at].arrow { has_same_plan(self, old self) }
 
   if not has_both(@friends, debt.arrow.from, debt.arrow.to) { fail NotOnTrip {} }
   @record_payments()
@@ -168,6 +177,7 @@ pub fn Trip.remove_debt(edit self, at: Int) {
 
 pub fn Trip.set_line(edit self, line: Line, is_drawn: Bool) {
   claim if succeeds { @lines.has(line) == is_drawn }
+  claim if (old @lines).has(line) == is_drawn { has_same_plan(self, old self) }
   claim every person: Person { outstanding(self, person) == outstanding(old self, person) }
   claim every other: Line {
     other == line or @lines.has(other) == (old @lines).has(other)
@@ -208,6 +218,14 @@ pub fn Trip.toggle_paid(edit self, plan: Plan, payment: Arrow) {
 // A person's net position, once the ticked payments are counted.
 pub spec fn outstanding(trip: Trip, person: Person) -> Int {
   position(trip.debts.map(debt => debt.arrow), person) - position(trip.paid, person)
+}
+
+// Both have the same list of payments, with the same ticks. People may be paying from a copy of
+// that list, so a change that leaves every arrow and line as it was has to keep it.
+spec fn has_same_plan(a: Trip, b: Trip) -> Bool {
+  a.debts.map(debt => debt.arrow) == b.debts.map(debt => debt.arrow)
+    and a.lines == b.lines
+    and a.paid == b.paid
 }
 
 // Changing a debt or a line makes a new plan. What was paid under the old one is first written down
