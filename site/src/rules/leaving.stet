@@ -48,6 +48,8 @@ pub fn Trip.remove_friend(edit self, leaver: Person) {
 
   claim if not (old self).involves(leaver) { has_same_plan(self, old self) }
 
+  if not @involves(leaver) { return @friends.retain(friend => friend.id != leaver) }
+
   proof what_is_erased(self, leaver)
   passed_on = @passed_on_by(leaver)
   kept = @paid.filter(made => not made.touches(leaver)) + passed_on

@@ -141,8 +141,9 @@ pub fn Trip.add_bill(edit self, cents: Int, payer: Person, sharers: [Person], no
   }
 
   if sharers.any(sharer => not has_both(@friends, sharer, payer)) { fail NotOnTrip {} }
-  @record_payments()
-  @debts.append(bills.split(cents, payer, sharers).map(arrow => Debt { arrow, note }))
+  owed = bills.split(cents, payer, sharers)
+  if not owed.is_empty() { @record_payments() }
+  @debts.append(owed.map(arrow => Debt { arrow, note }))
 }
 
 pub fn Trip.replace_debt(edit self, at: Int, debt: Debt) {
@@ -160,7 +161,7 @@ pub fn Trip.replace_debt(edit self, at: Int, debt: Debt) {
   claim if debt.arrow == (old @debts)[at].arrow { has_same_plan(self, old self) }
 
   if not has_both(@friends, debt.arrow.from, debt.arrow.to) { fail NotOnTrip {} }
-  @record_payments()
+  if debt.arrow != @debts[at].arrow { @record_payments() }
   @debts[at] = debt
 }
 
