@@ -71,3 +71,12 @@ test "the most that a link may hold goes through ten go-betweens, to the cent" {
   tab.visit("/#trip={links.pack(samples.build("", :euro, all, too_much, chain))}")
   expect tab.has_text(css(".toast"), "damaged")
 }
+
+test "ticking a payment of a very large trip doesn't lose the trip" {
+  debts = [("Ana", "Ben", 30_000_000_000_000, "")]
+  large = samples.build("", :euro, ["Ana", "Ben"], debts, [("Ana", "Ben")])
+  tab = open_tab("/#trip={links.pack(large)}")
+  tab.click("Ana has paid Ben")
+  tab.reload()
+  expect names(tab) == "Ana Ben"
+}
