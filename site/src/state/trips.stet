@@ -1,4 +1,5 @@
 // The trip that's open, which is saved in the browser at each change.
+import json
 import storage
 import extra/undo
 import ../rules/arrow { Person }
@@ -17,6 +18,9 @@ pub var trip = mend(@saved.value)
 pub var history = undo.History<Trip>.new(max_steps: 200)
 
 tested claim @trip == mend(@saved.value)
+
+// The slot keeps its value in memory, so only a reload would show that its text can't be read.
+tested claim parse(json.encode(@saved.value)) == @saved.value
 
 pub live is_unreadable = @saved.is_unreadable
 pub live debts = @trip.arrows()
