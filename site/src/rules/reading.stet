@@ -30,13 +30,17 @@ pub Written is Json
 
 pub fn parse(text: Str) -> Written? {
   written = try json.try_decode<Written>(text)
+  if written.is_within_limit() { written } else { none }
+}
+
+pub fn Written.is_within_limit(self) -> Bool {
   var room: Int = most_cents
-  for arrow in written.debts.map(debt => debt.arrow) + written.paid {
-    if arrow.cents > room { return none }
+  for arrow in @debts.map(debt => debt.arrow) + @paid {
+    if arrow.cents > room { return false }
     room -= arrow.cents
   }
 
-  written
+  true
 }
 
 pub fn Trip.written(self) -> Written {

@@ -2,6 +2,7 @@
 import json
 import storage
 import extra/undo
+import widgets/toasts
 import ../rules/arrow { Person }
 import ../rules/samples
 import ../rules/trip { Trip, mend, parse }
@@ -38,6 +39,11 @@ pub fn change<E>(make_change: fn(edit Trip) fails E) fails E {
   var next = copy @trip
   make_change(edit next)
   if next == @trip { return }
+  if not next.written().is_within_limit() {
+    toasts.show("That would take the trip past 500 billion, so nothing changed.", kind: :warning)
+    return
+  }
+
   @history.record(@trip)
   save(next)
 }
