@@ -17,6 +17,14 @@ test "a name is trimmed, and can't be blank or someone else's" {
   expect trip.friends.map(friend => friend.name) == ["Ana", "BEN", "Cy"]
 }
 
+test "a name that shows as nothing, or as someone else's, is refused" {
+  var trip = three_friends()
+  trip.add_friend("Ana B")
+  twin = each("Ana  B", "Ana\u{a0}B", "\u{202a}Ana\u{202c}")
+  expect trip.add_friend(twin) fails NameProblem.taken
+  expect trip.add_friend("\u{200b}") fails NameProblem.blank
+}
+
 test "a thirteenth friend is refused" {
   var trip = Trip()
   for number in 1..=12 { trip.add_friend("Friend {number}") }
