@@ -25,6 +25,36 @@ test "a name that shows as nothing, or as someone else's, is refused" {
   expect trip.add_friend("\u{200b}") fails NameProblem.blank
 }
 
+// Soft hyphens, joiners, marks of direction, fillers, variation selectors and a control code.
+const unseen = [
+  "\u{ad}", "\u{34f}", "\u{200b}", "\u{200d}", "\u{200e}", "\u{202c}", "\u{2060}", "\u{3164}",
+  "\u{fe0f}", "\u{feff}", "\u{e0100}", "\u{1}", "",
+]
+
+const gaps = [" ", "  ", "\t", "\n", "\u{a0}", "\u{2009}", "\u{202f}", "\u{3000}"]
+
+test "no mix of gaps and unseen characters makes a new name, typed or saved" (picks: [u8; 6]) {
+  marks = picks.map(pick => unseen[pick % unseen.size])
+  gap = "{gaps[picks[0] % gaps.size]}{marks[1]}{gaps[picks[2] % gaps.size]}"
+  twin = "{marks[3]}Zoe{marks[4]}\u{308}{gap}B{marks[5]}"
+
+  var trip = three_friends()
+  trip.rename(0, "Zoë B")
+  expect trip.add_friend(twin) fails NameProblem.taken
+  expect trip.rename(1, twin) fails NameProblem.taken
+  expect trip.add_friend(gap) fails NameProblem.blank
+
+  text = json.encode(trip.written())
+  mended = reread(text.replace(`"Ben"`, json.encode(twin)).replace(`"Cy"`, json.encode(gap)))
+  expect mended.name(1) == "{twin} 2" and mended.name(2) == "Friend 1"
+}
+
+test "names that can be told apart are all accepted" {
+  var trip = Trip()
+  for name in ["Zoe B", "Zoë B", "ZoeB", "Zoe B.", "李", "דן", "🙂", "🙃"] { trip.add_friend(name) }
+  expect trip.friends.size == 8
+}
+
 test "a thirteenth friend is refused" {
   var trip = Trip()
   for number in 1..=12 { trip.add_friend("Friend {number}") }
