@@ -59,13 +59,24 @@ spec fn ticks_fit_the_plan(debts: [Debt], lines: [Line], paid: [Arrow]) -> Bool 
 // A list of payments would be ambiguous if someone had no name, or another's.
 spec fn has_clear_names(friends: [Friend]) -> Bool {
   every a in friends {
-    unicode.trim(a.name).size > 0 and every b in friends {
-      a.id == b.id or unicode.name_key(a.name) != unicode.name_key(b.name)
-    }
+    appearance(a.name).size > 0
+      and every b in friends { a.id == b.id or appearance(a.name) != appearance(b.name) }
   }
 }
 
-fn is_blank(name: Str) -> Bool { unicode.trim(name).is_empty() }
+// What a reader can tell a name by. A page shows any run of spaces as one gap, and some characters
+// not at all.
+fn appearance(name: Str) -> Text {
+  var shown = ""
+  for char in name.chars {
+    is_unseen = unicode.is_default_ignorable(char) or unicode.category(char) == :control
+    if char.is_space() or not is_unseen { shown.push_char(char) }
+  }
+
+  unicode.name_key(unicode.words(shown).join(" "))
+}
+
+fn is_blank(name: Str) -> Bool { appearance(name).is_empty() }
 
 fn has_both(friends: [Friend], a: Person, b: Person) -> Bool {
   friends.any(friend => friend.id == a) and friends.any(friend => friend.id == b)
@@ -110,8 +121,8 @@ fn Trip.accept_name(self, person: Person, typed: Str) -> Text {
 }
 
 fn Trip.is_taken(self, name: Str, asker: Person) -> Bool {
-  spelling = unicode.name_key(name)
-  @friends.any(other => other.id != asker and unicode.name_key(other.name) == spelling)
+  wanted = appearance(name)
+  @friends.any(other => other.id != asker and appearance(other.name) == wanted)
 }
 
 pub fn Trip.add_debt(edit self, debt: Debt) {
