@@ -1,5 +1,6 @@
 import test_tabs { BrowserTab, css, open_tab, wait }
 import ../helpers { arrows, open_picnic, open_trip, picnic, seat }
+import ../rules/samples
 
 with test_tabs
 
@@ -46,6 +47,17 @@ test "what can't be paid is drawn apart from the payments" {
   expect caption(tab).ends_with("$25.25 changes hands, and $10.00 has no line to travel on.")
   expect arrows(tab, ".usual") == ["Ana→Ben", "Dee→Cy"]
   expect arrows(tab, ".unpaid") == ["Ana→Cy"] and tab.texts(css(".tag.unpaid")) == ["$10 left over"]
+}
+
+test "debts that cancel between two groups aren't said to be left over" {
+  debts = [("Ana", "Cy", 500, ""), ("Dee", "Ben", 500, "")]
+  lines = [("Ana", "Ben"), ("Cy", "Dee")]
+  tab = open_trip(samples.build("", :dollar, ["Ana", "Ben", "Cy", "Dee"], debts, lines))
+  tab.click("Settle up")
+  expect tab.count(css(".stuck")) == 0
+  tab.click("Previous step")
+  expect caption(tab)
+    == "Dee has no line to Ben. That debt of $5.00 is set against others, by way of Cy and Ana."
 }
 
 test "at the ending people change seats, their arrows follow, and they go back afterward" {
