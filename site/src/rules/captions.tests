@@ -1,3 +1,5 @@
+import ./leftovers { unpaid_debts }
+import ./lines { Line }
 import ./plan { settle }
 import ./samples
 
@@ -19,3 +21,26 @@ expect said(:finish)
 
 // Dev has no line to Ben, so the caption mustn't suggest that money can go that way.
 expect said(:reroute([3, 1, 2], 5)).ends_with("is pooled with what's left over, by way of Ben.")
+
+const six = ["A", "B", "C", "D", "E", "F"]
+
+type OneOfSix = Int where 0 <= it < 6
+data Pair { a: OneOfSix, b: OneOfSix } where a != b
+
+// Equal debts and few lines make groups that come out even, beside others that don't.
+test "a debt is said to be left over just when it's moved onto an arrow that is" (
+  owings: [Pair; 5],
+  joined: [Pair; 3],
+) {
+  owed = owings.map(pair => (six[pair.a], six[pair.b], 500, ""))
+  trip = samples.build("", :euro, six, owed, joined.map(pair => (six[pair.a], six[pair.b])))
+  agreed = settle(trip.arrows(), trip.lines)
+  unpaid = unpaid_debts(trip.arrows(), agreed.payments).map(debt => Line(debt.from, debt.to))
+  for step in story.tell(trip.arrows(), trip.lines, agreed.payments) {
+    :reroute(path, _) = step.move else continue
+    legs = List.filled_by(path.size - 1, at => Line(path[at], path[at + 1]))
+    detail = describe(step.move, trip, agreed).detail
+    expect detail.contains("left over") == legs.any(leg => unpaid.has(leg))
+    expect detail.contains("passed along") == legs.all(leg => trip.lines.has(leg))
+  }
+}
