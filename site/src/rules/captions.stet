@@ -1,6 +1,7 @@
 // What the page says at each step of the story.
 import ./arrow { Person, total }
-import ./lines { can_pay }
+import ./leftovers { unpaid_debts }
+import ./lines { Line, can_pay }
 import ./plan { Plan }
 import ./story { Move }
 import ./trip { Trip }
@@ -12,7 +13,7 @@ pub fn describe(move: Move, trip: Trip, plan: Plan) -> Caption {
   match move {
     :start => opening(trip)
     :cancel(circle, cents) => canceling(trip, circle, trip.currency.format(cents))
-    :reroute(path, cents) => rerouting(trip, path, trip.currency.format(cents))
+    :reroute(path, cents) => rerouting(trip, plan, path, trip.currency.format(cents))
     :finish => ending(trip, plan)
   }
 }
@@ -44,7 +45,7 @@ fn canceling(trip: Trip, circle: [Person], amount: Str) -> Caption {
   Caption { headline, detail: "{amount} comes off each arrow, and nobody pays a cent." }
 }
 
-fn rerouting(trip: Trip, path: [Person], amount: Str) -> Caption {
+fn rerouting(trip: Trip, plan: Plan, path: [Person], amount: Str) -> Caption {
   (debtor, creditor) = (path[0], path[path.size - 1])
   between = names(trip, path[1..path.size - 1])
   headline = if can_pay(trip.lines, debtor, creditor) {
@@ -53,21 +54,17 @@ fn rerouting(trip: Trip, path: [Person], amount: Str) -> Caption {
     "{trip.name(debtor)} has no line to {trip.name(creditor)}."
   }
 
-  detail = if is_along_lines(trip, path) {
+  legs = List.filled_by(path.size - 1, at => Line(path[at], path[at + 1]))
+  unpaid = unpaid_debts(plan.debts, plan.payments)
+  detail = if legs.all(leg => trip.lines.has(leg)) {
     "That debt of {amount} is passed along through {between}."
-  } else {
+  } else if unpaid.any(debt => legs.has(Line(debt.from, debt.to))) {
     "That debt of {amount} is pooled with what's left over, by way of {between}."
+  } else {
+    "That debt of {amount} is set against others, by way of {between}."
   }
 
   Caption { headline, detail }
-}
-
-fn is_along_lines(trip: Trip, path: [Person]) -> Bool {
-  for at in 1..path.size {
-    if not can_pay(trip.lines, path[at - 1], path[at]) { return false }
-  }
-
-  true
 }
 
 fn ending(trip: Trip, plan: Plan) -> Caption {

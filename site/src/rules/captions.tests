@@ -20,7 +20,7 @@ expect said(:finish)
   == "20 debts become 7 payments. €236.40 changes hands to clear €552.40 of debt."
 
 // Dev has no line to Ben, so the caption mustn't suggest that money can go that way.
-expect said(:reroute([3, 1, 2], 5)).ends_with("is pooled with what's left over, by way of Ben.")
+expect said(:reroute([3, 1, 2], 5)).ends_with("is set against others, by way of Ben.")
 
 const six = ["A", "B", "C", "D", "E", "F"]
 
