@@ -90,6 +90,16 @@ test "a saved tick that isn't one of the payments counts as a repayment" {
   expect tab.texts(css(".balances td"))[..5].join(" ") == "Ana −$10 $10 $0 even"
 }
 
+test "if another tab replaces the trip during the question, nobody else's payment is forgotten" {
+  text = picnic_ticked([Arrow(0, 3, 2000)])
+  tab = open_saved(text)
+  tab.click(css(".repayment"))
+  tab.store(:local, "trip", text.replace("Ana", "Ines").replace("Dee", "Lars"))
+  tab.click("Forget it")
+  expect entries(tab, ".repayment") == ["Ines paid Lars $20.00"]
+  expect tab.has_text(css(".toast"), "nothing was forgotten")
+}
+
 test "two tabs take turns to tick, and neither loses the other's" {
   tab = open_plan(picnic())
   other = open_tab("/")
