@@ -11,6 +11,9 @@ import ./views/panel { Panel }
 import ./views/stage { Stage }
 import ./views/top_bar { TopBar }
 
+// The trip can change while a question is open, and may_erase allows for that.
+claim never uses dialog.confirm except [trips.may_erase]
+
 type Shortcut = undo | redo | cancel
 
 const commands = [

@@ -2,6 +2,7 @@
 import json
 import storage
 import extra/undo
+import widgets/dialog
 import widgets/toasts
 import ../rules/arrow { Person }
 import ../rules/samples
@@ -46,6 +47,16 @@ pub fn change<E>(make_change: fn(edit Trip) fails E) fails E {
 
   @history.record(@trip)
   save(next)
+}
+
+// Asks before something is erased. A yes only counts for the trip that was asked about, since
+// another tab may have replaced it by then. `instead` says what happened in that case.
+pub fn may_erase(question: Str, detail: Str, accept: Str, instead: Str) -> Bool {
+  asked_about = copy @trip
+  if not await dialog.confirm(question, detail, accept: accept, is_destructive: true) { return false }
+  if @trip == asked_about { return true }
+  toasts.show("The trip has just changed, so {instead}.", kind: :warning)
+  false
 }
 
 pub fn open(other: Trip) { change(it => it = other) }

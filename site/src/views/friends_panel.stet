@@ -1,6 +1,5 @@
 // Who came, and what the trip is called.
 import icons { Icon }
-import widgets/dialog
 import widgets/toasts
 import ../rules/money { Currency }
 import ../rules/trip { Friend }
@@ -87,15 +86,8 @@ action remove(friend: Friend) {
   skip if running
 
   if wording.removal_warning(trips.trip, friend.id) is some(detail) {
-    asked_about = copy trips.trip
     question = "Remove {friend.name}?"
-    if not await dialog.confirm(question, detail, accept: "Remove", is_destructive: true) { return }
-
-    // Another tab may have given this friend's number to someone else, or made the warning untrue.
-    if trips.trip != asked_about {
-      toasts.show("The trip has just changed, so nobody was removed.", kind: :warning)
-      return
-    }
+    if not await trips.may_erase(question, detail, "Remove", "nobody was removed") { return }
   }
 
   trips.change(it => it.remove_friend(friend.id))
