@@ -1,6 +1,5 @@
 // The debts, as they were entered.
 import icons { Icon }
-import widgets/dialog
 import ../rules/arrow { total }
 import ../rules/trip { Debt }
 import ../state/desk
@@ -35,7 +34,7 @@ pub view DebtsPanel() {
       for at, debt in reverse trips.trip.debts key at {
         <li>
           if debt.is_repayment {
-            <RepaymentRow debt={debt}/>
+            <RepaymentRow at={at} debt={debt}/>
           } else {
             <DebtRow at={at} debt={debt}/>
           }
@@ -60,8 +59,8 @@ view DebtRow(at: Int, debt: Debt) {
   </button>
 }
 
-view RepaymentRow(debt: Debt) {
-  <button class="plain entry repayment" on.click={forget(debt)}>
+view RepaymentRow(at: Int, debt: Debt) {
+  <button class="plain entry repayment" on.click={forget(at)}>
     <span class="what">
       <span><Name person={debt.arrow.to}/>" paid "<Name person={debt.arrow.from}/></span>
       <small>"Ticked off earlier, and drawn as an arrow back"</small>
@@ -70,11 +69,11 @@ view RepaymentRow(debt: Debt) {
   </button>
 }
 
-action forget(repayment: Debt) {
+action forget(at: Int) {
   skip if running
 
+  question = "Forget this payment?"
   detail = "Only do this if the money never changed hands."
-  if not await dialog.confirm("Forget this payment?", detail, accept: "Forget it") { return }
-  at = trips.trip.debts.find(repayment) else return
+  if not await trips.may_erase(question, detail, "Forget it", "nothing was forgotten") { return }
   trips.change(it => it.remove_debt(at))
 }
