@@ -104,3 +104,15 @@ test "a second finger that brushes the board doesn't end the drag" {
   tab.finger_up()
   expect roads(tab).has("Ana–Ben")
 }
+
+test "a name that's being typed is kept when a finger draws a debt" {
+  tab = open_picnic()
+  tab.click("Friends")
+  tab.type("Rename Ben", "Benno")
+  tab.finger_down(ana, 30.0, 30.0)
+  tab.finger_move(ben, 30.0, 30.0)
+  tab.finger_up()
+  tab.type("Amount", "8")
+  tab.press("enter")
+  expect entries(tab, ".debt")[0] == "Ana owes Benno $8.00"
+}

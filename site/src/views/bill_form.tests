@@ -1,4 +1,4 @@
-import test_tabs { css, role }
+import test_tabs { css, open_tab, role }
 import ../helpers { entries, open_picnic }
 
 with test_tabs
@@ -40,4 +40,16 @@ test "a bill that its payer didn't share is saved in full, beside a payment that
   expect entries(tab, ".debt")[..3]
     == ["Dee owes Ana $3.33", "Cy owes Ana $3.34", "Ben owes Ana $3.34"]
   expect tab.texts(css(".token small")) == ["+$10.01", "+$16.66", "+$11.91", "−$38.58"]
+}
+
+test "a bill that's half entered outlasts a change to the debts in another tab" {
+  tab = open_picnic()
+  tab.click("Split a bill")
+  tab.type("Amount", "100")
+  other = open_tab("/")
+  other.click(css(".debt", showing: "Cheese"))
+  other.click("Delete")
+  expect tab.is_visible("The others will owe Ana $75.00 for this.")
+  tab.click("Save")
+  expect other.is_visible("6 debts, $110.25")
 }
