@@ -1,0 +1,52 @@
+import test_tabs { css }
+import ../helpers { names, open_picnic, picnic, picnic_ticked, text_of }
+import ../rules/samples
+
+with test_tabs
+
+const ana = css(".token.person-0")
+const cy = css(".token.person-2")
+
+type Exit = click_tab | tap_tab | tap_friends | drag_mouse | drag_finger
+
+test "a name or a title is kept, however its tab is left" {
+  set_time_limit(3m)
+  (field, exit) = (each("Rename Ben", "Trip name"), each(Exit.all))
+  tab = open_picnic()
+  tab.click("Friends")
+  tab.type(field, "Zed")
+  match exit {
+    :click_tab => tab.click("Debts")
+    :tap_tab => tab.tap("Debts")
+    :tap_friends => for friend in [ana, cy] { tab.tap(friend) }
+    :drag_mouse => tab.drag(ana, cy)
+    :drag_finger => {
+      tab.finger_down(ana, 30.0, 30.0)
+      tab.finger_move(cy, 30.0, 30.0)
+      tab.finger_up()
+    }
+  }
+
+  expect tab.count(css(".friend")) == 0
+  tab.reload()
+  expect tab.texts(css(".trip-title, .token b")).has("Zed")
+}
+
+test "a new debt or bill stays open through another tab's changes, until the friends change" {
+  tab = open_picnic()
+  tab.click(each("Add a debt", "Split a bill"))
+  tab.type("Amount", "12")
+  for text in [
+    text_of(picnic([])),
+    picnic_ticked([Arrow(0, 3, 3000)]),
+    text_of(picnic()).replace("Picnic", "Lunch"),
+    text_of(picnic()).replace("Wine", "Beer"),
+    text_of(picnic()).replace("4000", "4100"),
+  ] {
+    tab.store(:local, "trip", text)
+    expect tab.count(css("dialog")) == 1 and tab.value("Amount") == "12"
+  }
+
+  tab.store(:local, "trip", text_of(samples.ski_cabin()))
+  expect tab.count(css("dialog")) == 0 and names(tab).starts_with("Ines")
+}
