@@ -36,10 +36,18 @@ pub fn open_form(wanted: Form) { @form = wanted }
 pub fn close_form() { @form = none }
 
 // The form and the spotlight could otherwise refer to something that's gone.
-task follow_changes {
-  restart on trips.trip.debts, trips.trip.friends
+task follow_friends {
+  restart on trips.trip.friends
 
   (@form, @spotlight) = (none, none)
+}
+
+// A form for a new debt or a bill refers to none of the old debts, so it keeps what's been typed.
+task follow_debts {
+  restart on trips.trip.debts
+
+  @spotlight = none
+  if @form is some(:debt(_, _, some(_))) { @form = none }
 }
 
 pub fn point_at(target: Spotlight?) { @spotlight = target }

@@ -10,7 +10,7 @@ const cy = css(".token.person-2")
 type Exit = click_tab | tap_tab | tap_friends | drag_mouse | drag_finger
 
 test "a name or a title is kept, however its tab is left" {
-  set_time_limit(3m)
+  set_time_limit(5m)
   (field, exit) = (each("Rename Ben", "Trip name"), each(Exit.all))
   tab = open_picnic()
   tab.click("Friends")

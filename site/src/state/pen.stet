@@ -30,6 +30,8 @@ fn person_at(point: Point) -> Person? {
 }
 
 pub fn press(person: Person, pointer: Int) {
+  // A finger's drag moves no focus by itself, and a name is only saved as its field is left.
+  if desk.part == :friends { Window.focus("friend-{person}") }
   @was_dragged = false
   if desk.part != :settle { @drag = Drag { from: person, pointer } }
 }
@@ -69,7 +71,7 @@ fn connect(from: Person, to: Person) {
 
 // Half an arrow mustn't be finished as a line, or with someone who has left.
 task follow_changes {
-  restart on desk.part, desk.form, trips.trip.friends
+  restart on desk.part, desk.form, trips.trip.people()
 
   cancel()
 }

@@ -80,6 +80,7 @@ view Token(friend: Friend) {
 
   // The empty on.pointermove makes the button keep the pointer, even off the board's edge.
   <button
+    id="friend-{friend.id}"
     class="plain token person-{friend.id}"
     class.chosen={pen.start == friend.id or pen.target == friend.id}
     aria-label="{friend.name}, {@position}"
