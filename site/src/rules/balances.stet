@@ -1,6 +1,6 @@
 // The sums that let each person see that the plan is fair to them.
 import fields
-import ./arrow { Arrow, Person, net, position, total }
+import ./arrow { Arrow, Person, gain, net, position, total }
 
 // `before` and `left` are net positions, which are negative for someone who owes.
 pub data Balance { person: Person, before: Int, pays: Int, gets: Int, left: Int }
@@ -8,6 +8,7 @@ pub Balance is fields.Fields
 
 pub fn balance(debts: [Arrow], payments: [Arrow], person: Person) -> Balance {
   claim result.before == position(debts, person)
+  claim result.pays == payments.sum(payment => max(-gain(payment, person), 0))
   claim result.left == position(debts, person) - position(payments, person)
   claim result.before + result.pays - result.gets == result.left
 

@@ -61,6 +61,9 @@ pub fn mend(written: Written) -> Trip {
       == position(written.debts.map(debt => debt.arrow), person) - position(written.paid, person)
   }
 
+  claim begins_with(result.debts, written.debts)
+  claim every line: Line { result.lines.has(line) == written.lines.has(line) }
+  claim result.friends.map(friend => friend.id) == written.friends.map(friend => friend.id)
   claim if is_sound(written) { result.written() == written }
 
   var trip = Trip(written.title, written.currency)

@@ -49,6 +49,17 @@ pub type Trip {
   claim every made in @paid { has_both(@friends, made.from, made.to) }
   claim @lines.all_distinct(line => line)
   claim ticks_fit_the_plan(@debts, @lines, @paid)
+  // No change loses a friend or a line on the side.
+  claim every pub method except [add_friend, rename, remove_friend] { @friends == old @friends }
+  claim every pub method except [set_line, set_all_lines, remove_friend] { @lines == old @lines }
+  claim every pub method except [replace_debt, remove_debt, remove_friend] {
+    begins_with(@debts, old @debts)
+  }
+
+// Those debts are all still there, in their order and with their notes.
+spec fn begins_with(debts: [Debt], kept: [Debt]) -> Bool {
+  kept.size <= debts.size and debts[..kept.size] == kept
+}
 
 spec fn ticks_fit_the_plan(debts: [Debt], lines: [Line], paid: [Arrow]) -> Bool {
   if payments_for(debts.map(debt => debt.arrow), lines) returns payments {
@@ -128,7 +139,7 @@ fn Trip.is_taken(self, name: Str, asker: Person) -> Bool {
 pub fn Trip.add_debt(edit self, debt: Debt) {
   claim succeeds == has_both(@friends, debt.arrow.from, debt.arrow.to)
   claim if succeeds {
-    every person: Person {
+    @debts.last() == debt and every person: Person {
       outstanding(self, person) == outstanding(old self, person) + gain(debt.arrow, person)
     }
   }
@@ -169,6 +180,7 @@ pub fn Trip.replace_debt(edit self, at: Int, debt: Debt) {
     }
   }
 
+  claim every place, other in old @debts { place == at or @debts.get(place) == other }
   claim if debt.arrow == (old @debts)[at].arrow { has_same_plan(self, old self) }
 
   if not has_both(@friends, debt.arrow.from, debt.arrow.to) { fail NotOnTrip {} }
@@ -178,6 +190,7 @@ pub fn Trip.replace_debt(edit self, at: Int, debt: Debt) {
 
 pub fn Trip.remove_debt(edit self, at: Int) {
   require 0 <= at < @debts.size
+  claim begins_with(@debts, (old @debts).without(at))
   claim every person: Person {
     outstanding(self, person)
       == outstanding(old self, person) - gain((old @debts)[at].arrow, person)
@@ -202,14 +215,26 @@ pub fn Trip.set_line(edit self, line: Line, is_drawn: Bool) {
 }
 
 pub fn Trip.possible_lines(self) -> List<Line> {
+  claim every line: Line { result.has(line) == has_both(@friends, line.low, line.high) }
+
   people = @people()
   people.flat_map(a => people.filter(b => a < b).map(b => Line(a, b)))
 }
 
 pub fn Trip.set_all_lines(edit self, are_drawn: Bool) {
+  claim succeeds and every line: Line {
+    @lines.has(line) == (are_drawn and has_both(@friends, line.low, line.high))
+  }
+
   claim every person: Person { outstanding(self, person) == outstanding(old self, person) }
 
-  for line in @possible_lines() { @set_line(line, are_drawn) }
+  all = @possible_lines()
+  for at, line in all {
+    invariant @friends == old @friends
+    invariant every done in all[..at] { @lines.has(done) == are_drawn }
+
+    @set_line(line, are_drawn)
+  }
 }
 
 pub fn Trip.toggle_paid(edit self, plan: Plan, payment: Arrow) {
@@ -218,9 +243,11 @@ pub fn Trip.toggle_paid(edit self, plan: Plan, payment: Arrow) {
   claim if is_own_plan and plan.payments.has(payment) { succeeds }
   claim if succeeds and progress.can_toggle(plan.payments, old @paid, payment) {
     @paid == progress.toggled(old @paid, payment)
+  } else {
+    @paid == old @paid
   }
 
-  claim @debts == old @debts and @lines == old @lines
+  claim @debts == old @debts
 
   if plan.debts != @arrows() or plan.lines != @lines { fail WrongPlan {} }
   if not has_both(@friends, payment.from, payment.to) { fail NotOnTrip {} }

@@ -53,7 +53,10 @@ pub fn change<E>(make_change: fn(edit Trip) fails E) fails E {
 // another tab may have replaced it by then. `instead` says what happened in that case.
 pub fn may_erase(question: Str, detail: Str, accept: Str, instead: Str) -> Bool {
   asked_about = copy @trip
-  if not await dialog.confirm(question, detail, accept: accept, is_destructive: true) { return false }
+  if not await dialog.confirm(question, detail, accept: accept, is_destructive: true) {
+    return false
+  }
+
   if @trip == asked_about { return true }
   toasts.show("The trip has just changed, so {instead}.", kind: :warning)
   false
