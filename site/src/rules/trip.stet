@@ -230,7 +230,6 @@ pub fn Trip.set_all_lines(edit self, are_drawn: Bool) {
 
   all = @possible_lines()
   for at, line in all {
-    invariant @friends == old @friends
     invariant every done in all[..at] { @lines.has(done) == are_drawn }
 
     @set_line(line, are_drawn)
