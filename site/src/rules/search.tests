@@ -1,4 +1,7 @@
+import codec
+import json
 import random
+import sha256
 import ./arrow { everyone, total }
 import ./flows { Score }
 import ./plan
@@ -141,4 +144,19 @@ test "eight friends get the best plan, whatever the amounts" (seed: u32) {
 test "twelve friends get the best plan, whatever the amounts" (seed: u32) {
   set_time_limit(5m)
   expect_the_best_among(12, seed)
+}
+
+// A link holds debts and lines, and whoever opens it works the plan out again. If this fails, links
+// that have already been sent give another list, or are refused if they have ticks.
+test "ties between equally good plans are broken as they always have been" {
+  set_time_limit(2m)
+  var rng = random.new(1), plans = List<List<Arrow>>()
+  for _ in 0..60 {
+    for reach in Reach.all {
+      debts = made_up_debts(edit rng, everyone()[..8], :round)
+      plans.push(plan.settle(debts, made_up_lines(edit rng, everyone()[..8], reach)).payments)
+    }
+  }
+
+  expect codec.hex(sha256.sha256(json.encode(plans))).first_bytes(16) == "31424f02e6dbc03d"
 }
