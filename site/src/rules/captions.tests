@@ -22,6 +22,12 @@ expect said(:finish)
 // Dev has no line to Ben, so the caption mustn't suggest that money can go that way.
 expect said(:reroute([3, 1, 2], 5)).ends_with("is set against others, by way of Ben.")
 
+test "a circle of right-to-left names still runs from left to right" {
+  trip = samples.build("", :euro, ["\u{5d0}", "\u{5d1}", "\u{5d2}"], [], [])
+  expect describe(:cancel([0, 1, 2, 0], 5), trip, settle([], [])).headline
+    == "\u{5d0} \u{200e}→ \u{5d1} \u{200e}→ \u{5d2} \u{200e}→ \u{5d0} is a circle."
+}
+
 const six = ["A", "B", "C", "D", "E", "F"]
 
 type OneOfSix = Int where 0 <= it < 6
