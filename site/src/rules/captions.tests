@@ -34,12 +34,16 @@ type OneOfSix = Int where 0 <= it < 6
 data Pair { a: OneOfSix, b: OneOfSix } where a != b
 
 // Equal debts and few lines make groups that come out even, beside others that don't.
+fn trip_of(owings: [Pair], joined: [Pair]) -> Trip {
+  owed = owings.map(pair => (six[pair.a], six[pair.b], 500, ""))
+  samples.build("", :euro, six, owed, joined.map(pair => (six[pair.a], six[pair.b])))
+}
+
 test "a debt is said to be left over just when it's moved onto an arrow that is" (
   owings: [Pair; 5],
   joined: [Pair; 3],
 ) {
-  owed = owings.map(pair => (six[pair.a], six[pair.b], 500, ""))
-  trip = samples.build("", :euro, six, owed, joined.map(pair => (six[pair.a], six[pair.b])))
+  trip = trip_of(owings, joined)
   agreed = settle(trip.arrows(), trip.lines)
   unpaid = unpaid_debts(trip.arrows(), agreed.payments).map(debt => Line(debt.from, debt.to))
   for step in story.tell(trip.arrows(), trip.lines, agreed.payments) {
@@ -48,5 +52,14 @@ test "a debt is said to be left over just when it's moved onto an arrow that is"
     detail = describe(step.move, trip, agreed).detail
     expect detail.contains("left over") == legs.any(leg => unpaid.has(leg))
     expect detail.contains("passed along") == legs.all(leg => trip.lines.has(leg))
+  }
+}
+
+test "every arrow in a caption has a left-to-right mark" (owings: [Pair; 8], joined: [Pair; 3]) {
+  trip = trip_of(owings, joined)
+  agreed = settle(trip.arrows(), trip.lines)
+  for step in story.tell(trip.arrows(), trip.lines, agreed.payments) {
+    caption = describe(step.move, trip, agreed)
+    expect not "{caption.headline} {caption.detail}".replace("\u{200e}→", "").contains("→")
   }
 }
