@@ -7,6 +7,9 @@ import ./story { Move }
 import ./trip { Trip }
 import ./wording { names }
 
+// Without the mark, right-to-left names would swap sides, and the arrow would point at the debtor.
+const rightward = " \u{200e}→ "
+
 pub data Caption { headline: Text, detail: Text }
 
 pub fn describe(move: Move, trip: Trip, plan: Plan) -> Caption {
@@ -39,7 +42,7 @@ fn canceling(trip: Trip, circle: [Person], amount: Str) -> Caption {
   headline = if circle.size == 3 {
     "{names(trip, circle[..2])} owe each other."
   } else {
-    "{circle.map(person => trip.name(person)).join(" → ")} is a circle."
+    "{circle.map(person => trip.name(person)).join(rightward)} is a circle."
   }
 
   Caption { headline, detail: "{amount} comes off each arrow, and nobody pays a cent." }

@@ -10,7 +10,10 @@ fn said(move: Move) -> Text {
 }
 
 expect said(:cancel([0, 1, 0], 1240)).starts_with("Ana and Ben owe each other. €12.40 comes off")
-expect said(:cancel([0, 4, 1, 0], 5)).starts_with("Ana → Elif → Ben → Ana is a circle.")
+
+expect said(:cancel([0, 4, 1, 0], 5))
+  .starts_with("Ana \u{200e}→ Elif \u{200e}→ Ben \u{200e}→ Ana is a circle.")
+
 expect said(:reroute([0, 7, 2, 1], 5)).starts_with("Ana needn't pay Ben separately.")
 
 expect said(:reroute([3, 6, 0, 7, 2], 1125))

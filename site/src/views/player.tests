@@ -12,7 +12,9 @@ test "the story cancels the circle, routes the rest, and ends at the listed paym
   expect arrows(tab) == ["Ana→Ben", "Ben→Cy", "Cy→Ana", "Dee→Cy"]
 
   wait(1300ms)
-  expect caption(tab).starts_with("Ana → Ben → Cy → Ana is a circle. $10.00 comes off each arrow")
+  expect caption(tab).starts_with(
+    "Ana \u{200e}→ Ben \u{200e}→ Cy \u{200e}→ Ana is a circle. $10.00 comes off each arrow"
+  )
   expect arrows(tab, ".gone") == ["Cy→Ana"]
   expect tab.texts(css(".tag.lit")).sorted() == ["$20 → $10", "$40 → $30"]
   expect tab.texts(css(".arrow-count")) == ["3 arrows"]
