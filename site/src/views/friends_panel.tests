@@ -1,5 +1,5 @@
 import test_tabs { BrowserTab, css, open_tab, role }
-import ../helpers { arrows, entries, names, open_picnic, open_trip, roads, text_of }
+import ../helpers { arrows, entries, names, open_picnic, open_trip, payments, roads, text_of }
 import ../rules/samples
 
 with test_tabs
@@ -103,4 +103,63 @@ test "if another tab replaces the trip during the question, nobody else is remov
   tab.click(role(:button, "Remove"))
   expect names(tab) == "Ines Jon Kemi Lars Mei Noor"
   expect tab.has_text(css(".toast"), "nobody was removed")
+}
+
+const chain = [("Ana", "Ben"), ("Ben", "Cleo")]
+const triangle = [("Ana", "Ben"), ("Ben", "Cleo"), ("Ana", "Cleo")]
+const through_ben = [("Ana", "Ben", 3000, "Taxi"), ("Ben", "Cleo", 3000, "Lunch")]
+
+fn open_three(debts: [samples.Owing], lines: [(Str, Str)]) -> BrowserTab {
+  open_trip(samples.build("", :dollar, ["Ana", "Ben", "Cleo"], debts, lines))
+}
+
+fn tick(tab: BrowserTab, box: Str) {
+  tab.click("Settle up")
+  tab.click(box)
+}
+
+fn ask_to_remove(tab: BrowserTab, name: Str) {
+  tab.click("Friends")
+  tab.click("Remove {name}")
+}
+
+fn remove_and_confirm(tab: BrowserTab, name: Str) {
+  ask_to_remove(tab, name)
+  tab.click(role(:button, "Remove"))
+}
+
+fn expect_all_even(tab: BrowserTab, friends: Int) {
+  tab.click("Settle up")
+  expect payments(tab) == [] and tab.count(css(".stuck")) == 0
+  expect tab.texts(css(".token small")) == List.filled(friends, "even")
+}
+
+test "friends who were even stay even when one is removed, also after a reload" {
+  tab = open_three(through_ben, triangle)
+  tick(tab, "Ana has paid Cleo")
+  remove_and_confirm(tab, "Ben")
+  expect_all_even(tab, 2)
+  tab.reload()
+  expect_all_even(tab, 2)
+}
+
+test "a go-between who holds money can't be removed, nor can its owner, but its payer can" {
+  tab = open_three([("Ana", "Cleo", 5000, "")], chain)
+  tick(tab, "Ana has paid Ben")
+  saved = tab.stored(:local, "trip")
+  for (name, reason) in [("Ben", "still owes $50.00"), ("Cleo", "is still owed $50.00")] {
+    ask_to_remove(tab, name)
+    expect tab.count(css("dialog")) == 0 and tab.stored(:local, "trip") == saved
+    expect tab.has_text(
+      css(".toast"),
+      "{name} {reason}, and can't be removed. "
+        + "They must settle up, or have their debts deleted, first.",
+    )
+  }
+
+  tab.click("Settle up")
+  expect tab.is_checked("Ana has paid Ben")
+  remove_and_confirm(tab, "Ana")
+  tab.click("Settle up")
+  expect payments(tab) == ["Ben pays Cleo $50.00"]
 }
