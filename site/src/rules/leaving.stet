@@ -29,6 +29,7 @@ pub spec fn has_settled_up(trip: Trip, leaver: Person) -> Bool {
 
 // Their debts, lines and payments go with them, but what they passed on counts as paid directly.
 pub fn Trip.remove_friend(edit self, leaver: Person) {
+  claim succeeds == (outstanding(old self, leaver) == 0)
   claim @friends == (old @friends).filter(friend => friend.id != leaver)
   claim @lines == (old @lines).filter(line => not line.touches(leaver))
   claim begins_with(@debts, (old @debts).filter(debt => not debt.arrow.touches(leaver)))

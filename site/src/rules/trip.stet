@@ -55,6 +55,12 @@ pub type Trip {
   claim every pub method except [replace_debt, remove_debt, remove_friend] {
     begins_with(@debts, old @debts)
   }
+  // Only a debt, a bill or a tick changes what anyone owes or is owed.
+  claim every pub method except [add_debt, add_bill, replace_debt, remove_debt, toggle_paid] {
+    every person: Person {
+      still_due(@debts, @paid, person) == still_due(old @debts, old @paid, person)
+    }
+  }
 
 // Those debts are all still there, in their order and with their notes.
 spec fn begins_with(debts: [Debt], kept: [Debt]) -> Bool {
@@ -255,7 +261,11 @@ pub fn Trip.toggle_paid(edit self, plan: Plan, payment: Arrow) {
 
 // A person's net position, once the ticked payments are counted.
 pub spec fn outstanding(trip: Trip, person: Person) -> Int {
-  position(trip.debts.map(debt => debt.arrow), person) - position(trip.paid, person)
+  still_due(trip.debts, trip.paid, person)
+}
+
+spec fn still_due(debts: [Debt], paid: [Arrow], person: Person) -> Int {
+  position(debts.map(debt => debt.arrow), person) - position(paid, person)
 }
 
 // Both have the same list of payments, with the same ticks. People may be paying from a copy of
