@@ -3,15 +3,13 @@ import json { Json }
 import unicode
 import ./arrow { Arrow, Person, everyone, gain, net, position }
 import ./bills
+import ./leftovers { unpaid_debts }
 import ./lines { Line }
 import ./money { Currency }
-import ./pairing { pair_off }
 import ./plan { Plan, payments_for }
 import ./progress
-import ./promises { is_part_of }
 
 part leaving
-part proofs/trip
 part reading
 
 pub data Friend { key id: Person, name: Text }

@@ -65,11 +65,11 @@ test "a thirteenth friend is refused" {
 test "a newcomer inherits nothing from someone who left" {
   var trip = three_friends()
   trip.set_all_lines(true)
-  for arrow in [Arrow(0, 1, 5), Arrow(1, 2, 6), Arrow(2, 0, 7)] { trip.add_debt(Debt { arrow }) }
+  for arrow in [Arrow(0, 1, 5), Arrow(1, 2, 5), Arrow(2, 0, 7)] { trip.add_debt(Debt { arrow }) }
   trip.remove_friend(1)
   trip.add_friend("Dee")
   expect trip.people() == [0, 2, 1]
-  expect trip.arrows() == [Arrow(2, 0, 7)] and trip.lines == [Line(0, 2)]
+  expect trip.arrows() == [Arrow(2, 0, 7), Arrow(0, 2, 5)] and trip.lines == [Line(0, 2)]
 }
 
 test "saved text that mentions a stranger isn't read" {
@@ -105,14 +105,15 @@ test "a ticked payment still counts after any change to the debts or the lines" 
   var trip = three_friends()
   trip.add_debt(Debt { arrow: Arrow(0, 1, 500) })
   trip.add_debt(Debt { arrow: Arrow(2, 1, 100) })
-  trip.set_line(Line(0, 1), true)
+  trip.add_friend("Dee")
+  for line in [Line(0, 1), Line(2, 3)] { trip.set_line(line, true) }
   trip.toggle_paid(plan.settle(trip.arrows(), trip.lines), Arrow(0, 1, 500))
   match each(0..5) {
     0 => trip.add_debt(Debt { arrow: Arrow(1, 2, 7) })
     1 => trip.replace_debt(1, Debt { arrow: Arrow(1, 2, 7) })
     2 => trip.remove_debt(1)
     3 => trip.set_line(Line(0, 2), true)
-    else => trip.remove_friend(2)
+    else => trip.remove_friend(3)
   }
 
   expect trip.paid.is_empty() and net(trip.arrows(), 0) == 0
@@ -152,11 +153,14 @@ test "what a go-between passed on still counts once they've been removed" {
   expect without_ben([Arrow(0, 2, 500), Arrow(0, 1, 70)], 2) == [0, 0]
 }
 
-test "money that a go-between was still holding, or kept, leaves with them" {
-  expect without_ben([Arrow(0, 2, 500)], 1) == [-500, 500]
-  expect without_ben([Arrow(0, 2, 500), Arrow(2, 1, 70)], 2) == [-70, 70]
+test "a go-between may leave with money that they were owed, but not with someone else's" {
+  expect without_ben([Arrow(0, 2, 500)], 1) fails NotSquare { cents: -500 }
+  expect without_ben([Arrow(0, 2, 500), Arrow(2, 1, 70)], 2) == [0, 0]
 }
 
-test "payments that settled a friend's own debts go with those debts" {
-  expect without_ben([Arrow(0, 1, 500), Arrow(1, 2, 500)], each(0, 1, 2)) == [0, 0]
+test "a friend who owes as much as they're owed may leave before or after paying, but not halfway" {
+  debts = [Arrow(0, 1, 500), Arrow(1, 2, 500)]
+  expect without_ben(debts, 0) == [-500, 500]
+  expect without_ben(debts, 1) fails NotSquare { cents: -500 }
+  expect without_ben(debts, 2) == [0, 0]
 }

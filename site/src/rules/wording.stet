@@ -1,7 +1,7 @@
 // The sentences that describe a plan, or a change to it.
-import ./arrow { Arrow, Person, net, total }
-import ./plan { Plan, StuckGroup }
-import ./trip { Trip }
+import ./arrow { Arrow, Person, total }
+import ./plan { Plan, StuckGroup, settle }
+import ./trip { NotSquare, Trip }
 
 // Gives "Ana", "Ana and Ben", or "Ana, Ben and Cy".
 pub fn names(trip: Trip, people: [Person]) -> Text {
@@ -45,19 +45,37 @@ pub fn message(trip: Trip, plan: Plan) -> Text {
   rows.join("\n").trim()
 }
 
-// What to say before a friend is removed. It's none if no money is involved.
-pub fn removal_warning(trip: Trip, leaver: Person) -> Text? {
-  count = (trip.arrows() + trip.paid).count(arrow => arrow.touches(leaver))
-  if count == 0 { return none }
+// What to say before a friend is removed. It's none if no money is involved, and it fails if they
+// can't be removed.
+pub fn removal_warning(trip: Trip, plan: Plan, leaver: Person) -> Text? {
   var after = copy trip
   after.remove_friend(leaver)
-  is_harmless = after.people()
-    .all(other => net(after.arrows(), other) == net(trip.arrows(), other) - net(trip.paid, other))
+  count = (trip.arrows() + trip.paid).count(arrow => arrow.touches(leaver))
+  if count == 0 { return none }
 
-  var warning = "That erases {count.with_noun("debt or payment", "debts or payments")}"
-  warning.add(if is_harmless { "." } else { ", which changes what the others owe or are owed." })
-  passed_on = total(trip.passed_on_by(leaver))
-  if passed_on == 0 { return warning }
-  amount = trip.currency.format(passed_on)
-  "{warning} The {amount} that {trip.name(leaver)} passed on still counts as paid."
+  name = trip.name(leaver)
+  var warning = "That erases {name}'s {count.with_noun("debt or payment", "debts or payments")}"
+  lost_lines = trip.lines.size - after.lines.size
+  if lost_lines > 0 { warning.add(" and {lost_lines.with_noun("line", "lines")}") }
+  warning.add(". What each of the others owes or is owed in all stays the same")
+  added = trip.carried_over(leaver).size
+  if added > 0 {
+    warning.add(", by way of {added.with_noun("new debt", "new debts")} between them")
+  }
+
+  warning.add(".")
+  if trip.paid.any(made => not made.touches(leaver)) {
+    warning.add(" The payments that they've ticked off move to the list of debts.")
+  }
+
+  left_over = settle(after.arrows(), after.lines).left_over()
+  if left_over == plan.left_over() { return warning }
+  "{warning} Without {name}, {trip.currency.format(left_over)} will have no line to travel on."
+}
+
+pub fn removal_refusal(trip: Trip, leaver: Person, refusal: NotSquare) -> Text {
+  verb = if refusal.cents > 0 { "is still owed" } else { "still owes" }
+  amount = trip.currency.format(refusal.cents.abs())
+  "{trip.name(leaver)} {verb} {amount}, and can't be removed. "
+    + "They must settle up, or have their debts deleted, first."
 }

@@ -71,6 +71,8 @@ test "half an arrow is forgotten on a second press, on another tab, or when its 
   expect tab.is_visible("Whom can Ben pay?") and tab.count(css(".road")) == 3
 
   other = open_tab("/")
+  other.click("Settle up")
+  for box in ["Ana has paid Dee", "Dee has paid Ben"] { other.click(box) }
   other.click("Friends")
   other.click("Remove Ben")
   other.click("Remove")

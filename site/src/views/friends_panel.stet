@@ -4,6 +4,7 @@ import widgets/toasts
 import ../rules/money { Currency }
 import ../rules/trip { Friend }
 import ../rules/wording
+import ../state/settlement
 import ../state/trips
 
 pub view FriendsPanel() {
@@ -85,10 +86,15 @@ view FriendRow(friend: Friend) {
 action remove(friend: Friend) {
   skip if running
 
-  if wording.removal_warning(trips.trip, friend.id) is some(detail) {
-    question = "Remove {friend.name}?"
-    if not await trips.may_erase(question, detail, "Remove", "nobody was removed") { return }
-  }
+  {
+    if wording.removal_warning(trips.trip, settlement.plan, friend.id) is some(detail) {
+      question = "Remove {friend.name}?"
+      if not await trips.may_erase(question, detail, "Remove", "nobody was removed") { return }
+    }
 
-  trips.change(it => it.remove_friend(friend.id))
+    trips.change(it => it.remove_friend(friend.id))
+  } catch refusal {
+    reason = wording.removal_refusal(trips.trip, friend.id, refusal)
+    toasts.show(reason, kind: :warning, duration: 10s)
+  }
 }

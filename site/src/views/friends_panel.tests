@@ -42,28 +42,25 @@ test "a new name, title or currency shows at once" {
   expect tab.texts(css(".token small")) == ["−£30", "+£20", "+£15.25", "−£5.25"]
 }
 
-test "removing a friend asks first, and takes their debts and lines too" {
+// Ben has had his $20, so he's square. Dee still holds $10 of Ana's.
+fn open_with_ben_paid() -> BrowserTab {
   tab = open_picnic()
-  tab.click("Friends")
+  for box in ["Ana has paid Dee", "Dee has paid Ben"] { tick(tab, box) }
+  tab
+}
+
+test "removing a friend asks first, and takes their debts and lines too" {
+  tab = open_with_ben_paid()
   for answer in ["Cancel", "Remove"] {
-    tab.click("Remove Ben")
-    expect tab.has_text(css("dialog"), "That erases 2 debts or payments")
+    ask_to_remove(tab, "Ben")
+    expect tab.has_text(css("dialog"), "That erases Ben's 3 debts or payments and 1 line.")
     tab.click(role(:button, answer))
   }
 
-  expect arrows(tab) == ["Cy→Ana", "Dee→Cy"] and roads(tab) == ["Ana–Dee", "Cy–Dee"]
+  expect arrows(tab) == ["Ana→Cy", "Ana→Dee", "Cy→Ana", "Dee→Ana", "Dee→Cy"]
+  expect roads(tab) == ["Ana–Dee", "Cy–Dee"]
   tab.click("Undo")
   expect arrows(tab).size == 4
-}
-
-test "a go-between who has no debts, but is holding money, isn't removed without a question" {
-  lines = [("Ana", "Ben"), ("Ben", "Cy")]
-  tab = open_trip(samples.build("", :euro, ["Ana", "Ben", "Cy"], [("Ana", "Cy", 500, "")], lines))
-  tab.click("Settle up")
-  tab.click("Ana has paid Ben")
-  tab.click("Friends")
-  tab.click("Remove Ben")
-  expect tab.is_visible("Remove Ben?")
 }
 
 test "once a go-between has passed the money on, removing them makes nobody pay twice" {
@@ -75,30 +72,23 @@ test "once a go-between has passed the money on, removing them makes nobody pay 
   question = tab.texts(css("dialog p"))
   tab.click(role(:button, "Remove"))
   expect tab.texts(css(".token small")) == ["even", "even", "even"]
-  expect question
-    == ["That erases 4 debts or payments. The $30.00 that Dee passed on still counts as paid."]
+  expect question == [
+    "That erases Dee's 4 debts or payments and 3 lines. What each of the others owes or is owed "
+      + "in all stays the same, by way of 2 new debts between them.",
+  ]
   tab.click("Debts")
-  expect entries(tab, ".repayment") == ["Ana paid Cy $10.00", "Ana paid Ben $20.00"]
+  expect entries(tab, ".debt")[..2] == ["Cy owes Ana $10.00", "Ben owes Ana $20.00"]
 }
 
-test "removing a go-between who has passed on only some of the money warns of the rest" {
-  tab = open_picnic()
-  tab.click("Settle up")
-  for box in ["Ana has paid Dee", "Dee has paid Ben"] { tab.click(box) }
-  tab.click("Friends")
-  tab.click("Remove Dee")
-  expect tab.is_visible(
-    "That erases 3 debts or payments, which changes what the others owe or are owed. "
-      + "The $20.00 that Dee passed on still counts as paid."
-  )
-  tab.click(role(:button, "Remove"))
-  expect tab.texts(css(".token small")) == ["−$10", "even", "+$10"]
+test "a go-between who has passed on only some of the money owes the rest, and their own debt" {
+  tab = open_with_ben_paid()
+  ask_to_remove(tab, "Dee")
+  expect tab.has_text(css(".toast"), "Dee still owes $15.25,") and names(tab) == "Ana Ben Cy Dee"
 }
 
 test "if another tab replaces the trip during the question, nobody else is removed" {
-  tab = open_picnic()
-  tab.click("Friends")
-  tab.click("Remove Ben")
+  tab = open_with_ben_paid()
+  ask_to_remove(tab, "Ben")
   tab.store(:local, "trip", text_of(samples.ski_cabin()))
   tab.click(role(:button, "Remove"))
   expect names(tab) == "Ines Jon Kemi Lars Mei Noor"
