@@ -4,7 +4,7 @@ import ./lines { Line }
 import ./links
 import ./plan { settle }
 import ./samples
-import ./trip { Debt, Trip }
+import ./trip { Debt, NotSquare, Trip }
 
 type OneOfFive = Int where 0 <= it < 5
 
@@ -17,6 +17,7 @@ type Action =
   | flip_line(Owing)
   | press(place: u8)
   | pay_all
+  | leave_and_return(OneOfFive)
 
 type Session = List<Action> where it.size <= 30
 
@@ -55,6 +56,24 @@ fn press(edit trip: Trip, edit ledger: Ledger, payment: Arrow) {
   if was_paid and not trip.paid.has(payment) { drop_one(edit ledger.handed_over, payment) }
 }
 
+// The ledger starts again from the debts that are carried over, once they've matched it.
+fn leave_and_return(edit trip: Trip, edit ledger: Ledger, leaver: Person) {
+  (before, name) = (ledger.positions(), trip.name(leaver))
+  if before[leaver] != 0 {
+    expect trip.remove_friend(leaver) fails NotSquare { .. }
+    return
+  }
+
+  trip.remove_friend(leaver)
+  ledger = Ledger { owed: trip.entered(), handed_over: trip.paid }
+  for debt in trip.debts.filter(it => it.is_repayment) {
+    ledger.handed_over.push(Arrow(debt.arrow.to, debt.arrow.from, debt.arrow.cents))
+  }
+
+  expect ledger.positions() == before
+  trip.add_friend(name)
+}
+
 fn act(edit trip: Trip, edit ledger: Ledger, action: Action) {
   payments = settle(trip.arrows(), trip.lines).payments
   match action {
@@ -87,6 +106,7 @@ fn act(edit trip: Trip, edit ledger: Ledger, action: Action) {
 
       expect trip.paid.size == payments.size
     }
+    :leave_and_return(leaver) => leave_and_return(edit trip, edit ledger, leaver)
   }
 }
 
@@ -98,5 +118,17 @@ test "whatever is changed, every cent that was handed over counts once" (session
     act(edit trip, edit ledger, action)
     expect Ledger { owed: trip.arrows(), handed_over: trip.paid }.positions() == ledger.positions()
     expect links.unpack(links.pack(trip)) == trip
+  }
+}
+
+test "the friends on a trip that's paid can leave in any order" (picks: [u8; 8]) {
+  set_time_limit(2m)
+  var trip = samples.lisbon()
+  agreed = settle(trip.arrows(), trip.lines)
+  for payment in agreed.payments { trip.toggle_paid(agreed, payment) }
+  for pick in picks {
+    trip.remove_friend(trip.people()[pick % trip.friends.size])
+    left = settle(trip.arrows(), trip.lines)
+    expect left.payments == [] and left.stuck == []
   }
 }

@@ -153,3 +153,76 @@ test "a go-between who holds money can't be removed, nor can its owner, but its 
   tab.click("Settle up")
   expect payments(tab) == ["Ben pays Cleo $50.00"]
 }
+
+test "one Undo brings back a friend with their debts, their lines and the ticks" {
+  tab = open_three(through_ben, triangle)
+  tick(tab, "Ana has paid Cleo")
+  saved = tab.stored(:local, "trip")
+  ask_to_remove(tab, "Ben")
+  expect tab.texts(css("dialog p")) == [
+    "That erases Ben's 2 debts or payments and 2 lines. What each of the others owes or is owed "
+      + "in all stays the same, by way of 1 new debt between them. "
+      + "The payments that they've ticked off move to the list of debts.",
+  ]
+  tab.click(role(:button, "Remove"))
+  tab.click("Debts")
+  expect entries(tab, ".entry") == ["Ana owes Cleo $30.00", "Ana paid Cleo $30.00"]
+  tab.click("Undo")
+  tab.click("Settle up")
+  expect tab.stored(:local, "trip") == saved and tab.is_checked("Ana has paid Cleo")
+}
+
+test "a debt that's carried over names who left, and can be changed or deleted" {
+  tab = open_three(through_ben, triangle)
+  remove_and_confirm(tab, "Ben")
+  tab.click("Settle up")
+  expect payments(tab) == ["Ana pays Cleo $30.00"]
+  tab.click("Debts")
+  expect entries(tab, ".entry") == ["Ana owes Cleo $30.00"]
+  tab.click(css(".debt", showing: "Carried over when Ben left"))
+  tab.type("Amount", "25")
+  tab.click("Save")
+  expect entries(tab, ".entry") == ["Ana owes Cleo $25.00"]
+  tab.click(css(".debt"))
+  tab.click("Delete")
+  expect tab.is_visible("Nobody owes anything yet.")
+}
+
+test "if the others needed a friend's lines, the question says so, and their groups are named" {
+  tab = open_three(through_ben, chain)
+  ask_to_remove(tab, "Ben")
+  expect tab.has_text(css("dialog"), "Without Ben, $30.00 will have no line to travel on.")
+  tab.click(role(:button, "Remove"))
+  tab.click("Settle up")
+  expect payments(tab) == []
+  expect tab.texts(css(".stuck li"))
+    == ["Ana will still owe $30.00.", "Cleo will still be owed $30.00."]
+}
+
+test "once Lisbon is paid, the friends can leave one by one, and the rest stay even" {
+  set_time_limit(3m)
+  tab = open_tab("/")
+  tab.click("Settle up")
+  for number in 1..=payments(tab).size { tab.click(css("li:nth-child({number}) .payment input")) }
+  for gone, name in ["Ben", "Hana", "Ana", "Finn", "Cleo", "Gus", "Dev"] {
+    remove_and_confirm(tab, name)
+    expect_all_even(tab, 7 - gone)
+  }
+
+  ask_to_remove(tab, "Elif")
+  expect names(tab) == ""
+}
+
+test "a debt of a cent keeps both its friends, until it's deleted" {
+  (name, reason, other) =
+    each(("Ana", "still owes $0.01", "Ben"), ("Ben", "is still owed $0.01", "Ana"))
+  owed = [("Ana", "Ben", 1, "")]
+  tab = open_trip(samples.build("", :dollar, ["Ana", "Ben"], owed, [("Ana", "Ben")]))
+  ask_to_remove(tab, name)
+  expect tab.has_text(css(".toast"), "{name} {reason},") and names(tab) == "Ana Ben"
+  tab.click("Debts")
+  tab.click(css(".debt"))
+  tab.click("Delete")
+  ask_to_remove(tab, name)
+  expect names(tab) == other
+}
