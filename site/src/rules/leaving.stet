@@ -42,5 +42,22 @@ pub fn Trip.carried_over(self, leaver: Person) -> List<Debt> {
   debts = @arrows().filter(arrow => arrow.touches(leaver))
   paid = @paid.filter(made => made.touches(leaver))
   note = "Carried over when {@name(leaver)} left"
-  unpaid_debts(debts, paid).map(arrow => Debt { arrow, note })
+  in_typable_parts(unpaid_debts(debts, paid)).map(arrow => Debt { arrow, note })
+}
+
+// A debt's form can only save an amount that may be typed, so a larger one is cut up.
+fn in_typable_parts(arrows: [Arrow]) -> List<Arrow> {
+  claim every piece in result { amount_of(piece.cents) is not none }
+
+  var pieces = List<Arrow>()
+  for arrow in arrows {
+    var left = arrow.cents
+    while left > 0 {
+      cents = min(left, most_typed_cents)
+      pieces.push(Arrow(arrow.from, arrow.to, cents))
+      left -= cents
+    }
+  }
+
+  pieces
 }

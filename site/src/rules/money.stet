@@ -7,6 +7,8 @@ pub type TwoPlaces = Decimal(2)
 pub type Amount = TwoPlaces
   where 0.01 <= it <= 10_000_000.00, "Enter an amount from 0.01 to 10,000,000."
 
+pub const most_typed_cents = 1_000_000_000
+
 pub fn amount_of(cents: Int) -> Amount? { Amount.of(TwoPlaces.units(cents)) }
 
 // A currency only chooses the symbol. Nothing is ever converted.

@@ -5,7 +5,7 @@ import ./arrow { Arrow, Person, everyone, gain, net, position }
 import ./bills
 import ./leftovers { unpaid_debts }
 import ./lines { Line }
-import ./money { Currency }
+import ./money { Currency, amount_of, most_typed_cents }
 import ./plan { Plan, payments_for }
 import ./progress
 

@@ -226,3 +226,15 @@ test "a debt of a cent keeps both its friends, until it's deleted" {
   ask_to_remove(tab, name)
   expect names(tab) == other
 }
+
+test "more than can be typed is carried over in parts, so that their form can save each" {
+  debts = [("Ana", "Ben", 1_000_000_000, ""), ("Ben", "Cleo", 1_000_000_000, "")]
+  tab = open_three(debts[..] + through_ben, triangle)
+  remove_and_confirm(tab, "Ben")
+  tab.click("Debts")
+  tab.click(css(".debt", showing: "$10,000,000.00"))
+  tab.type("What for", "Yacht")
+  tab.click("Save")
+  expect entries(tab, ".debt") == ["Ana owes Cleo $30.00", "Ana owes Cleo $10,000,000.00"]
+  expect tab.texts(css(".debt small")) == ["Carried over when Ben left", "Yacht"]
+}
