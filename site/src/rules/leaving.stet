@@ -23,12 +23,26 @@ pub fn Trip.remove_friend(edit self, leaver: Person) {
   if due != 0 { fail NotSquare { cents: due } }
   if not @involves(leaver) { return @friends.retain(friend => friend.id != leaver) }
 
+  proof what_is_erased(self, leaver)
+  kept = @paid.filter(made => not made.touches(leaver))
+  repaid = repayments(kept)
   carried = @carried_over(leaver)
-  @record_payments()
+  prove are_between_others(repaid, @friends, leaver)
+  prove are_between_others(carried, @friends, leaver)
+
+  @paid = []
   @debts.retain(debt => not debt.arrow.touches(leaver))
-  @debts.append(carried)
+  prove are_between_others(@debts, @friends, leaver)
+  @debts.append(repaid + carried)
+  prove are_between_others(@debts, @friends, leaver)
   @lines.retain(line => not line.touches(leaver))
   @friends.retain(friend => friend.id != leaver)
+}
+
+spec fn are_between_others(debts: [Debt], friends: [Friend], leaver: Person) -> Bool {
+  every debt in debts {
+    has_both(friends, debt.arrow.from, debt.arrow.to) and not debt.arrow.touches(leaver)
+  }
 }
 
 fn Trip.involves(self, person: Person) -> Bool {
@@ -39,20 +53,54 @@ fn Trip.involves(self, person: Person) -> Bool {
 
 // What a square friend's debts and payments come to, as debts between the others.
 pub fn Trip.carried_over(self, leaver: Person) -> List<Debt> {
+  claim every person: Person {
+    position(result.map(debt => debt.arrow), person) == dealings(self, leaver, person)
+  }
+
+  claim if outstanding(self, leaver) == 0 { are_between_others(result, @friends, leaver) }
+
+  claim every debt in result {
+    not debt.is_repayment
+      and debt.note.contains(@name(leaver))
+      and amount_of(debt.arrow.cents) is not none
+  }
+
   debts = @arrows().filter(arrow => arrow.touches(leaver))
   paid = @paid.filter(made => made.touches(leaver))
+  prove every person: Person {
+    has_both(@friends, person, person) or position(debts, person) == position(paid, person)
+  }
+
+  prove dealings(self, leaver, leaver) == outstanding(self, leaver)
   note = "Carried over when {@name(leaver)} left"
   in_typable_parts(unpaid_debts(debts, paid)).map(arrow => Debt { arrow, note })
 }
 
+// The part of a person's net position that comes from the leaver's debts and payments.
+pub spec fn dealings(trip: Trip, leaver: Person, person: Person) -> Int {
+  position(trip.debts.map(debt => debt.arrow).filter(arrow => arrow.touches(leaver)), person)
+    - position(trip.paid.filter(made => made.touches(leaver)), person)
+}
+
 // A debt's form can only save an amount that may be typed, so a larger one is cut up.
 fn in_typable_parts(arrows: [Arrow]) -> List<Arrow> {
-  claim every piece in result { amount_of(piece.cents) is not none }
+  claim every person: Person { position(result, person) == position(arrows, person) }
+  claim every piece in result {
+    amount_of(piece.cents) is not none and any arrow in arrows { arrow.goes(piece.from, piece.to) }
+  }
 
   var pieces = List<Arrow>()
-  for arrow in arrows {
+  for at, arrow in arrows {
+    invariant every person: Person { position(pieces, person) == position(arrows[..at], person) }
+
     var left = arrow.cents
     while left > 0 {
+      invariant left >= 0 and every person: Person {
+        position(pieces, person)
+            + (if person == arrow.to { left } else if person == arrow.from { -left } else { 0 })
+          == position(arrows[..at], person) + gain(arrow, person)
+      }
+
       cents = min(left, most_typed_cents)
       pieces.push(Arrow(arrow.from, arrow.to, cents))
       left -= cents

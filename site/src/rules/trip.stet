@@ -10,6 +10,7 @@ import ./plan { Plan, payments_for }
 import ./progress
 
 part leaving
+part proofs/trip
 part reading
 
 pub data Friend { key id: Person, name: Text }
