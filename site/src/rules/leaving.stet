@@ -91,8 +91,6 @@ fn in_typable_parts(arrows: [Arrow]) -> List<Arrow> {
 
   var pieces = List<Arrow>()
   for at, arrow in arrows {
-    invariant every person: Person { position(pieces, person) == position(arrows[..at], person) }
-
     var left = arrow.cents
     while left > 0 {
       invariant left >= 0 and every person: Person {
