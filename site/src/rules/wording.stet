@@ -1,5 +1,6 @@
 // The sentences that describe a plan, or a change to it.
 import ./arrow { Arrow, Person, total }
+import ./leftovers { unpaid_debts }
 import ./plan { Plan, StuckGroup, settle }
 import ./trip { NotSquare, Trip }
 
@@ -22,6 +23,11 @@ table stuck_verb(is_alone: Bool, is_owed: Bool) -> Str {
   false | false => "together will still owe"
 }
 
+fn unpaid(trip: Trip, debt: Arrow) -> Text {
+  amount = trip.currency.format(debt.cents)
+  "{trip.name(debt.from)} still owes {trip.name(debt.to)} {amount}, with no way to pay yet."
+}
+
 // What the payer has to receive first, if they're a go-between.
 pub fn condition(trip: Trip, payments: [Arrow], payment: Arrow) -> Text? {
   incoming = payments.filter(other => other.to == payment.from)
@@ -42,6 +48,7 @@ pub fn message(trip: Trip, plan: Plan) -> Text {
   }
 
   for group in plan.stuck { rows.push(stuck(trip, group)) }
+  for debt in unpaid_debts(plan.debts, plan.payments) { rows.push(unpaid(trip, debt)) }
   rows.join("\n").trim()
 }
 

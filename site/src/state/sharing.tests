@@ -1,6 +1,8 @@
 import codec
 import test_tabs { css, open_tab }
-import ../helpers { names, open_picnic, open_trip, payments, picnic, picnic_ticked, text_of }
+import ../helpers {
+  arrows, names, open_picnic, open_trip, payments, picnic, picnic_ticked, text_of,
+}
 import ../rules/arrow { Arrow }
 import ../rules/samples
 
@@ -56,6 +58,33 @@ test "the copied list has the order, the go-betweens, the ticks and what's left 
     2. Dee pays Cy $15.25, after getting $10.00 from Ana
     Ana, Cy and Dee together will still owe $20.00.
     Ben will still be owed $20.00.
+    Ana still owes Ben $20.00, with no way to pay yet.
+    """
+}
+
+test "the copied list has a line for each left-over arrow on the board, if there are any" {
+  debts = [("Ana", "Ben", 2000, ""), ("Dev", "Ben", 1000, ""), ("Dev", "Cleo", 4000, "")]
+  lines = [("Ana", "Ben"), ("Ben", "Cleo")]
+  tab = open_trip(samples.build("", :dollar, ["Ana", "Ben", "Cleo", "Dev"], debts, lines))
+  tab.click("Settle up")
+  tab.click("Copy list")
+  expect arrows(tab, ".unpaid") == ["Dev→Ben", "Dev→Cleo"]
+  expect tab.copied() == """
+    Pay in this order:
+    1. Ana pays Ben $20.00
+    Ana, Ben and Cleo together will still be owed $50.00.
+    Dev will still owe $50.00.
+    Dev still owes Ben $10.00, with no way to pay yet.
+    Dev still owes Cleo $40.00, with no way to pay yet.
+    """
+
+  tab.click("Join Dev and Cleo")
+  tab.click("Copy list")
+  expect tab.copied() == """
+    Pay in this order:
+    1. Ana pays Ben $20.00
+    2. Dev pays Cleo $50.00
+    3. Cleo pays Ben $10.00, after getting $50.00 from Dev
     """
 }
 
