@@ -149,3 +149,31 @@ test "correcting a debt's note leaves the list and its ticks as they were" {
   expect payments(tab) == agreed
   expect tab.is_checked("Ana has paid Dee")
 }
+
+// The last of them has no line, and owes $10 to each of the others, who are all joined.
+fn stranded(names: Str) -> Trip {
+  all = names.words().list()
+  (loner, others) = (all[all.size - 1], all[..all.size - 1])
+  lines = others.flat_map(a => others.filter(b => a < b).map(b => (a, b)))
+  samples.build("", :dollar, all, others.map(other => (loner, other, 1000, "")), lines)
+}
+
+// A button is 32 pixels high, and a second line of text makes it higher.
+fn expect_one_line_each(tab: BrowserTab, buttons: Str) {
+  panel = tab.bounding_box(css(".panel"))
+  for box in tab.bounding_boxes(buttons) {
+    expect box.height <= 32.0
+    expect panel.x <= box.x and box.x + box.width <= panel.x + panel.width
+  }
+
+  expect not tab.overflows_horizontally(buttons)
+}
+
+test "four Join buttons each keep their label on one line" {
+  tab = open_plan(stranded("Ana Ben Cleo Dev Elif"))
+  expect tab.count(css(".stuck button")) == 4
+  for width in [1280, 390] {
+    tab.resize(width, 800)
+    expect_one_line_each(tab, css(".stuck button"))
+  }
+}
