@@ -177,3 +177,22 @@ test "four Join buttons each keep their label on one line" {
     expect_one_line_each(tab, css(".stuck button"))
   }
 }
+
+test "no row of buttons wraps a label that fits the panel, however many there are" {
+  set_time_limit(3m)
+  all = "Alexandria Bo Christopher Dee Eleanor Fitzgerald-Montgomery Gil Hyun-woo Io Jo Kai Lu"
+  tab = open_trip(stranded(all.words().list()[..each(2, 3, 4, 7, 12)].join(" ")))
+  for part in ["Debts", "Lines", "Settle up"] {
+    tab.click(part)
+    for width in [1280, 800, 390] {
+      tab.resize(width, 800)
+      expect_one_line_each(tab, css(".actions button"))
+    }
+  }
+}
+
+test "a Join button whose label is wider than the panel wraps inside it" {
+  tab = open_plan(stranded("{"W".repeat(24)} {"M".repeat(24)}"))
+  tab.resize(390, 800)
+  expect not tab.overflows_horizontally(css("html, .panel-body, .stuck, .stuck button"))
+}
