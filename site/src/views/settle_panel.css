@@ -9,7 +9,9 @@
 .stuck ul { margin: 0; padding-left: 1.1rem; font-weight: 600 }
 .stuck p { margin: 0 }
 
+/* Each starts at its label's width, so the row wraps before a label does. */
 .stuck button {
+  flex-basis: auto;
   height: auto;
   border: 1px solid var(--trouble);
   background: var(--card);
