@@ -196,3 +196,11 @@ test "a Join button whose label is wider than the panel wraps inside it" {
   tab.resize(390, 800)
   expect not tab.overflows_horizontally(css("html, .panel-body, .stuck, .stuck button"))
 }
+
+test "Escape clears a friend's highlight" {
+  tab = open_plan(stranded("Ana Ben Cleo Dev Elif"))
+  tab.click(css(".token.person-0"))
+  expect arrows(tab, ".unpaid") == ["Elif→Ana"]
+  tab.press("escape")
+  expect arrows(tab, ".unpaid") == ["Elif→Ana", "Elif→Ben", "Elif→Cleo", "Elif→Dev"]
+}
