@@ -1,4 +1,4 @@
-import test_tabs { css }
+import test_tabs { css, wait }
 import ../helpers { names, open_picnic, picnic, picnic_ticked, text_of }
 import ../rules/samples
 
@@ -49,4 +49,25 @@ test "a new debt or bill stays open through another tab's changes, until the fri
 
   tab.store(:local, "trip", text_of(samples.ski_cabin()))
   expect tab.count(css("dialog")) == 0 and names(tab).starts_with("Ines")
+}
+
+type Pointing = click_friend | tap_friend | key_on_friend | hover_friend | hover_row
+
+test "Escape brings back the whole board, however a part of it was picked out" {
+  set_time_limit(5m)
+  tab = open_picnic()
+  tab.click(each("Settle up", "Debts"))
+  wait(1s)
+  labels = tab.texts(css(".tag"))
+  match each(Pointing.all) {
+    :click_friend => tab.click(ana)
+    :tap_friend => tab.tap(ana)
+    :key_on_friend => tab.press_in(ana, "enter")
+    :hover_friend => tab.hover(ana)
+    :hover_row => tab.hover(css("li:first-child > .entry"))
+  }
+
+  expect tab.count(css(".yarn.dimmed")) > 0
+  tab.press("escape")
+  expect tab.count(css(".yarn.dimmed, .token.chosen")) == 0 and tab.texts(css(".tag")) == labels
 }
