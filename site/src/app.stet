@@ -19,14 +19,14 @@ type Shortcut = undo | redo | cancel
 const commands = [
   Command { id: Shortcut.undo, label: "Undo", keys: "mod+z" },
   Command { id: Shortcut.redo, label: "Redo", keys: "mod+shift+z" },
-  Command { id: Shortcut.cancel, label: "Stop drawing", keys: "escape" },
+  Command { id: Shortcut.cancel, label: "Stop drawing or highlighting", keys: "escape" },
 ]
 
 fn run(shortcut: Shortcut) {
   match shortcut {
     :undo => trips.undo_change()
     :redo => trips.redo_change()
-    :cancel => pen.cancel()
+    :cancel => pen.let_go()
   }
 }
 

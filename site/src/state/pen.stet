@@ -59,6 +59,12 @@ pub fn click(person: Person, is_by_key: Bool) {
 
 pub fn cancel() { (@drag, @picked) = (none, none) }
 
+// Escape and a press on an empty spot both bring back the whole board.
+pub fn let_go() {
+  cancel()
+  desk.point_at(none)
+}
+
 fn connect(from: Person, to: Person) {
   if from == to { return }
   if desk.part == :lines {

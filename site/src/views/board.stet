@@ -19,10 +19,7 @@ pub view Board() {
     <svg
       viewBox="0 0 {scene.shape.width} {scene.shape.height}"
       role="presentation"
-      on.click={
-        pen.cancel()
-        desk.point_at(none)
-      }
+      on.click={pen.let_go()}
     >
       for line in trips.lines key (line.low, line.high) {
         <path
