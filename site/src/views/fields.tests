@@ -1,4 +1,4 @@
-import test_tabs { css }
+import test_tabs { css, open_blank_tab }
 import ../helpers { open_picnic }
 
 with test_tabs
@@ -16,4 +16,20 @@ test "a form that refuses an amount shows what's wanted, and saves it once it's 
   tab.type("Amount", "12.50")
   tab.click("Save")
   expect tab.is_visible(saved)
+}
+
+test "every field for an amount has an example that it accepts, in any browser's language" {
+  set_time_limit(3m)
+  tab = open_blank_tab()
+  tab.set_language(each("en-US", "en-ZA", "de", "fr", "ar-EG"))
+  tab.visit("/")
+  for form in ["Add a debt", css(".debt", showing: "Gelato"), "Split a bill"] {
+    before = tab.stored(:local, "trip")
+    tab.click(form)
+    hint = tab.attribute("Amount", "aria-describedby") else panic("the field has no hint")
+    example = tab.texts(css("#{hint}"))[0].cut_text(", from").0.replace("Like ", "")
+    tab.type("Amount", example)
+    tab.click("Save")
+    expect tab.count(css("dialog")) == 0 and tab.stored(:local, "trip") != before
+  }
 }
