@@ -27,10 +27,8 @@ pub view BillForm() {
   <dialog.Dialog aria-labelledby="bill-title" on.close={desk.close_form()}>
     <form on.submit={save()}>
       <h2 id="bill-title">"Split a bill evenly"</h2>
-      <div class="side-by-side">
-        <PersonField label="Who paid" person={edit @payer}/>
-        <AmountField amount={edit @amount}/>
-      </div>
+      <PersonField label="Who paid" person={edit @payer}/>
+      <AmountField amount={edit @amount}/>
       <NoteField note={edit @note}/>
       <fieldset class="sharers">
         <legend>"Shared by"</legend>

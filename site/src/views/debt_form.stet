@@ -53,10 +53,8 @@ pub view DebtForm(debtor: Person, creditor: Person, at: Int?) {
       if @from == @to {
         <p class="problem" role="alert">"Choose two different people."</p>
       }
-      <div class="side-by-side">
-        <AmountField amount={edit @amount}/>
-        <NoteField note={edit @note}/>
-      </div>
+      <AmountField amount={edit @amount}/>
+      <NoteField note={edit @note}/>
       <footer>
         if at is some(place) {
           <button type="button" class="ghost danger aside" on.click={delete(place)}>

@@ -12,13 +12,17 @@ pub view PersonField(label: Str, edit person: Person) {
   </label>
 }
 
+// Every browser accepts the page's own decimal point. The hint is above the field, since the
+// browser's message about a refused amount covers what's below it.
 pub view AmountField(edit amount: Amount?) {
   <label>
     "Amount"
+    <small id="amount-hint">"Like 12.50, from 0.01 to 10,000,000"</small>
     <span class="input">
       <span>{trips.trip.currency.symbol}</span>
       <input
         aria-label="Amount"
+        aria-describedby="amount-hint"
         inputmode="decimal"
         placeholder="0.00"
         autocomplete="off"
