@@ -1,5 +1,5 @@
 // Plays whole sessions on a trip, and on a plain record of what was owed and what was handed over.
-import ./arrow { Arrow, Person }
+import ./arrow { Arrow, Person, total }
 import ./lines { Line }
 import ./links
 import ./plan { settle }
@@ -64,7 +64,11 @@ fn leave_and_return(edit trip: Trip, edit ledger: Ledger, leaver: Person) {
     return
   }
 
+  // If the amounts grew, the limit on a trip's total could keep a square friend from leaving.
+  amounts = total(trip.arrows() + trip.paid)
   trip.remove_friend(leaver)
+  expect total(trip.arrows() + trip.paid) <= amounts
+
   ledger = Ledger { owed: trip.entered(), handed_over: trip.paid }
   for debt in trip.debts.filter(it => it.is_repayment) {
     ledger.handed_over.push(Arrow(debt.arrow.to, debt.arrow.from, debt.arrow.cents))
