@@ -17,6 +17,10 @@ pub fn Trip.remove_friend(edit self, leaver: Person) {
       and begins_with(@debts, (old @debts).filter(debt => not debt.arrow.touches(leaver)))
   }
 
+  claim every debt in @debts {
+    (old @debts).has(debt) or debt.is_repayment or is_carried_for(debt, (old self).name(leaver))
+  }
+
   claim if not (old self).involves(leaver) { has_same_plan(self, old self) }
 
   due = net(@arrows(), leaver) - net(@paid, leaver)
@@ -39,6 +43,11 @@ pub fn Trip.remove_friend(edit self, leaver: Person) {
   @friends.retain(friend => friend.id != leaver)
 }
 
+// It says who left, and its form can save it again.
+spec fn is_carried_for(debt: Debt, name: Str) -> Bool {
+  debt.note.contains(name) and not debt.is_repayment and amount_of(debt.arrow.cents) is not none
+}
+
 spec fn are_between_others(debts: [Debt], friends: [Friend], leaver: Person) -> Bool {
   every debt in debts {
     has_both(friends, debt.arrow.from, debt.arrow.to) and not debt.arrow.touches(leaver)
@@ -58,12 +67,7 @@ pub fn Trip.carried_over(self, leaver: Person) -> List<Debt> {
   }
 
   claim if outstanding(self, leaver) == 0 { are_between_others(result, @friends, leaver) }
-
-  claim every debt in result {
-    not debt.is_repayment
-      and debt.note.contains(@name(leaver))
-      and amount_of(debt.arrow.cents) is not none
-  }
+  claim every debt in result { is_carried_for(debt, @name(leaver)) }
 
   debts = @arrows().filter(arrow => arrow.touches(leaver))
   paid = @paid.filter(made => made.touches(leaver))
