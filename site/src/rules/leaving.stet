@@ -23,7 +23,7 @@ pub fn Trip.remove_friend(edit self, leaver: Person) {
 
   claim if not (old self).involves(leaver) { has_same_plan(self, old self) }
 
-  due = net(@arrows(), leaver) - net(@paid, leaver)
+  due = @due(leaver)
   if due != 0 { fail NotSquare { cents: due } }
   if not @involves(leaver) { return @friends.retain(friend => friend.id != leaver) }
 

@@ -258,6 +258,13 @@ pub fn Trip.toggle_paid(edit self, plan: Plan, payment: Arrow) {
   progress.toggle(plan.payments, edit @paid, payment)
 }
 
+// What a person is still owed, which is negative if they owe it.
+pub fn Trip.due(self, person: Person) -> Int {
+  claim result == outstanding(self, person)
+
+  net(@arrows(), person) - net(@paid, person)
+}
+
 // A person's net position, once the ticked payments are counted.
 pub spec fn outstanding(trip: Trip, person: Person) -> Int {
   still_due(trip.debts, trip.paid, person)

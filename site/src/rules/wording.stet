@@ -28,6 +28,13 @@ fn unpaid(trip: Trip, debt: Arrow) -> Text {
   "{trip.name(debt.from)} still owes {trip.name(debt.to)} {amount}, with no way to pay yet."
 }
 
+// Where a friend stands, once the ticked payments are counted.
+pub fn standing(trip: Trip, person: Person) -> Text {
+  due = trip.due(person)
+  if due == 0 { return "square" }
+  "{if due > 0 { "is owed" } else { "owes" }} {trip.currency.format(due.abs())}"
+}
+
 // What the payer has to receive first, if they're a go-between.
 pub fn condition(trip: Trip, payments: [Arrow], payment: Arrow) -> Text? {
   incoming = payments.filter(other => other.to == payment.from)

@@ -5,7 +5,10 @@
 .friend input { flex: 1; min-width: 0; font-weight: 600 }
 .friend input:not(:hover, :focus) { border-color: transparent; background: none; box-shadow: none }
 
+.standing { color: var(--muted-foreground); font-variant-numeric: tabular-nums; white-space: nowrap }
+
 .swatch {
+  flex: none;
   width: 1.4rem;
   height: 1.4rem;
   border: 2px solid var(--yarn);

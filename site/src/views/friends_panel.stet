@@ -77,6 +77,7 @@ view FriendRow(friend: Friend) {
       value={friend.name}
       on.change={rename(value)}
     />
+    <span class="standing">{wording.standing(trips.trip, friend.id)}</span>
     <button class="ghost icon" aria-label="Remove {friend.name}" on.click={remove(friend)}>
       <Icon name={icons.x}/>
     </button>

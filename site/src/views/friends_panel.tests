@@ -238,3 +238,13 @@ test "more than can be typed is carried over in parts, so that their form can sa
   expect entries(tab, ".debt") == ["Ana owes Cleo $30.00", "Ana owes Cleo $10,000,000.00"]
   expect tab.texts(css(".debt small")) == ["Carried over when Ben left", "Yacht"]
 }
+
+test "each row says what its friend still owes or is owed, though the board ignores ticks" {
+  tab = open_three([("Ana", "Cleo", 5000, "")], chain)
+  tab.click("Friends")
+  expect tab.texts(css(".standing")) == ["owes $50.00", "square", "is owed $50.00"]
+  tick(tab, "Ana has paid Ben")
+  tab.click("Friends")
+  expect tab.texts(css(".standing")) == ["square", "owes $50.00", "is owed $50.00"]
+  expect tab.texts(css(".token small")) == ["−$50", "even", "+$50"]
+}
