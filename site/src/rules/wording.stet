@@ -45,7 +45,8 @@ pub fn condition(trip: Trip, payments: [Arrow], payment: Arrow) -> Text? {
 
 // The whole plan, to paste into a group chat.
 pub fn message(trip: Trip, plan: Plan) -> Text {
-  var rows: List<Text> = [trip.title, "Pay in this order:"]
+  var rows: List<Text> = [trip.title]
+  if not plan.payments.is_empty() { rows.push("Pay in this order:") }
   for at, payment in plan.payments {
     amount = trip.currency.format(payment.cents)
     var row = "{at + 1}. {trip.name(payment.from)} pays {trip.name(payment.to)} {amount}"

@@ -88,6 +88,22 @@ test "the copied list has a line for each left-over arrow on the board, if there
     """
 }
 
+test "the list can be copied when there are only left-overs" {
+  (debts, lines) = ([("Ana", "Cleo", 5000, "")], [("Ana", "Ben"), ("Ben", "Cleo")])
+  tab = open_trip(samples.build("", :dollar, ["Ana", "Ben", "Cleo"], debts, lines))
+  for step in ["Settle up", "Ana has paid Ben", "Lines", "Clear all lines", "Settle up"] {
+    tab.click(step)
+  }
+
+  tab.click("Copy list")
+  expect payments(tab) == []
+  expect tab.copied() == """
+    Ben will still owe $50.00.
+    Cleo will still be owed $50.00.
+    Ben still owes Cleo $50.00, with no way to pay yet.
+    """
+}
+
 test "the most that a link may hold goes through ten go-betweens, to the cent" {
   set_time_limit(2m)
   all = "A B C D E F G H I J K L".words().list()

@@ -10,7 +10,7 @@
 .stuck p { margin: 0 }
 
 /* Each starts at its label's width, so the row wraps before a label does. */
-.stuck button {
+.stuck .actions button {
   flex-basis: auto;
   height: auto;
   border: 1px solid var(--trouble);

@@ -25,7 +25,10 @@ pub view SettlePanel() {
 
 view StuckGroups() {
   <section class="stuck">
-    <h2>"Some of it can't be settled"</h2>
+    <header>
+      <h2>"Some of it can't be settled"</h2>
+      if settlement.plan.payments.is_empty() { <CopyList/> }
+    </header>
     <ul>
       for group in settlement.plan.stuck key group.members[0] {
         <li>{wording.stuck(trips.trip, group)}</li>
@@ -48,9 +51,7 @@ view Payments() {
   <section>
     <header>
       <h2>"Pay in this order"</h2>
-      <button class="ghost small" on.click={sharing.copy_plan()}>
-        <Icon name={icons.clipboard_list}/>"Copy list"
-      </button>
+      <CopyList/>
     </header>
     <Progress/>
     <ol class="rows">
@@ -59,6 +60,12 @@ view Payments() {
       }
     </ol>
   </section>
+}
+
+view CopyList() {
+  <button class="ghost small" on.click={sharing.copy_plan()}>
+    <Icon name={icons.clipboard_list}/>"Copy list"
+  </button>
 }
 
 view Progress() {

@@ -116,7 +116,7 @@ test "the total left over, its arrows and the suggested lines all agree" {
   expect arrows(tab, ".unpaid") == ["Ana→Ben", "Ana→Cy", "Dee→Cy"]
   expect tab.texts(css(".tag.unpaid")).sorted()
     == ["$10 left over", "$20 left over", "$5.25 left over"]
-  expect tab.texts(css(".stuck button"))
+  expect tab.texts(css(".stuck .actions button"))
     == ["Join Ana and Ben", "Join Dee and Cy", "Join Ana and Cy"]
   tab.click("Lines")
   expect tab.is_visible("With these lines, $35.25 is left over.")
@@ -171,7 +171,7 @@ fn expect_one_line_each(tab: BrowserTab, buttons: Str) {
 
 test "four Join buttons each keep their label on one line" {
   tab = open_plan(stranded("Ana Ben Cleo Dev Elif"))
-  expect tab.count(css(".stuck button")) == 4
+  expect tab.count(css(".stuck .actions button")) == 4
   for width in [1280, 390] {
     tab.resize(width, 800)
     expect_one_line_each(tab, css(".stuck button"))
