@@ -26,7 +26,7 @@ pub type Written {
   // allow(slow-guard): There are 12 friends at most.
   claim every made in @paid { has_both(@friends, made.from, made.to) }
 
-pub Written is Json
+pub Written is Json, Bytes
 
 pub fn parse(text: Str) -> Written? {
   written = try json.try_decode<Written>(text)

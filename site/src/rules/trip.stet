@@ -1,4 +1,5 @@
 // Everything that someone enters. The plan and the pictures are all worked out from this.
+import bytes { Bytes }
 import json { Json }
 import unicode
 import ./arrow { Arrow, Person, everyone, gain, net, position }
