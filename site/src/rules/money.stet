@@ -9,6 +9,9 @@ pub type Amount = TwoPlaces
 
 pub const most_typed_cents = 1_000_000_000
 
+// The same range, in cents.
+pub type Cents = Int where 1 <= it <= most_typed_cents
+
 pub fn amount_of(cents: Int) -> Amount? { Amount.of(TwoPlaces.units(cents)) }
 
 // A currency only chooses the symbol. Nothing is ever converted.
