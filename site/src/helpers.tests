@@ -36,6 +36,11 @@ pub fn crowd() -> Trip {
   samples.build("Reunion", :franc, all, debts, lines)
 }
 
+// What's owed on the debts and bills that were entered, without the repayments.
+pub fn entered(trip: Trip) -> List<Arrow> {
+  trip.entries.filter(entry => not entry.is_repayment()).flat_map(entry => entry.arrows())
+}
+
 pub fn text_of(trip: Trip) -> Text { json.encode(trip.written()) }
 
 // The picnic's text, with ticks that were written in by hand.
@@ -62,6 +67,16 @@ pub fn payments(tab: BrowserTab) -> List<Text> { entries(tab, ".payment") }
 pub fn entries(tab: BrowserTab, row: Str) -> List<Text> {
   (people, amounts) = (tab.texts(css("{row} .what > span")), tab.texts(css("{row} .amount")))
   List.filled_by(people.size, at => "{people[at]} {amounts[at]}")
+}
+
+// The bills' rows, such as "Taxi, paid by Ana | Evenly: Ana and Ben | $5.00".
+pub fn bills(tab: BrowserTab) -> List<Text> {
+  var rows = List<Text>()
+  for row in tab.texts(css(".bill .what > *, .bill .amount")).chunks(3) {
+    rows.push(row.join(" | "))
+  }
+
+  rows
 }
 
 // The arrows that have a class, such as "Ana→Ben", in alphabetical order.

@@ -81,6 +81,20 @@ table max_weight(way: Way) -> Int {
   :by_amounts => money.most_typed_cents
 }
 
+// What a bill costs someone, whoever paid it.
+pub spec fn cost(shares: [Share], person: Person) -> Int {
+  shares.sum(share => if share.person == person { share.cents } else { 0 })
+}
+
+pub spec fn owed_on(bill: Bill) -> [Arrow] {
+  payer = bill.terms.payer
+  bill.shares.flat_map(share => if share.person == payer {
+    []
+  } else {
+    [Arrow(share.person, payer, share.cents)]
+  })
+}
+
 pub fn Bill.share_of(self, person: Person) -> Int {
   @shares.sum(share => if share.person == person { share.cents } else { 0 })
 }

@@ -5,7 +5,7 @@ import ./lines { Line, can_pay }
 import ./plan { Plan }
 import ./story { Move }
 import ./trip { Trip }
-import ./wording { names }
+import ./wording { counted, names }
 
 // Without the mark, right-to-left names would swap sides, and the arrow would point at the debtor.
 const rightward = " \u{200e}→ "
@@ -21,19 +21,9 @@ pub fn describe(move: Move, trip: Trip, plan: Plan) -> Caption {
   }
 }
 
-fn entries(trip: Trip) -> Text {
-  debts = trip.entered().size.with_noun("debt", "debts")
-  repayments = trip.debts.count(debt => debt.is_repayment)
-  if repayments == 0 {
-    debts
-  } else {
-    "{debts} and {repayments.with_noun("repayment", "repayments")}"
-  }
-}
-
 fn opening(trip: Trip) -> Caption {
   Caption {
-    headline: "It starts with {entries(trip)}.",
+    headline: "It starts with {counted(trip.entries)}.",
     detail: "The figure under each name is their net position, and no step changes it.",
   }
 }
@@ -71,12 +61,12 @@ fn rerouting(trip: Trip, plan: Plan, path: [Person], amount: Str) -> Caption {
 }
 
 fn ending(trip: Trip, plan: Plan) -> Caption {
-  debts = "{entries(trip)} {if trip.debts.size == 1 { "becomes" } else { "become" }}"
+  debts = "{counted(trip.entries)} {if trip.entries.size == 1 { "becomes" } else { "become" }}"
   moved = trip.currency.format(total(plan.payments))
   left_over = plan.left_over()
   detail = if left_over > 0 {
     "{moved} changes hands, and {trip.currency.format(left_over)} has no line to travel on."
-  } else if trip.debts.any(debt => debt.is_repayment) {
+  } else if trip.entries.any(entry => entry.is_repayment()) {
     "{moved} changes hands to clear what's still owed."
   } else {
     "{moved} changes hands to clear {trip.currency.format(total(trip.arrows()))} of debt."

@@ -4,7 +4,8 @@ part of trip
 // The friend is still owed `cents`, which is negative if they owe it.
 pub data NotSquare { cents: Int }
 
-// Their debts, payments and lines go with them, and new debts between the others take their place.
+// Their debts, bills, shares, payments and lines go with them, and new debts between the others
+// take their place.
 pub fn Trip.remove_friend(edit self, leaver: Person) {
   claim succeeds == (outstanding(old self, leaver) == 0)
   claim if fails NotSquare { cents } {
@@ -14,11 +15,13 @@ pub fn Trip.remove_friend(edit self, leaver: Person) {
   claim if succeeds {
     @friends == (old @friends).filter(friend => friend.id != leaver)
       and @lines == (old @lines).filter(line => not line.touches(leaver))
-      and begins_with(@debts, (old @debts).filter(debt => not debt.arrow.touches(leaver)))
+      and begins_with(@entries, (old @entries).filter_map(entry => entry.without(leaver)))
   }
 
-  claim every debt in @debts {
-    (old @debts).has(debt) or debt.is_repayment or is_carried_for(debt, (old self).name(leaver))
+  claim every entry in @entries {
+    (old @entries).any(before => before.without(leaver) == entry)
+      or entry.is_repayment()
+      or is_carried_for(entry, (old self).name(leaver))
   }
 
   claim if not (old self).involves(leaver) { has_same_plan(self, old self) }
@@ -35,35 +38,41 @@ pub fn Trip.remove_friend(edit self, leaver: Person) {
   prove are_between_others(carried, @friends, leaver)
 
   @paid = []
-  @debts.retain(debt => not debt.arrow.touches(leaver))
-  prove are_between_others(@debts, @friends, leaver)
-  @debts.append(repaid + carried)
-  prove are_between_others(@debts, @friends, leaver)
+  @entries = @entries.filter_map(entry => entry.without(leaver))
+  prove are_between_others(@entries, @friends, leaver)
+  @entries.append(repaid + carried)
+  prove are_between_others(@entries, @friends, leaver)
   @lines.retain(line => not line.touches(leaver))
   @friends.retain(friend => friend.id != leaver)
 }
 
-// It says who left, and its form can save it again.
-spec fn is_carried_for(debt: Debt, name: Str) -> Bool {
-  debt.note.contains(name) and not debt.is_repayment and amount_of(debt.arrow.cents) is not none
-}
-
-spec fn are_between_others(debts: [Debt], friends: [Friend], leaver: Person) -> Bool {
-  every debt in debts {
-    has_both(friends, debt.arrow.from, debt.arrow.to) and not debt.arrow.touches(leaver)
+pub fn Entry.without(self, leaver: Person) -> Entry? {
+  match self {
+    :debt(debt) => if debt.arrow.touches(leaver) { none } else { self }
+    :bill(bill) => :bill(try bill.without(leaver))
   }
 }
 
+// It says who left, and its form can save it again.
+spec fn is_carried_for(entry: Entry, name: Str) -> Bool {
+  :debt(debt) = entry else return false
+  debt.note.contains(name) and not debt.is_repayment and amount_of(debt.arrow.cents) is not none
+}
+
+spec fn are_between_others(entries: [Entry], friends: [Friend], leaver: Person) -> Bool {
+  every entry in entries { entry.fits(friends) and not entry.mentions(leaver) }
+}
+
 fn Trip.involves(self, person: Person) -> Bool {
-  @debts.any(debt => debt.arrow.touches(person))
+  @entries.any(entry => entry.mentions(person))
     or @lines.any(line => line.touches(person))
     or @paid.any(made => made.touches(person))
 }
 
 // What a square friend's debts and payments come to, as debts between the others.
-pub fn Trip.carried_over(self, leaver: Person) -> List<Debt> {
+pub fn Trip.carried_over(self, leaver: Person) -> List<Entry> {
   claim every person: Person {
-    position(result.map(debt => debt.arrow), person) == dealings(self, leaver, person)
+    position(owed_for(result), person) == dealings(self, leaver, person)
   }
 
   claim if outstanding(self, leaver) == 0 { are_between_others(result, @friends, leaver) }
@@ -77,12 +86,12 @@ pub fn Trip.carried_over(self, leaver: Person) -> List<Debt> {
 
   prove dealings(self, leaver, leaver) == outstanding(self, leaver)
   note = "Carried over when {@name(leaver)} left"
-  in_typable_parts(unpaid_debts(debts, paid)).map(arrow => Debt { arrow, note })
+  in_typable_parts(unpaid_debts(debts, paid)).map(arrow => Entry.debt(Debt { arrow, note }))
 }
 
 // The part of a person's net position that comes from the leaver's debts and payments.
 pub spec fn dealings(trip: Trip, leaver: Person, person: Person) -> Int {
-  position(trip.debts.map(debt => debt.arrow).filter(arrow => arrow.touches(leaver)), person)
+  position(owed_for(trip.entries).filter(arrow => arrow.touches(leaver)), person)
     - position(trip.paid.filter(made => made.touches(leaver)), person)
 }
 

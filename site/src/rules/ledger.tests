@@ -1,10 +1,11 @@
 // Plays whole sessions on a trip, and on a plain record of what was owed and what was handed over.
+import ../helpers { entered }
 import ./arrow { Arrow, Person, total }
 import ./lines { Line }
 import ./links
 import ./plan { settle }
 import ./samples
-import ./trip { Debt, NotSquare, Trip }
+import ./trip { Debt, Entry, NotSquare, Trip }
 
 type OneOfFive = Int where 0 <= it < 5
 
@@ -29,7 +30,8 @@ fn drop_one(edit arrows: List<Arrow>, arrow: Arrow) {
   _ = arrows.remove(arrows.find(arrow) else panic("the ledger doesn't have that"))
 }
 
-fn Ledger.forget(edit self, debt: Debt) {
+fn Ledger.forget(edit self, entry: Entry) {
+  :debt(debt) = entry else panic("no action adds a bill")
   if debt.is_repayment {
     drop_one(edit @handed_over, Arrow(debt.arrow.to, debt.arrow.from, debt.arrow.cents))
   } else {
@@ -69,9 +71,9 @@ fn leave_and_return(edit trip: Trip, edit ledger: Ledger, leaver: Person) {
   trip.remove_friend(leaver)
   expect total(trip.arrows() + trip.paid) <= amounts
 
-  ledger = Ledger { owed: trip.entered(), handed_over: trip.paid }
-  for debt in trip.debts.filter(it => it.is_repayment) {
-    ledger.handed_over.push(Arrow(debt.arrow.to, debt.arrow.from, debt.arrow.cents))
+  ledger = Ledger { owed: entered(trip), handed_over: trip.paid }
+  for back in trip.entries.filter(it => it.is_repayment()).flat_map(it => it.arrows()) {
+    ledger.handed_over.push(Arrow(back.to, back.from, back.cents))
   }
 
   expect ledger.positions() == before
@@ -82,19 +84,19 @@ fn act(edit trip: Trip, edit ledger: Ledger, action: Action) {
   payments = settle(trip.arrows(), trip.lines).payments
   match action {
     :add(owing) => {
-      trip.add_debt(Debt { arrow: owing.arrow() })
+      trip.add_entry(:debt(Debt { arrow: owing.arrow() }))
       ledger.owed.push(owing.arrow())
     }
-    :change(place, owing) => if not trip.debts.is_empty() {
-      at = place % trip.debts.size
-      ledger.forget(trip.debts[at])
+    :change(place, owing) => if not trip.entries.is_empty() {
+      at = place % trip.entries.size
+      ledger.forget(trip.entries[at])
       ledger.owed.push(owing.arrow())
-      trip.replace_debt(at, Debt { arrow: owing.arrow() })
+      trip.replace_entry(at, :debt(Debt { arrow: owing.arrow() }))
     }
-    :delete(place) => if not trip.debts.is_empty() {
-      at = place % trip.debts.size
-      ledger.forget(trip.debts[at])
-      trip.remove_debt(at)
+    :delete(place) => if not trip.entries.is_empty() {
+      at = place % trip.entries.size
+      ledger.forget(trip.entries[at])
+      trip.remove_entry(at)
     }
     :flip_line(pair) => {
       line = Line(pair.from, pair.to)

@@ -1,5 +1,5 @@
 import json
-import ../helpers { picnic, picnic_ticked, text_of }
+import ../helpers { entered, picnic, picnic_ticked, text_of }
 import ./arrow { Arrow }
 import ./plan { settle }
 import ./samples
@@ -58,6 +58,6 @@ test "a link from before bills were kept opens with its ticks, and its bill stay
     + "bHNlfV0sImxpbmVzIjpbeyJsb3ciOjAsImhpZ2giOjF9LHsibG93IjoxLCJoaWdoIjoyfV0sInBhaWQiOlt7ImZy"
     + "b20iOjAsInRvIjoxLCJjZW50cyI6MzM0fV19"
   trip = unpack(link) else panic("it was refused")
-  expect trip.entered() == [Arrow(0, 2, 334), Arrow(1, 2, 333)] and trip.paid == [Arrow(0, 1, 334)]
+  expect entered(trip) == [Arrow(0, 2, 334), Arrow(1, 2, 333)] and trip.paid == [Arrow(0, 1, 334)]
   expect settle(trip.arrows(), trip.lines).payments == [Arrow(0, 1, 334), Arrow(1, 2, 667)]
 }

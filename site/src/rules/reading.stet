@@ -11,7 +11,7 @@ pub type Written {
   title: Text = "",
   currency: Currency = :dollar,
   friends: List<Friend> = [],
-  debts: List<Debt> = [],
+  entries: List<Entry> = [],
   lines: List<Line> = [],
   paid: List<Arrow> = [],
 }
@@ -20,13 +20,13 @@ pub type Written {
     every earlier in 0..later { @friends[earlier].id != @friends[later].id }
   }
   // allow(slow-guard): There are 12 friends at most.
-  claim every debt in @debts { has_both(@friends, debt.arrow.from, debt.arrow.to) }
+  claim every entry in @entries { entry.fits(@friends) }
   // allow(slow-guard): There are 12 friends at most.
   claim every line in @lines { has_both(@friends, line.low, line.high) }
   // allow(slow-guard): There are 12 friends at most.
   claim every made in @paid { has_both(@friends, made.from, made.to) }
 
-pub Written is Json, Bytes
+pub Written is Json, Bytes { entries as "debts" }
 
 pub fn parse(text: Str) -> Written? {
   written = try json.try_decode<Written>(text)
@@ -35,7 +35,7 @@ pub fn parse(text: Str) -> Written? {
 
 pub fn Written.is_within_limit(self) -> Bool {
   var room: Int = most_cents
-  for arrow in @debts.map(debt => debt.arrow) + @paid {
+  for arrow in @entries.flat_map(entry => entry.arrows()) + @paid {
     if arrow.cents > room { return false }
     room -= arrow.cents
   }
@@ -48,7 +48,7 @@ pub fn Trip.written(self) -> Written {
     title: @title,
     currency: @currency,
     friends: @friends,
-    debts: @debts,
+    entries: @entries,
     lines: @lines,
     paid: @paid,
   }
@@ -58,10 +58,10 @@ pub fn Trip.written(self) -> Written {
 pub fn mend(written: Written) -> Trip {
   claim every person: Person {
     outstanding(result, person)
-      == position(written.debts.map(debt => debt.arrow), person) - position(written.paid, person)
+      == position(owed_for(written.entries), person) - position(written.paid, person)
   }
 
-  claim begins_with(result.debts, written.debts)
+  claim begins_with(result.entries, written.entries)
   claim every line: Line { result.lines.has(line) == written.lines.has(line) }
   claim result.friends.map(friend => friend.id) == written.friends.map(friend => friend.id)
   claim if is_sound(written) { result.written() == written }
@@ -81,12 +81,12 @@ pub fn mend(written: Written) -> Trip {
     if not trip.lines.has(line) { trip.lines.push(line) }
   }
 
-  trip.debts = written.debts
+  trip.entries = written.entries
   if written.paid.is_empty() { return trip }  // This saves a search.
   if progress.are_valid(payments_for(trip.arrows(), trip.lines), written.paid) {
     trip.paid = written.paid
   } else {
-    trip.debts.append(repayments(written.paid))
+    trip.entries.append(repayments(written.paid))
   }
 
   trip
@@ -95,7 +95,7 @@ pub fn mend(written: Written) -> Trip {
 spec fn is_sound(written: Written) -> Bool {
   has_clear_names(written.friends)
     and written.lines.all_distinct(line => line)
-    and ticks_fit_the_plan(written.debts, written.lines, written.paid)
+    and ticks_fit_the_plan(written.entries, written.lines, written.paid)
 }
 
 // What the page itself wrote never needs mending.

@@ -70,7 +70,7 @@ pub fn build(
     for name in names { trip.add_friend(name) }
     for (a, b) in lines { trip.set_line(Line(find(names, a), find(names, b)), true) }
     for (from, to, cents, note) in debts {
-      trip.add_debt(Debt { arrow: Arrow(find(names, from), find(names, to), cents), note })
+      trip.add_entry(:debt(Debt { arrow: Arrow(find(names, from), find(names, to), cents), note }))
     }
   } catch _ {
     panic("a sample isn't a valid trip")

@@ -3,13 +3,14 @@ import bytes { Bytes }
 import json { Json }
 import unicode
 import ./arrow { Arrow, Person, everyone, gain, net, position }
-import ./bills
+import ./bill { Bill, cost, owed_on }
 import ./leftovers { unpaid_debts }
 import ./lines { Line }
 import ./money { Currency, amount_of, most_typed_cents }
 import ./plan { Plan, payments_for }
 import ./progress
 
+part entry
 part leaving
 part proofs/trip
 part reading
@@ -34,7 +35,7 @@ pub type Trip {
   pub title: Text = "",
   pub currency: Currency = :dollar,
   pub readonly friends: List<Friend> = [],
-  pub readonly debts: List<Debt> = [],
+  pub readonly entries: List<Entry> = [],
   pub readonly lines: List<Line> = [],
   // The payments of the present plan that have been ticked off.
   pub readonly paid: List<Arrow> = [],
@@ -44,33 +45,31 @@ pub type Trip {
   }
   claim has_clear_names(@friends)
   // Nothing mentions someone who has left, so a newcomer who gets their number inherits nothing.
-  claim every debt in @debts { has_both(@friends, debt.arrow.from, debt.arrow.to) }
+  claim every entry in @entries { entry.fits(@friends) }
   claim every line in @lines { has_both(@friends, line.low, line.high) }
   claim every made in @paid { has_both(@friends, made.from, made.to) }
   claim @lines.all_distinct(line => line)
-  claim ticks_fit_the_plan(@debts, @lines, @paid)
+  claim ticks_fit_the_plan(@entries, @lines, @paid)
   // No change loses a friend or a line on the side.
   claim every pub method except [add_friend, rename, remove_friend] { @friends == old @friends }
   claim every pub method except [set_line, set_all_lines, remove_friend] { @lines == old @lines }
-  claim every pub method except [replace_debt, remove_debt, remove_friend] {
-    begins_with(@debts, old @debts)
+  claim every pub method except [replace_entry, remove_entry, remove_friend] {
+    begins_with(@entries, old @entries)
   }
   // Only a debt, a bill or a tick changes what anyone owes or is owed.
-  claim every pub method except [add_debt, add_bill, replace_debt, remove_debt, toggle_paid] {
+  claim every pub method except [add_entry, replace_entry, remove_entry, toggle_paid] {
     every person: Person {
-      still_due(@debts, @paid, person) == still_due(old @debts, old @paid, person)
+      still_due(@entries, @paid, person) == still_due(old @entries, old @paid, person)
     }
   }
 
-// Those debts are all still there, in their order and with their notes.
-spec fn begins_with(debts: [Debt], kept: [Debt]) -> Bool {
-  kept.size <= debts.size and debts[..kept.size] == kept
+// Those debts and bills are all still there, in their order and with their notes.
+spec fn begins_with(entries: [Entry], kept: [Entry]) -> Bool {
+  kept.size <= entries.size and entries[..kept.size] == kept
 }
 
-spec fn ticks_fit_the_plan(debts: [Debt], lines: [Line], paid: [Arrow]) -> Bool {
-  if payments_for(debts.map(debt => debt.arrow), lines) returns payments {
-    progress.ticks_fit(payments, paid)
-  }
+spec fn ticks_fit_the_plan(entries: [Entry], lines: [Line], paid: [Arrow]) -> Bool {
+  if payments_for(owed_for(entries), lines) returns payments { progress.ticks_fit(payments, paid) }
 }
 
 // A list of payments would be ambiguous if someone had no name, or another's.
@@ -103,12 +102,12 @@ pub fn Trip.new(title: Str = "", currency: Currency = :dollar) -> Trip { Trip { 
 
 pub fn Trip.people(self) -> List<Person> { @friends.map(friend => friend.id) }
 
-pub fn Trip.arrows(self) -> List<Arrow> { @debts.map(debt => debt.arrow) }
-
-// The debts that were entered, without the repayments.
-pub fn Trip.entered(self) -> List<Arrow> {
-  @debts.filter(debt => not debt.is_repayment).map(debt => debt.arrow)
+// The order of a bill's sharers.
+pub fn Trip.people_from(self, payer: Person) -> List<Person> {
+  @people().sorted_by(person => turn(@friends, payer, person))
 }
+
+pub fn Trip.arrows(self) -> List<Arrow> { @entries.flat_map(entry => entry.arrows()) }
 
 // A view may ask for the name of someone who has just been removed, before it's taken away.
 pub fn Trip.name(self, person: Person) -> Text {
@@ -142,68 +141,50 @@ fn Trip.is_taken(self, name: Str, asker: Person) -> Bool {
   @friends.any(other => other.id != asker and appearance(other.name) == wanted)
 }
 
-pub fn Trip.add_debt(edit self, debt: Debt) {
-  claim succeeds == has_both(@friends, debt.arrow.from, debt.arrow.to)
+pub fn Trip.add_entry(edit self, entry: Entry) {
+  claim succeeds == entry.fits(@friends)
   claim if succeeds {
-    @debts.last() == debt and every person: Person {
-      outstanding(self, person) == outstanding(old self, person) + gain(debt.arrow, person)
+    @entries.last() == entry and every person: Person {
+      outstanding(self, person) == outstanding(old self, person) + effect(entry, person)
     }
   }
 
-  if not has_both(@friends, debt.arrow.from, debt.arrow.to) { fail NotOnTrip {} }
-  @record_payments()
-  @debts.push(debt)
+  claim if owed_for([entry]).is_empty() { has_same_plan(self, old self) }
+
+  if not entry.fits(@friends) { fail NotOnTrip {} }
+  if not entry.arrows().is_empty() { @record_payments() }
+  @entries.push(entry)
 }
 
-pub fn Trip.add_bill(edit self, cents: Int, payer: Person, sharers: [Person], note: Str) {
-  claim if succeeds and sharers.size > 0 {
-    every person: Person {
-      outstanding(self, person)
-        == outstanding(old self, person) + bills.effect(cents, payer, sharers, person)
-    }
-  }
-
-  claim succeeds == every sharer in sharers { has_both(old @friends, sharer, payer) }
-  claim if succeeds and bills.split(cents, payer, sharers).is_empty() {
-    has_same_plan(self, old self)
-  }
-
-  if sharers.any(sharer => not has_both(@friends, sharer, payer)) { fail NotOnTrip {} }
-  owed = bills.split(cents, payer, sharers)
-  if not owed.is_empty() { @record_payments() }
-  @debts.append(owed.map(arrow => Debt { arrow, note }))
-}
-
-pub fn Trip.replace_debt(edit self, at: Int, debt: Debt) {
-  require 0 <= at < @debts.size
-  claim succeeds == has_both(@friends, debt.arrow.from, debt.arrow.to)
+pub fn Trip.replace_entry(edit self, at: Int, entry: Entry) {
+  require 0 <= at < @entries.size
+  claim succeeds == entry.fits(@friends)
   claim if succeeds {
-    @debts[at] == debt and every person: Person {
+    @entries[at] == entry and every person: Person {
       outstanding(self, person)
         == outstanding(old self, person)
-          - gain((old @debts)[at].arrow, person)
-          + gain(debt.arrow, person)
+          - effect((old @entries)[at], person)
+          + effect(entry, person)
     }
   }
 
-  claim every place, other in old @debts { place == at or @debts.get(place) == other }
-  claim if debt.arrow == (old @debts)[at].arrow { has_same_plan(self, old self) }
+  claim every place, other in old @entries { place == at or @entries.get(place) == other }
+  claim if entry.costs_the_same((old @entries)[at]) { has_same_plan(self, old self) }
 
-  if not has_both(@friends, debt.arrow.from, debt.arrow.to) { fail NotOnTrip {} }
-  if debt.arrow != @debts[at].arrow { @record_payments() }
-  @debts[at] = debt
+  if not entry.fits(@friends) { fail NotOnTrip {} }
+  if not entry.costs_the_same(@entries[at]) { @record_payments() }
+  @entries[at] = entry
 }
 
-pub fn Trip.remove_debt(edit self, at: Int) {
-  require 0 <= at < @debts.size
-  claim begins_with(@debts, (old @debts).without(at))
+pub fn Trip.remove_entry(edit self, at: Int) {
+  require 0 <= at < @entries.size
+  claim begins_with(@entries, (old @entries).without(at))
   claim every person: Person {
-    outstanding(self, person)
-      == outstanding(old self, person) - gain((old @debts)[at].arrow, person)
+    outstanding(self, person) == outstanding(old self, person) - effect((old @entries)[at], person)
   }
 
   @record_payments()
-  _ = @debts.remove(at)
+  _ = @entries.remove(at)
 }
 
 pub fn Trip.set_line(edit self, line: Line, is_drawn: Bool) {
@@ -243,7 +224,7 @@ pub fn Trip.set_all_lines(edit self, are_drawn: Bool) {
 }
 
 pub fn Trip.toggle_paid(edit self, plan: Plan, payment: Arrow) {
-  spec is_own_plan = plan.debts == (old @debts).map(debt => debt.arrow) and plan.lines == old @lines
+  spec is_own_plan = plan.debts == owed_for(old @entries) and plan.lines == old @lines
   claim succeeds == (is_own_plan and has_both(@friends, payment.from, payment.to))
   claim if is_own_plan and plan.payments.has(payment) { succeeds }
   claim if succeeds and progress.can_toggle(plan.payments, old @paid, payment) {
@@ -252,7 +233,7 @@ pub fn Trip.toggle_paid(edit self, plan: Plan, payment: Arrow) {
     @paid == old @paid
   }
 
-  claim @debts == old @debts
+  claim @entries == old @entries
 
   if plan.debts != @arrows() or plan.lines != @lines { fail WrongPlan {} }
   if not has_both(@friends, payment.from, payment.to) { fail NotOnTrip {} }
@@ -268,19 +249,17 @@ pub fn Trip.due(self, person: Person) -> Int {
 
 // A person's net position, once the ticked payments are counted.
 pub spec fn outstanding(trip: Trip, person: Person) -> Int {
-  still_due(trip.debts, trip.paid, person)
+  still_due(trip.entries, trip.paid, person)
 }
 
-spec fn still_due(debts: [Debt], paid: [Arrow], person: Person) -> Int {
-  position(debts.map(debt => debt.arrow), person) - position(paid, person)
+spec fn still_due(entries: [Entry], paid: [Arrow], person: Person) -> Int {
+  position(owed_for(entries), person) - position(paid, person)
 }
 
 // Both have the same list of payments, with the same ticks. People may be paying from a copy of
 // that list, so a change that leaves every arrow and line as it was has to keep it.
 spec fn has_same_plan(a: Trip, b: Trip) -> Bool {
-  a.debts.map(debt => debt.arrow) == b.debts.map(debt => debt.arrow)
-    and a.lines == b.lines
-    and a.paid == b.paid
+  owed_for(a.entries) == owed_for(b.entries) and a.lines == b.lines and a.paid == b.paid
 }
 
 // Changing a debt or a line makes a new plan. What was paid under the old one is first written down
@@ -289,13 +268,16 @@ fn Trip.record_payments(edit self) {
   claim @paid.is_empty()
   claim every person: Person { outstanding(self, person) == outstanding(old self, person) }
 
-  @debts.append(repayments(replace(edit @paid, [])))
+  @entries.append(repayments(replace(edit @paid, [])))
 }
 
-fn repayments(paid: [Arrow]) -> List<Debt> {
+fn repayments(paid: [Arrow]) -> List<Entry> {
   claim every person: Person {
-    position(result.map(debt => debt.arrow), person) == -position(paid, person)
+    position(owed_for(result), person) == -position(paid, person)
   }
 
-  paid.map(made => Debt { arrow: Arrow(made.to, made.from, made.cents), is_repayment: true })
+  paid.map(made => Entry.debt(Debt {
+    arrow: Arrow(made.to, made.from, made.cents),
+    is_repayment: true,
+  }))
 }

@@ -1,3 +1,4 @@
+import ../helpers { entered }
 import ./arrow { net }
 
 fn three_friends() -> Trip {
@@ -65,7 +66,10 @@ test "a thirteenth friend is refused" {
 test "a newcomer inherits nothing from someone who left" {
   var trip = three_friends()
   trip.set_all_lines(true)
-  for arrow in [Arrow(0, 1, 5), Arrow(1, 2, 5), Arrow(2, 0, 7)] { trip.add_debt(Debt { arrow }) }
+  for arrow in [Arrow(0, 1, 5), Arrow(1, 2, 5), Arrow(2, 0, 7)] {
+    trip.add_entry(:debt(Debt { arrow }))
+  }
+
   trip.remove_friend(1)
   trip.add_friend("Dee")
   expect trip.people() == [0, 2, 1]
@@ -74,7 +78,7 @@ test "a newcomer inherits nothing from someone who left" {
 
 test "saved text that mentions a stranger isn't read" {
   var trip = three_friends()
-  trip.add_debt(Debt { arrow: Arrow(0, 2, 5) })
+  trip.add_entry(:debt(Debt { arrow: Arrow(0, 2, 5) }))
   text = json.encode(trip.written())
   expect reread(text) == trip
   expect parse(text.replace(`"to":2`, `"to":3`)) is none
@@ -86,7 +90,7 @@ test "a trip that the first version saved is read as it was, and is written the 
     + `{"arrow":{"from":2,"to":0,"cents":4},"note":"","is_repayment":true}],`
     + `"lines":[{"low":0,"high":2}],"paid":[{"from":0,"to":2,"cents":5}]}`
   trip = reread(text)
-  expect trip.entered() == [Arrow(0, 2, 9)] and trip.paid == [Arrow(0, 2, 5)]
+  expect entered(trip) == [Arrow(0, 2, 9)] and trip.paid == [Arrow(0, 2, 5)]
   expect json.encode(trip.written()) == text
 }
 
@@ -103,15 +107,15 @@ test "saved text that gives two friends one number isn't read" {
 
 test "a ticked payment still counts after any change to the debts or the lines" {
   var trip = three_friends()
-  trip.add_debt(Debt { arrow: Arrow(0, 1, 500) })
-  trip.add_debt(Debt { arrow: Arrow(2, 1, 100) })
+  trip.add_entry(:debt(Debt { arrow: Arrow(0, 1, 500) }))
+  trip.add_entry(:debt(Debt { arrow: Arrow(2, 1, 100) }))
   trip.add_friend("Dee")
   for line in [Line(0, 1), Line(2, 3)] { trip.set_line(line, true) }
   trip.toggle_paid(plan.settle(trip.arrows(), trip.lines), Arrow(0, 1, 500))
   match each(0..5) {
-    0 => trip.add_debt(Debt { arrow: Arrow(1, 2, 7) })
-    1 => trip.replace_debt(1, Debt { arrow: Arrow(1, 2, 7) })
-    2 => trip.remove_debt(1)
+    0 => trip.add_entry(:debt(Debt { arrow: Arrow(1, 2, 7) }))
+    1 => trip.replace_entry(1, :debt(Debt { arrow: Arrow(1, 2, 7) }))
+    2 => trip.remove_entry(1)
     3 => trip.set_line(Line(0, 2), true)
     else => trip.remove_friend(3)
   }
@@ -122,9 +126,9 @@ test "a ticked payment still counts after any change to the debts or the lines" 
 test "a payment of an earlier plan can't be ticked" {
   var trip = three_friends()
   trip.set_all_lines(true)
-  trip.add_debt(Debt { arrow: Arrow(0, 1, 2000) })
+  trip.add_entry(:debt(Debt { arrow: Arrow(0, 1, 2000) }))
   earlier = plan.settle(trip.arrows(), trip.lines)
-  trip.add_debt(Debt { arrow: Arrow(0, 1, 3000) })
+  trip.add_entry(:debt(Debt { arrow: Arrow(0, 1, 3000) }))
   expect trip.toggle_paid(earlier, Arrow(0, 1, 2000)) fails WrongPlan {}
   trip.toggle_paid(plan.settle(trip.arrows(), trip.lines), Arrow(0, 1, 2000))
   expect trip.paid.is_empty()
@@ -135,7 +139,7 @@ test "a payment of an earlier plan can't be ticked" {
 fn without_ben(debts: [Arrow], ticks: Int) -> List<Int> {
   var trip = three_friends()
   for line in [Line(0, 1), Line(1, 2)] { trip.set_line(line, true) }
-  for arrow in debts { trip.add_debt(Debt { arrow }) }
+  for arrow in debts { trip.add_entry(:debt(Debt { arrow })) }
   agreed = plan.settle(trip.arrows(), trip.lines)
   for payment in agreed.payments[..ticks] { trip.toggle_paid(agreed, payment) }
 
@@ -143,7 +147,7 @@ fn without_ben(debts: [Arrow], ticks: Int) -> List<Int> {
   changed.set_line(Line(0, 2), true)
   changed.remove_friend(1)
   trip.remove_friend(1)
-  expect changed.debts == trip.debts and trip.paid.is_empty()
+  expect changed.entries == trip.entries and trip.paid.is_empty()
   trip.people().map(person => net(trip.arrows(), person))
 }
 

@@ -1,14 +1,37 @@
 // The sentences that describe a plan, or a change to it.
 import ./arrow { Arrow, Person, total }
+import ./bill { Terms }
 import ./leftovers { unpaid_debts }
 import ./plan { Plan, StuckGroup, settle }
-import ./trip { NotSquare, Trip }
+import ./trip { Entry, NotSquare, Trip }
 
 // Gives "Ana", "Ana and Ben", or "Ana, Ben and Cy".
 pub fn names(trip: Trip, people: [Person]) -> Text {
-  var all = people.map(person => trip.name(person))
+  listed(people.map(person => trip.name(person)))
+}
+
+fn listed(take all: List<Text>) -> Text {
   last = all.pop() else return ""
   if all.is_empty() { last } else { "{all.join(", ")} and {last}" }
+}
+
+// Gives "4 debts", or "4 debts, 2 bills and 1 repayment".
+pub fn counted(entries: [Entry]) -> Text {
+  bills = entries.count(entry => entry is :bill(_))
+  repayments = entries.count(entry => entry.is_repayment())
+  debts = entries.size - bills - repayments
+
+  var kinds = List<Text>()
+  if debts > 0 or bills == 0 { kinds.push(debts.with_noun("debt", "debts")) }
+  if bills > 0 { kinds.push(bills.with_noun("bill", "bills")) }
+  if repayments > 0 { kinds.push(repayments.with_noun("repayment", "repayments")) }
+  listed(kinds)
+}
+
+// Gives "By parts: Ana and Ben".
+pub fn sharing(trip: Trip, terms: Terms) -> Text {
+  sharers = trip.people().filter(person => terms.sharers.any(sharer => sharer.person == person))
+  "{terms.way.label}: {names(trip, sharers)}"
 }
 
 pub fn stuck(trip: Trip, group: StuckGroup) -> Text {

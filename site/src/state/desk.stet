@@ -44,7 +44,7 @@ task follow_friends {
 
 // A form for a new debt or a bill refers to none of the old debts, so it keeps what's been typed.
 task follow_debts {
-  restart on trips.trip.debts
+  restart on trips.trip.entries
 
   @spotlight = none
   if @form is some(:debt(_, _, some(_))) { @form = none }

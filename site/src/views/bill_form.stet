@@ -1,7 +1,7 @@
-// Turns one bill into a debt for each friend who shared it.
+// Adds a bill.
 import widgets/dialog
 import ../rules/arrow { Person, total }
-import ../rules/bills
+import ../rules/bill { Note, Sharer, Terms, bill_for }
 import ../rules/money { Amount }
 import ../state/desk
 import ../state/trips
@@ -14,13 +14,26 @@ pub view BillForm() {
   var note = ""
   var excused = Set<Person>()
 
-  live sharers = trips.trip.people().filter(person => not @excused.has(person))
+  live sharers = trips.trip.people_from(@payer).filter(person => not @excused.has(person))
   live has_debtors = @sharers.any(person => person != @payer)
-  live cents = @amount?.units else 0
-  live debts = bills.split(@cents, @payer, @sharers)
+  live bill = if @amount is some(typed) and Note.of(@note.trim()) is some(trimmed) {
+    weights = @sharers.map(person => Sharer { person, weight: 1 })
+    bill_for(Terms {
+      note: trimmed,
+      payer: @payer,
+      total: typed.units,
+      way: :evenly,
+      sharers: weights,
+    })
+  } else {
+    none
+  }
+
+  live debts = @bill?.arrows() else []
 
   fn save() {
-    trips.change(it => it.add_bill(@cents, @payer, @sharers, @note.trim()))
+    finished = @bill else return
+    trips.change(it => it.add_entry(:bill(finished)))
     desk.close_form()
   }
 

@@ -1,20 +1,20 @@
 import test_tabs { css, open_tab, role }
-import ../helpers { entries, open_picnic }
+import ../helpers { arrows, bills, open_picnic }
 
 with test_tabs
 
-test "a bill becomes a debt for each sharer but the payer, and one Undo takes them all back" {
+test "a bill is one row, with an arrow from each sharer but the payer, and one Undo takes it back" {
   tab = open_picnic()
   tab.click("Split a bill")
   tab.type("Who paid", "Dee")
   tab.type("Amount", "100")
   tab.type("What for", "Taxi")
   tab.click(role(:checkbox, "Ben"))
-  expect tab.is_visible("The others will owe Dee $66.67 for this.")
+  expect tab.is_visible("The others will owe Dee $66.66 for this.")
   tab.click("Save")
-  expect entries(tab, ".debt")[..3]
-    == ["Cy owes Dee $33.33", "Ana owes Dee $33.34", "Dee owes Cy $5.25"]
-  expect tab.count(css(".debt", showing: "Taxi")) == 2
+  expect bills(tab) == ["Taxi, paid by Dee | Evenly: Ana, Cy and Dee | $100.00"]
+  expect tab.count(css(".entry")) == 5 and tab.is_visible("4 debts and 1 bill, $175.25")
+  expect arrows(tab).filter(arrow => arrow.ends_with("Dee")) == ["Ana→Dee", "Cy→Dee"]
   tab.click("Undo")
   expect tab.is_visible("4 debts, $75.25")
 }
@@ -37,8 +37,7 @@ test "a bill that its payer didn't share is saved in full, beside a payment that
   tab.click(role(:checkbox, "Ana"))
   tab.click("Save")
   tab.reload()
-  expect entries(tab, ".debt")[..3]
-    == ["Dee owes Ana $3.33", "Cy owes Ana $3.34", "Ben owes Ana $3.34"]
+  expect bills(tab) == ["A bill, paid by Ana | Evenly: Ben, Cy and Dee | $10.01"]
   expect tab.texts(css(".token small")) == ["+$10.01", "+$16.66", "+$11.91", "−$38.58"]
 }
 
@@ -51,5 +50,5 @@ test "a bill that's half entered outlasts a change to the debts in another tab" 
   other.click("Delete")
   expect tab.is_visible("The others will owe Ana $75.00 for this.")
   tab.click("Save")
-  expect other.is_visible("6 debts, $110.25")
+  expect other.is_visible("3 debts and 1 bill, $135.25")
 }

@@ -20,16 +20,16 @@ pub view DebtForm(debtor: Person, creditor: Person, at: Int?) {
     if @from == @to { return }
     debt = Debt { arrow: Arrow(@from, @to, cents), note: @note.trim() }
     trips.change(it => if at is some(place) {
-      it.replace_debt(place, debt)
+      it.replace_entry(place, :debt(debt))
     } else {
-      it.add_debt(debt)
+      it.add_entry(:debt(debt))
     })
 
     desk.close_form()
   }
 
   fn delete(place: Int) {
-    trips.change(it => it.remove_debt(place))
+    trips.change(it => it.remove_entry(place))
     desk.close_form()
   }
 
@@ -68,4 +68,6 @@ pub view DebtForm(debtor: Person, creditor: Person, at: Int?) {
   </dialog.Dialog>
 }
 
-fn existing(at: Int?) -> Debt? { trips.trip.debts.get(try at) }
+fn existing(at: Int?) -> Debt? {
+  if trips.trip.entries.get(try at) is some(:debt(debt)) { debt } else { none }
+}

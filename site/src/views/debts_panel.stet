@@ -1,18 +1,19 @@
-// The debts, as they were entered.
+// The debts and bills, as they were entered.
 import icons { Icon }
-import ../rules/arrow { total }
+import ../rules/bill { Bill }
 import ../rules/trip { Debt }
+import ../rules/wording
 import ../state/desk
 import ../state/trips
 import ./name { Name }
 
 pub view DebtsPanel() {
   live people = trips.trip.people()
-  live entered = trips.trip.entered()
+  live entered = trips.trip.entries.filter(entry => not entry.is_repayment())
 
   <section>
     <header>
-      <h2>"{@entered.size.with_noun("debt", "debts")}, {trips.money(total(@entered))}"</h2>
+      <h2>"{wording.counted(@entered)}, {trips.money(@entered.sum(entry => entry.cents()))}"</h2>
     </header>
     <div class="actions">
       <button
@@ -27,16 +28,16 @@ pub view DebtsPanel() {
     </div>
     if @people.size < 2 {
       <p class="empty">"Add at least two friends first."</p>
-    } else if trips.debts.is_empty() {
+    } else if trips.trip.entries.is_empty() {
       <p class="empty">"Nobody owes anything yet."</p>
     }
     <ul class="rows">
-      for at, debt in reverse trips.trip.debts key at {
+      for at, entry in reverse trips.trip.entries key at {
         <li>
-          if debt.is_repayment {
-            <RepaymentRow at={at} debt={debt}/>
-          } else {
-            <DebtRow at={at} debt={debt}/>
+          match entry {
+            :debt(debt) if debt.is_repayment => <RepaymentRow at={at} debt={debt}/>
+            :debt(debt) => <DebtRow at={at} debt={debt}/>
+            :bill(bill) => <BillRow bill={bill}/>
           }
         </li>
       }
@@ -59,6 +60,18 @@ view DebtRow(at: Int, debt: Debt) {
   </button>
 }
 
+view BillRow(bill: Bill) {
+  live title = if bill.terms.note.is_empty() { "A bill" } else { bill.terms.note }
+
+  <div class="entry bill">
+    <span class="what">
+      <span><bdi>{@title}</bdi>", paid by "<Name person={bill.terms.payer}/></span>
+      <small>{wording.sharing(trips.trip, bill.terms)}</small>
+    </span>
+    <span class="amount">{trips.money(bill.terms.total)}</span>
+  </div>
+}
+
 view RepaymentRow(at: Int, debt: Debt) {
   <button class="plain entry repayment" on.click={forget(at)}>
     <span class="what">
@@ -75,5 +88,5 @@ action forget(at: Int) {
   question = "Forget this payment?"
   detail = "Only do this if the money never changed hands."
   if not await trips.may_erase(question, detail, "Forget it", "nothing was forgotten") { return }
-  trips.change(it => it.remove_debt(at))
+  trips.change(it => it.remove_entry(at))
 }

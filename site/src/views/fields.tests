@@ -4,7 +4,8 @@ import ../helpers { open_picnic }
 with test_tabs
 
 test "a form that refuses an amount shows what's wanted, and saves it once it's corrected" {
-  (form, saved) = each(("Add a debt", "5 debts, $87.75"), ("Split a bill", "7 debts, $84.62"))
+  (form, saved) =
+    each(("Add a debt", "5 debts, $87.75"), ("Split a bill", "4 debts and 1 bill, $87.75"))
   tab = open_picnic()
   tab.click(form)
   for typed in ["12,50", "0", "20000000"] {

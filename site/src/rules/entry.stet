@@ -1,0 +1,115 @@
+// A row in the list of debts.
+part of trip
+
+pub type Entry = debt(Debt) | bill(Bill)
+
+// A debt is written as it was before there were bills. A bill has no arrow, so a page from that
+// time refuses the trip, and doesn't open it with money missing.
+pub data WrittenEntry {
+  arrow: Arrow? = none,
+  note: Text = "",
+  is_repayment: Bool = false,
+  bill: Bill? = none,
+}
+
+pub Entry is StandIn {
+  fn stand_in(self) -> WrittenEntry {
+    match self {
+      :debt(debt) => WrittenEntry {
+        arrow: debt.arrow,
+        note: debt.note,
+        is_repayment: debt.is_repayment,
+      }
+      :bill(bill) => WrittenEntry { bill }
+    }
+  }
+
+  fn from_stand_in(take written: WrittenEntry) -> Entry? {
+    match written {
+      WrittenEntry { arrow: some(arrow), note, is_repayment, bill: none } =>
+        :debt(Debt { arrow, note, is_repayment })
+      WrittenEntry { arrow: none, note: "", is_repayment: false, bill: some(bill) } => :bill(bill)
+      else => none
+    }
+  }
+}
+
+pub fn Entry.arrows(self) -> List<Arrow> {
+  match self {
+    :debt(debt) => [debt.arrow]
+    :bill(bill) => bill.arrows()
+  }
+}
+
+// The amount on its row, which for a bill includes the payer's own share.
+pub fn Entry.cents(self) -> Int {
+  match self {
+    :debt(debt) => debt.arrow.cents
+    :bill(bill) => bill.terms.total
+  }
+}
+
+pub fn Entry.is_repayment(self) -> Bool { self is :debt(debt) and debt.is_repayment }
+
+pub fn Entry.mentions(self, person: Person) -> Bool {
+  match self {
+    :debt(debt) => debt.arrow.touches(person)
+    :bill(bill) => bill.mentions(person)
+  }
+}
+
+// One can replace the other without a new plan.
+fn Entry.costs_the_same(self, other: Entry) -> Bool {
+  match (self, other) {
+    (:debt(a), :debt(b)) => a.arrow == b.arrow
+    (:bill(a), :bill(b)) => a.terms.payer == b.terms.payer and a.shares == b.shares
+    else => false
+  }
+}
+
+// It mentions no stranger, and a bill lists its sharers in the order that ties have to go.
+fn Entry.fits(self, friends: [Friend]) -> Bool {
+  match self {
+    :debt(debt) => has_both(friends, debt.arrow.from, debt.arrow.to)
+    :bill(bill) => {
+      (payer, sharers) = (bill.terms.payer, bill.terms.sharers)
+      for at, sharer in sharers {
+        if not has_both(friends, sharer.person, payer) { return false }
+        if at > 0
+            and turn(friends, payer, sharers[at - 1].person) > turn(friends, payer, sharer.person) {
+          return false
+        }
+      }
+
+      true
+    }
+  }
+}
+
+// Puts the friends in order, starting at the payer and wrapping round. Their numbers won't do,
+// since a newcomer may get the number of someone who left.
+fn turn(friends: [Friend], payer: Person, person: Person) -> Int {
+  seat = seat_of(friends, person)
+  if seat < seat_of(friends, payer) { seat + friends.size } else { seat }
+}
+
+fn seat_of(friends: [Friend], person: Person) -> Size {
+  friends.find_where(friend => friend.id == person) else friends.size
+}
+
+// The claims' own list of who owes whom.
+spec fn owed_for(entries: [Entry]) -> [Arrow] {
+  entries.flat_map(entry => match entry {
+    :debt(debt) => [debt.arrow]
+    :bill(bill) => owed_on(bill)
+  })
+}
+
+// How an entry should change someone's net position.
+spec fn effect(entry: Entry, person: Person) -> Int {
+  match entry {
+    :debt(debt) => gain(debt.arrow, person)
+    :bill(bill) =>
+      (if person == bill.terms.payer { bill.terms.total } else { 0 }) - cost(bill.shares, person)
+  }
+}
