@@ -45,7 +45,7 @@ view Page() {
     if desk.form is some(form) {
       match form {
         :debt(from, to, at) => <DebtForm debtor={from} creditor={to} at={at}/>
-        :bill => <BillForm/>
+        :bill(at) => <BillForm at={at}/>
       }
     }
     <dialog.ConfirmDialog/>

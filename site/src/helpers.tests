@@ -1,6 +1,6 @@
 // Opens small trips, and reads the board back from its SVG, so that tests see what a person would.
 import json
-import test_tabs { BrowserTab, css, open_tab }
+import test_tabs { BrowserTab, css, open_tab, role }
 import ./picture/point { Point }
 import ./rules/arrow { Arrow }
 import ./rules/samples
@@ -16,6 +16,13 @@ pub fn picnic(lines: [(Str, Str)] = [("Ana", "Dee"), ("Ben", "Dee"), ("Cy", "Dee
     ("Dee", "Cy", 525, ""),
   ]
   samples.build("Picnic", :dollar, ["Ana", "Ben", "Cy", "Dee"], debts, lines)
+}
+
+// These friends can all pay each other, and owe nothing yet.
+pub fn all_joined(names: Str) -> Trip {
+  var trip = samples.build("", :dollar, names.words().list(), [], [])
+  trip.set_all_lines(true)
+  trip
 }
 
 // As many friends as there can be, who all owe each other and can all pay each other.
@@ -57,6 +64,19 @@ pub fn open_saved(text: Str) -> BrowserTab {
   tab.store(:local, "trip", text)
   tab.reload()
   tab
+}
+
+// Opens the form for a new bill, and fills in the top of it.
+pub fn begin_bill(tab: BrowserTab, payer: Str, total: Str, note: Str = "") {
+  for step in ["Debts", role(:button, "Split a bill")] { tab.click(step) }
+  tab.type("Who paid", payer)
+  tab.type("Amount", total)
+  tab.type("What for", note)
+}
+
+pub fn plan_of(tab: BrowserTab) -> List<Text> {
+  tab.click("Settle up")
+  payments(tab)
 }
 
 pub fn names(tab: BrowserTab) -> Text { tab.texts(css(".token b")).join(" ") }

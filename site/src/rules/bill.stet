@@ -64,6 +64,8 @@ pub fn Terms.problem(self) -> BillProblem? {
   if difference < 0 { :too_much(-difference) } else { none }
 }
 
+pub fn Terms.people(self) -> List<Person> { @sharers.map(sharer => sharer.person) }
+
 fn Terms.whole(self) -> Int { @sharers.sum(sharer => sharer.weight) }
 
 fn Terms.is_well_formed(self) -> Bool {

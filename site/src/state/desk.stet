@@ -1,5 +1,6 @@
 // Which part of the job is open, and what the person is pointing at.
 import ../rules/arrow { Arrow, Person }
+import ../rules/trip { Entry }
 import ./playback
 import ./trips
 
@@ -11,10 +12,10 @@ pub table Part | label: Str {
 }
 
 // Its arrows stand out on the board.
-pub type Spotlight = person(Person) | arrow(Arrow)
+pub type Spotlight = person(Person) | arrows(List<Arrow>)
 
-// `at` is the place of a debt that's being changed.
-pub type Form = debt(from: Person, to: Person, at: Int?) | bill
+// `at` is the place of a debt or a bill that's being changed.
+pub type Form = debt(from: Person, to: Person, at: Int?) | bill(at: Int?)
 
 pub var form: Form? = none
 pub var part = Part.debts
@@ -35,6 +36,11 @@ pub fn open_form(wanted: Form) { @form = wanted }
 
 pub fn close_form() { @form = none }
 
+pub fn save_form(at: Int?, entry: Entry) {
+  trips.change(it => if at is some(place) { it.replace_entry(place, entry) } else { it.add_entry(entry) })
+  close_form()
+}
+
 // The form and the spotlight could otherwise refer to something that's gone.
 task follow_friends {
   restart on trips.trip.friends
@@ -42,12 +48,12 @@ task follow_friends {
   (@form, @spotlight) = (none, none)
 }
 
-// A form for a new debt or a bill refers to none of the old debts, so it keeps what's been typed.
+// A form for a new debt or bill refers to none of the old debts, so it keeps what's been typed.
 task follow_debts {
   restart on trips.trip.entries
 
   @spotlight = none
-  if @form is some(:debt(_, _, some(_))) { @form = none }
+  if @form is some(:debt(_, _, some(_)) | :bill(some(_))) { @form = none }
 }
 
 pub fn point_at(target: Spotlight?) { @spotlight = target }
@@ -55,6 +61,6 @@ pub fn point_at(target: Spotlight?) { @spotlight = target }
 pub fn Spotlight.shines_on(self, arrow: Arrow) -> Bool {
   match self {
     :person(person) => arrow.touches(person)
-    :arrow(chosen) => arrow.goes(chosen.from, chosen.to)
+    :arrows(chosen) => chosen.any(other => other.goes(arrow.from, arrow.to))
   }
 }

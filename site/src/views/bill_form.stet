@@ -1,20 +1,21 @@
-// Adds a bill.
+// Adds a bill, or changes one.
 import widgets/dialog
 import ../rules/arrow { Person, total }
 import ../rules/bill { Note, Sharer, Terms, bill_for }
-import ../rules/money { Amount }
+import ../rules/money { amount_of }
 import ../state/desk
 import ../state/trips
-import ./fields { AmountField, NoteField, PersonField }
+import ./fields { AmountField, FormButtons, NoteField, PersonField }
 import ./name { Name }
 
-pub view BillForm() {
-  var payer = trips.trip.friends[0].id
-  var amount: Amount? = none
-  var note = ""
-  var excused = Set<Person>()
+// `at` is the bill's place in the trip, or none for a new one.
+pub view BillForm(at: Int?) {
+  var payer = existing(at)?.payer else trips.trip.friends[0].id
+  var amount = amount_of(existing(at)?.total else 0)
+  var note: Text = existing(at)?.note else ""
+  var ticked = Set.of(existing(at)?.people() else trips.trip.people())
 
-  live sharers = trips.trip.people_from(@payer).filter(person => not @excused.has(person))
+  live sharers = trips.trip.people_from(@payer).filter(person => @ticked.has(person))
   live has_debtors = @sharers.any(person => person != @payer)
   live bill = if @amount is some(typed) and Note.of(@note.trim()) is some(trimmed) {
     weights = @sharers.map(person => Sharer { person, weight: 1 })
@@ -31,15 +32,13 @@ pub view BillForm() {
 
   live debts = @bill?.arrows() else []
 
-  fn save() {
-    finished = @bill else return
-    trips.change(it => it.add_entry(:bill(finished)))
-    desk.close_form()
-  }
+  fn save() { desk.save_form(at, :bill(@bill else return)) }
 
   <dialog.Dialog aria-labelledby="bill-title" on.close={desk.close_form()}>
     <form on.submit={save()}>
-      <h2 id="bill-title">"Split a bill evenly"</h2>
+      <h2 id="bill-title">
+        if at is none { "Split a bill" } else { "Change this bill" }
+      </h2>
       <PersonField label="Who paid" person={edit @payer}/>
       <AmountField amount={edit @amount}/>
       <NoteField note={edit @note}/>
@@ -50,7 +49,7 @@ pub view BillForm() {
             <input
               type="checkbox"
               checked={@sharers.has(person)}
-              on.change={if checked { @excused.swap_remove(person) } else { @excused.add(person) }}
+              on.change={if checked { @ticked.add(person) } else { @ticked.swap_remove(person) }}
             />
             <Name person={person}/>
           </label>
@@ -63,10 +62,11 @@ pub view BillForm() {
           "The others will owe {trips.name(@payer)} {trips.money(total(@debts))} for this."
         </p>
       }
-      <footer>
-        <button type="button" on.click={desk.close_form()}>"Cancel"</button>
-        <button class="primary" disabled={not @has_debtors}>"Save"</button>
-      </footer>
+      <FormButtons at={at} can_save={@has_debtors}/>
     </form>
   </dialog.Dialog>
+}
+
+fn existing(at: Int?) -> Terms? {
+  if trips.trip.entries.get(try at) is some(:bill(bill)) { bill.terms } else { none }
 }

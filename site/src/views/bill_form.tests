@@ -1,5 +1,5 @@
-import test_tabs { css, open_tab, role }
-import ../helpers { arrows, bills, open_picnic }
+import test_tabs { BrowserTab, css, open_tab, role }
+import ../helpers { all_joined, arrows, begin_bill, bills, open_picnic, open_trip, plan_of }
 
 with test_tabs
 
@@ -51,4 +51,74 @@ test "a bill that's half entered outlasts a change to the debts in another tab" 
   expect tab.is_visible("The others will owe Ana $75.00 for this.")
   tab.click("Save")
   expect other.is_visible("3 debts and 1 bill, $135.25")
+}
+
+fn reopen(tab: BrowserTab) {
+  tab.click("Debts")
+  tab.click(css(".bill"))
+}
+
+fn change(tab: BrowserTab, field: Str, typed: Str) {
+  reopen(tab)
+  tab.type(field, typed)
+  tab.click("Save")
+}
+
+test "a bill can be changed or deleted, each in one step of Undo" {
+  tab = open_trip(all_joined("Ana Ben Cleo"))
+  begin_bill(tab, "Ben", "100", "Dinner")
+  tab.click("Save")
+  expect tab.texts(css(".entry .amount")) == ["$100.00"] and tab.is_visible("1 bill, $100.00")
+  expect plan_of(tab) == ["Ana pays Ben $33.33", "Cleo pays Ben $33.33"]
+  expect tab.is_visible("1 bill becomes 2 payments.")
+  change(tab, "Amount", "100.01")
+  expect plan_of(tab) == ["Ana pays Ben $33.33", "Cleo pays Ben $33.34"]
+  reopen(tab)
+  tab.click("Delete")
+  expect tab.is_visible("Nobody owes anything yet.") and arrows(tab) == []
+  for total in ["$100.01", "$100.00"] {
+    tab.click("Undo")
+    expect bills(tab) == ["Dinner, paid by Ben | Evenly: Ana, Ben and Cleo | {total}"]
+  }
+}
+
+test "a tie goes to the next friend after a payer who didn't share, also when the payer changes" {
+  tab = open_trip(all_joined("Ana Ben Cleo Dev"))
+  begin_bill(tab, "Cleo", "10")
+  tab.click(role(:checkbox, "Cleo"))
+  tab.click("Save")
+  expect plan_of(tab) == ["Ana pays Cleo $3.33", "Ben pays Cleo $3.33", "Dev pays Cleo $3.34"]
+  change(tab, "Who paid", "Ben")
+  expect plan_of(tab) == ["Ana pays Ben $3.33", "Dev pays Ben $3.33"]
+}
+
+test "a tie goes by the list of friends, where a newcomer is last whatever their number" {
+  var trip = all_joined("Ana Ben Cleo")
+  trip.remove_friend(1)
+  trip.add_friend("Dev")
+  tab = open_trip(trip)
+  begin_bill(tab, "Ana", "1.01")
+  tab.click("Save")
+  expect tab.texts(css(".token small")) == ["+$0.67", "−$0.34", "−$0.33"]
+}
+
+test "pointing at a bill picks out its arrows" {
+  tab = open_picnic()
+  begin_bill(tab, "Cy", "9")
+  tab.click(role(:checkbox, "Ben"))
+  tab.click("Save")
+  tab.hover(css(".bill"))
+  expect arrows(tab, ".usual") == ["Ana→Cy", "Dee→Cy"]
+}
+
+test "a bill's form closes if another tab changes the debts, so it can't overwrite the wrong row" {
+  tab = open_picnic()
+  begin_bill(tab, "Cy", "9")
+  tab.click("Save")
+  reopen(tab)
+  expect tab.is_visible("Change this bill")
+  other = open_tab("/")
+  other.click(css(".debt", showing: "Cheese"))
+  other.click("Delete")
+  expect not tab.is_visible("Change this bill")
 }

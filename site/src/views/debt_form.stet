@@ -6,7 +6,7 @@ import ../rules/money { Amount, amount_of }
 import ../rules/trip { Debt }
 import ../state/desk
 import ../state/trips
-import ./fields { AmountField, NoteField, PersonField }
+import ./fields { AmountField, FormButtons, NoteField, PersonField }
 
 // `at` is the debt's place in the trip, or none for a new one.
 pub view DebtForm(debtor: Person, creditor: Person, at: Int?) {
@@ -18,19 +18,7 @@ pub view DebtForm(debtor: Person, creditor: Person, at: Int?) {
   fn save() {
     cents = @amount?.units else return
     if @from == @to { return }
-    debt = Debt { arrow: Arrow(@from, @to, cents), note: @note.trim() }
-    trips.change(it => if at is some(place) {
-      it.replace_entry(place, :debt(debt))
-    } else {
-      it.add_entry(:debt(debt))
-    })
-
-    desk.close_form()
-  }
-
-  fn delete(place: Int) {
-    trips.change(it => it.remove_entry(place))
-    desk.close_form()
+    desk.save_form(at, :debt(Debt { arrow: Arrow(@from, @to, cents), note: @note.trim() }))
   }
 
   <dialog.Dialog aria-labelledby="debt-title" on.close={desk.close_form()}>
@@ -55,15 +43,7 @@ pub view DebtForm(debtor: Person, creditor: Person, at: Int?) {
       }
       <AmountField amount={edit @amount}/>
       <NoteField note={edit @note}/>
-      <footer>
-        if at is some(place) {
-          <button type="button" class="ghost danger aside" on.click={delete(place)}>
-            "Delete"
-          </button>
-        }
-        <button type="button" on.click={desk.close_form()}>"Cancel"</button>
-        <button class="primary" disabled={@from == @to}>"Save"</button>
-      </footer>
+      <FormButtons at={at} can_save={@from != @to}/>
     </form>
   </dialog.Dialog>
 }

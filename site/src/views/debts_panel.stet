@@ -22,7 +22,7 @@ pub view DebtsPanel() {
       >
         <Icon name={icons.plus}/>"Add a debt"
       </button>
-      <button disabled={@people.size < 2} on.click={desk.open_form(:bill)}>
+      <button disabled={@people.size < 2} on.click={desk.open_form(:bill(none))}>
         <Icon name={icons.receipt_text}/>"Split a bill"
       </button>
     </div>
@@ -37,7 +37,7 @@ pub view DebtsPanel() {
           match entry {
             :debt(debt) if debt.is_repayment => <RepaymentRow at={at} debt={debt}/>
             :debt(debt) => <DebtRow at={at} debt={debt}/>
-            :bill(bill) => <BillRow bill={bill}/>
+            :bill(bill) => <BillRow at={at} bill={bill}/>
           }
         </li>
       }
@@ -49,7 +49,7 @@ view DebtRow(at: Int, debt: Debt) {
   <button
     class="plain entry debt"
     on.click={desk.open_form(:debt(debt.arrow.from, debt.arrow.to, at))}
-    on.pointerenter={desk.point_at(:arrow(debt.arrow))}
+    on.pointerenter={desk.point_at(:arrows([debt.arrow]))}
     on.pointerleave={desk.point_at(none)}
   >
     <span class="what">
@@ -60,16 +60,21 @@ view DebtRow(at: Int, debt: Debt) {
   </button>
 }
 
-view BillRow(bill: Bill) {
+view BillRow(at: Int, bill: Bill) {
   live title = if bill.terms.note.is_empty() { "A bill" } else { bill.terms.note }
 
-  <div class="entry bill">
+  <button
+    class="plain entry bill"
+    on.click={desk.open_form(:bill(at))}
+    on.pointerenter={desk.point_at(:arrows(bill.arrows()))}
+    on.pointerleave={desk.point_at(none)}
+  >
     <span class="what">
       <span><bdi>{@title}</bdi>", paid by "<Name person={bill.terms.payer}/></span>
       <small>{wording.sharing(trips.trip, bill.terms)}</small>
     </span>
     <span class="amount">{trips.money(bill.terms.total)}</span>
-  </div>
+  </button>
 }
 
 view RepaymentRow(at: Int, debt: Debt) {

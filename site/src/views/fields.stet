@@ -1,6 +1,8 @@
-// The fields that a debt is entered with.
+// The fields and buttons that a debt or a bill is entered with.
 import ../rules/arrow { Person }
+import ../rules/bill { max_note_length }
 import ../rules/money { Amount }
+import ../state/desk
 import ../state/trips
 
 pub view PersonField(label: Str, edit person: Person) {
@@ -36,6 +38,22 @@ pub view AmountField(edit amount: Amount?) {
 
 pub view NoteField(edit note: Text) {
   <label>
-    "What for" <input placeholder="Optional" maxlength="60" autocomplete="off" value={edit @note}/>
+    "What for" <input placeholder="Optional" maxlength={max_note_length} autocomplete="off" value={edit @note}/>
   </label>
+}
+
+// `at` is the place of the debt or bill that's being changed, or none for a new one.
+pub view FormButtons(at: Int?, can_save: Bool) {
+  fn delete(place: Int) {
+    trips.change(it => it.remove_entry(place))
+    desk.close_form()
+  }
+
+  <footer>
+    if at is some(place) {
+      <button type="button" class="ghost danger aside" on.click={delete(place)}>"Delete"</button>
+    }
+    <button type="button" on.click={desk.close_form()}>"Cancel"</button>
+    <button class="primary" disabled={not can_save}>"Save"</button>
+  </footer>
 }

@@ -91,7 +91,7 @@ view Payment(number: Int, payment: Arrow) {
   <li>
     <label
       class="entry payment"
-      on.pointerenter={desk.point_at(:arrow(payment))}
+      on.pointerenter={desk.point_at(:arrows([payment]))}
       on.pointerleave={desk.point_at(none)}
     >
       <span class="turn">"{number}"</span>
