@@ -1,6 +1,6 @@
 // Opens small trips, and reads the board back from its SVG, so that tests see what a person would.
 import json
-import test_tabs { BrowserTab, css, open_tab, role }
+import test_tabs { BrowserTab, css, open_tab }
 import ./picture/point { Point }
 import ./rules/arrow { Arrow }
 import ./rules/samples
@@ -68,10 +68,17 @@ pub fn open_saved(text: Str) -> BrowserTab {
 
 // Opens the form for a new bill, and fills in the top of it.
 pub fn begin_bill(tab: BrowserTab, payer: Str, total: Str, note: Str = "") {
-  for step in ["Debts", role(:button, "Split a bill")] { tab.click(step) }
+  for step in ["Debts", "Split a bill"] { tab.click(step) }
   tab.type("Who paid", payer)
   tab.type("Amount", total)
   tab.type("What for", note)
+}
+
+// Shares the bill by "parts" or by "amount", with a figure for each friend in turn.
+pub fn share_by(tab: BrowserTab, unit: Str, figures: Str) {
+  tab.click(if unit == "parts" { "By parts" } else { "By amounts" })
+  sharers = tab.texts(css(".sharer .name"))
+  for at, figure in figures.words().list() { tab.type("{sharers[at]}'s {unit}", figure) }
 }
 
 pub fn plan_of(tab: BrowserTab) -> List<Text> {

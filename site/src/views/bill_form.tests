@@ -1,5 +1,7 @@
 import test_tabs { BrowserTab, css, open_tab, role }
-import ../helpers { all_joined, arrows, begin_bill, bills, open_picnic, open_trip, plan_of }
+import ../helpers {
+  all_joined, arrows, begin_bill, bills, crowd, entries, open_picnic, open_trip, plan_of, share_by,
+}
 
 with test_tabs
 
@@ -121,4 +123,123 @@ test "a bill's form closes if another tab changes the debts, so it can't overwri
   other.click(css(".debt", showing: "Cheese"))
   other.click("Delete")
   expect not tab.is_visible("Change this bill")
+}
+
+fn shares(tab: BrowserTab) -> Text { tab.texts(css(".sharer .amount")).join(" ") }
+
+fn figures(tab: BrowserTab, unit: Str) -> Text {
+  tab.texts(css(".sharer .name")).map(name => tab.value("{name}'s {unit}")).join(" ")
+}
+
+fn expect_unsaved(tab: BrowserTab) {
+  tab.press_in("What for", "enter")
+  expect tab.count(css("dialog")) == 1 and bills(tab) == []
+}
+
+test "by parts, the form shows each share, and only takes whole parts from 1 to 99" {
+  tab = open_trip(all_joined("Ana Ben Cleo Dev"))
+  begin_bill(tab, "Ana", "1000", "House")
+  expect shares(tab) == "$250.00 $250.00 $250.00 $250.00"
+  for typed in ["0", "1.5", "100"] {
+    share_by(tab, "parts", "7 7 3 {typed}")
+    expect shares(tab) == "– – – –"
+    expect_unsaved(tab)
+  }
+
+  share_by(tab, "parts", "7 7 3 2")
+  expect shares(tab) == "$368.42 $368.42 $157.90 $105.26"
+  for name in ["Ben", "Cleo", "Dev"] { tab.click(role(:checkbox, name)) }
+  expect_unsaved(tab)
+  for name in ["Ben", "Cleo", "Dev"] { tab.click(role(:checkbox, name)) }
+  tab.click("Save")
+  tab.reload()
+  reopen(tab)
+  expect figures(tab, "parts") == "7 7 3 2" and tab.value("What for") == "House"
+}
+
+test "by amounts, a difference has to be spread, and the form reopens as it was filled in" {
+  tab = open_trip(all_joined("Ana Ben Cleo"))
+  begin_bill(tab, "Cleo", "70")
+  share_by(tab, "amount", "12.50 30 17.50")
+  expect tab.is_visible("$10.00 is missing from the amounts.") and tab.is_disabled("Save")
+  expect_unsaved(tab)
+  tab.click("Spread the difference")
+  expect shares(tab) == "$14.58 $35.00 $20.42"
+  tab.click("Save")
+  tab.reload()
+  reopen(tab)
+  expect figures(tab, "amount") == "12.50 30 17.50" and tab.is_checked("Spread the difference")
+  tab.type("Amount", "54")
+  expect shares(tab) == "$11.25 $27.00 $15.75"
+  tab.click("Spread the difference")
+  expect tab.is_visible("The amounts come to $6.00 too much.") and tab.is_disabled("Save")
+  tab.type("Amount", "60")
+  tab.click("Save")
+  expect plan_of(tab) == ["Ana pays Cleo $12.50", "Ben pays Cleo $30.00"]
+}
+
+test "a sharer with no amount stops a bill, even if the others add up" {
+  tab = open_trip(all_joined("Ana Ben Cleo"))
+  begin_bill(tab, "Cleo", "70")
+  share_by(tab, "amount", "30 40 {each("", "0", "0.001", "10000000.01")}")
+  expect shares(tab) == "$30.00 $40.00 –" and tab.is_visible("Fill in each sharer, or untick them.")
+  expect_unsaved(tab)
+  tab.click(role(:checkbox, "Cleo"))
+  tab.click("Save")
+  expect bills(tab) == ["A bill, paid by Cleo | By amounts: Ana and Ben | $70.00"]
+}
+
+test "the page shares the largest amounts to the cent" {
+  tab = open_trip(all_joined("Ana Ben Cleo"))
+  begin_bill(tab, "Ben", "9999999.99")
+  share_by(tab, "amount", "10000000 9999999.99 0.01")
+  tab.click("Spread the difference")
+  expect shares(tab) == "$5,000,000.00 $4,999,999.99 $0.00"
+}
+
+test "ticks stay until a share changes, and then count as repayments" {
+  tab = open_trip(all_joined("Ana Ben Cleo"))
+  begin_bill(tab, "Ana", "90")
+  for step in ["Save", "Settle up", "Ben has paid Ana"] { tab.click(step) }
+  change(tab, "What for", "Lunch")
+  expect plan_of(tab).size == 2 and tab.is_checked("Ben has paid Ana")
+  reopen(tab)
+  share_by(tab, "parts", "2 2 2")
+  tab.click("Save")
+  expect bills(tab) == ["Lunch, paid by Ana | By parts: Ana, Ben and Cleo | $90.00"]
+  expect plan_of(tab).size == 2 and tab.is_checked("Ben has paid Ana")
+
+  change(tab, "Amount", "60")
+  expect entries(tab, ".repayment") == ["Ben paid Ana $30.00"]
+  expect plan_of(tab) == ["Cleo pays Ana $10.00", "Cleo pays Ben $10.00"]
+  reopen(tab)
+  tab.click("Delete")
+  expect plan_of(tab) == ["Ana pays Ben $30.00"]
+}
+
+test "a change to the payer's own share alone also makes the ticks repayments" {
+  tab = open_trip(all_joined("Ana Ben Cleo"))
+  begin_bill(tab, "Ana", "90")
+  for step in ["Save", "Settle up", "Ben has paid Ana"] { tab.click(step) }
+  reopen(tab)
+  tab.type("Amount", "100")
+  share_by(tab, "amount", "40 30 30")
+  tab.click("Save")
+  expect entries(tab, ".repayment") == ["Ben paid Ana $30.00"]
+}
+
+test "twelve friends can share a bill in each way on a phone" {
+  set_time_limit(3m)
+  tab = open_trip(crowd())
+  tab.resize(390, 800)
+  for (unit, figure) in [("", ""), ("parts", "99 "), ("amount", "833333.33 ")] {
+    begin_bill(tab, "Bo", "9999999.96", "W".repeat(60))
+    if unit != "" { share_by(tab, unit, figure.repeat(12)) }
+    expect not tab.overflows_horizontally(css("html, dialog, form, .sharers, .ways, .sharer"))
+    box = tab.bounding_box(css("dialog"))
+    expect box.x >= 0.0 and box.x + box.width <= 390.0
+    tab.click("Save")
+  }
+
+  expect bills(tab).size == 3 and not tab.overflows_horizontally(css("html, .panel-body"))
 }

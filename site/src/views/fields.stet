@@ -38,7 +38,13 @@ pub view AmountField(edit amount: Amount?) {
 
 pub view NoteField(edit note: Text) {
   <label>
-    "What for" <input placeholder="Optional" maxlength={max_note_length} autocomplete="off" value={edit @note}/>
+    "What for"
+    <input
+      placeholder="Optional"
+      maxlength={max_note_length}
+      autocomplete="off"
+      value={edit @note}
+    />
   </label>
 }
 
