@@ -81,6 +81,8 @@ pub fn share_by(tab: BrowserTab, unit: Str, figures: Str) {
   for at, figure in figures.words().list() { tab.type("{sharers[at]}'s {unit}", figure) }
 }
 
+pub fn shares(tab: BrowserTab) -> Text { tab.texts(css(".sharer .amount")).join(" ") }
+
 pub fn plan_of(tab: BrowserTab) -> List<Text> {
   tab.click("Settle up")
   payments(tab)

@@ -88,14 +88,19 @@ pub fn message(trip: Trip, plan: Plan) -> Text {
 pub fn removal_warning(trip: Trip, plan: Plan, leaver: Person) -> Text? {
   var after = copy trip
   after.remove_friend(leaver)
-  count = (trip.arrows() + trip.paid).count(arrow => arrow.touches(leaver))
-  if count == 0 { return none }
+  count = trip.entries.count(entry => entry is :debt(_) and entry.mentions(leaver))
+    + trip.paid.count(made => made.touches(leaver))
+  bills = trip.entries.filter(entry => entry is :bill(_) and entry.mentions(leaver))
+  if count == 0 and bills.is_empty() { return none }
 
   name = trip.name(leaver)
-  var warning = "That erases {name}'s {count.with_noun("debt or payment", "debts or payments")}"
+  var warning = "", erased = List<Text>()
+  if count > 0 { erased.push(count.with_noun("debt or payment", "debts or payments")) }
   lost_lines = trip.lines.size - after.lines.size
-  if lost_lines > 0 { warning.add(" and {lost_lines.with_noun("line", "lines")}") }
-  warning.add(". What each of the others owes or is owed in all stays the same")
+  if lost_lines > 0 { erased.push(lost_lines.with_noun("line", "lines")) }
+  if not erased.is_empty() { warning.add("That erases {name}'s {listed(erased)}. ") }
+  if not bills.is_empty() { warning.add("{fate_of(bills, leaver)}. ") }
+  warning.add("What each of the others owes or is owed in all stays the same")
   added = trip.carried_over(leaver).size
   if added > 0 {
     warning.add(", by way of {added.with_noun("new debt", "new debts")} between them")
@@ -109,6 +114,17 @@ pub fn removal_warning(trip: Trip, plan: Plan, leaver: Person) -> Text? {
   left_over = settle(after.arrows(), after.lines).left_over()
   if left_over == plan.left_over() { return warning }
   "{warning} Without {name}, {trip.currency.format(left_over)} will have no line to travel on."
+}
+
+// Gives "1 bill goes and 2 bills shrink".
+fn fate_of(bills: [Entry], leaver: Person) -> Text {
+  going = bills.count(bill => bill.without(leaver) is none)
+  shrinking = bills.size - going
+
+  var fates = List<Text>()
+  if going > 0 { fates.push(going.with_noun("bill goes", "bills go")) }
+  if shrinking > 0 { fates.push(shrinking.with_noun("bill shrinks", "bills shrink")) }
+  listed(fates)
 }
 
 pub fn removal_refusal(trip: Trip, leaver: Person, refusal: NotSquare) -> Text {

@@ -1,6 +1,6 @@
 import test_tabs { BrowserTab, css, open_tab, role }
 import ../helpers {
-  all_joined, arrows, begin_bill, bills, crowd, entries, open_picnic, open_trip, plan_of, share_by,
+  all_joined, arrows, begin_bill, bills, crowd, entries, open_picnic, open_trip, plan_of, share_by, shares,
 }
 
 with test_tabs
@@ -124,8 +124,6 @@ test "a bill's form closes if another tab changes the debts, so it can't overwri
   other.click("Delete")
   expect not tab.is_visible("Change this bill")
 }
-
-fn shares(tab: BrowserTab) -> Text { tab.texts(css(".sharer .amount")).join(" ") }
 
 fn figures(tab: BrowserTab, unit: Str) -> Text {
   tab.texts(css(".sharer .name")).map(name => tab.value("{name}'s {unit}")).join(" ")

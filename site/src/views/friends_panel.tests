@@ -1,5 +1,8 @@
 import test_tabs { BrowserTab, css, open_tab, role }
-import ../helpers { arrows, entries, names, open_picnic, open_trip, payments, roads, text_of }
+import ../helpers {
+  all_joined, arrows, begin_bill, bills, entries, names, open_picnic, open_trip, payments, plan_of,
+  roads, share_by, shares, text_of,
+}
 import ../rules/samples
 
 with test_tabs
@@ -247,4 +250,56 @@ test "each row says what its friend still owes or is owed, though the board igno
   tab.click("Friends")
   expect tab.texts(css(".standing")) == ["square", "owes $50.00", "is owed $50.00"]
   expect tab.texts(css(".token small")) == ["−$50", "even", "+$50"]
+}
+
+test "a bill shrinks when a sharer is removed, and a newcomer has no share in it until added" {
+  tab = open_trip(all_joined("Ana Ben Cleo Dev"))
+  begin_bill(tab, "Ana", "1000", "House")
+  share_by(tab, "parts", "7 7 3 2")
+  tab.click("Save")
+  tick(tab, "Dev has paid Ana")
+  saved = tab.stored(:local, "trip")
+  remove_and_confirm(tab, "Dev")
+  add(tab, "Elif")
+  expect tab.texts(css(".standing")).last() == "square"
+  expect plan_of(tab) == ["Ben pays Ana $368.42", "Cleo pays Ana $157.90"]
+  tab.click("Debts")
+  expect bills(tab) == ["House, paid by Ana | By amounts: Ana, Ben and Cleo | $894.74"]
+  tab.click(css(".entry"))
+  expect shares(tab) == "$368.42 $368.42 $157.90" and not tab.is_checked("Spread the difference")
+  tab.click(role(:checkbox, "Elif"))
+  tab.click("Evenly")
+  expect shares(tab) == "$223.69 $223.69 $223.68 $223.68"
+
+  for step in ["Cancel", "Undo", "Undo", "Settle up"] { tab.click(step) }
+  expect tab.stored(:local, "trip") == saved and tab.is_checked("Dev has paid Ana")
+}
+
+test "the question says how many bills go or shrink, and the rest is carried over" {
+  tab = open_three([], triangle)
+  for (payer, total, note) in [("Ben", "60", "Taxi"), ("Cleo", "120", "Boat")] {
+    begin_bill(tab, payer, total, note)
+    tab.click("Save")
+  }
+
+  ask_to_remove(tab, "Ben")
+  expect tab.texts(css("dialog p")) == [
+    "That erases Ben's 2 lines. 1 bill goes and 1 bill shrinks. What each of the others owes or is "
+      + "owed in all stays the same, by way of 1 new debt between them.",
+  ]
+  tab.click(role(:button, "Remove"))
+  expect plan_of(tab) == ["Ana pays Cleo $60.00"]
+  tab.click("Debts")
+  expect entries(tab, ".entry") == ["Ana owes Cleo $20.00", "Boat, paid by Cleo $80.00"]
+  tab.click(css(".bill"))
+  expect shares(tab) == "$40.00 $40.00"
+}
+
+test "the page asks before a bill goes, even if nobody owes a cent on it" {
+  tab = open_trip(samples.build("", :dollar, ["Ana", "Ben"], [], []))
+  begin_bill(tab, "Ana", "0.01")
+  tab.click("Save")
+  ask_to_remove(tab, each("Ana", "Ben"))
+  expect tab.texts(css("dialog p"))
+    == ["1 bill goes. What each of the others owes or is owed in all stays the same."]
 }
