@@ -2,7 +2,8 @@
 import json
 import test_tabs { BrowserTab, css, open_tab }
 import ./picture/point { Point }
-import ./rules/arrow { Arrow }
+import ./rules/arrow { Arrow, Person }
+import ./rules/bill { Note, Sharer, Terms, Way, bill_for }
 import ./rules/samples
 import ./rules/trip { Trip }
 
@@ -22,6 +23,27 @@ pub fn picnic(lines: [(Str, Str)] = [("Ana", "Dee"), ("Ben", "Dee"), ("Cy", "Dee
 pub fn all_joined(names: Str) -> Trip {
   var trip = samples.build("", :dollar, names.words().list(), [], [])
   trip.set_all_lines(true)
+  trip
+}
+
+// Lisbon's friends, with 20 even bills, five by parts and five by amounts. Each note is the stem and
+// two letters.
+pub fn busy_week(stem: Str) -> Trip {
+  var trip = all_joined("Ana Ben Cleo Dev Elif Finn Gus Hana")
+  trip.title = "A week in Lisbon"
+  for number in 0..30 {
+    payer = Person(number % 8)
+    (way, least, spread) = match number {
+      0..=19 => (Way.evenly, 1, 1)
+      20..=24 => (Way.by_parts, 30, 70)
+      else => (Way.by_amounts, 5000, 9000)
+    }
+    sharers = trip.people_from(payer).map(person => Sharer { person, weight: least + (number + person) * 7919 % spread })
+    note = Note("{stem}{Char(u8(97 + number / 10))}{Char(u8(97 + number % 10))}")
+    terms = Terms { note, payer, total: 99_999 - number * 1013, way, is_spread: way == :by_amounts, sharers }
+    trip.add_entry(:bill(bill_for(terms) else panic("it was refused")))
+  }
+
   trip
 }
 

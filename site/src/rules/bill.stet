@@ -36,10 +36,20 @@ pub type BillProblem = malformed | nobody_else | missing(cents: Int) | too_much(
 // `shares` leaves out a sharer whose share comes to nothing.
 pub type Bill { pub readonly terms: Terms, pub readonly shares: List<Share> }
 
+// A bill's terms, in the order of their fields. Leaving out the names keeps a link short.
+pub type WrittenBill = (Note, Person, Cents, Way, Bool, List<Sharer>)
+
 // Only the terms are saved or sent, and they come back in as they do from the form.
 pub Bill is StandIn {
-  fn stand_in(self) -> Terms { copy @terms }
-  fn from_stand_in(take terms: Terms) -> Bill? { bill_for(terms) }
+  fn stand_in(self) -> WrittenBill {
+    Terms { note, payer, total, way, is_spread, sharers } = @terms
+    (note, payer, total, way, is_spread, sharers)
+  }
+
+  fn from_stand_in(take written: WrittenBill) -> Bill? {
+    (note, payer, total, way, is_spread, sharers) = take written
+    bill_for(Terms { note, payer, total, way, is_spread, sharers })
+  }
 }
 
 pub fn bill_for(terms: Terms) -> Bill? {

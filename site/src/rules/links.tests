@@ -1,8 +1,10 @@
 import json
-import ../helpers { entered, picnic, picnic_ticked, text_of }
+import ../helpers { busy_week, entered, picnic, picnic_ticked, text_of }
 import ./arrow { Arrow }
+import ./bill { Way }
 import ./plan { settle }
 import ./samples
+import ./trip { Friend }
 
 // Opens a link that has this trip in it. Links of both kinds have to give the same answer.
 fn open_link(text: Str) -> Trip? {
@@ -60,4 +62,78 @@ test "a link from before bills were kept opens with its ticks, and its bill stay
   trip = unpack(link) else panic("it was refused")
   expect entered(trip) == [Arrow(0, 2, 334), Arrow(1, 2, 333)] and trip.paid == [Arrow(0, 1, 334)]
   expect settle(trip.arrows(), trip.lines).payments == [Arrow(0, 1, 334), Arrow(1, 2, 667)]
+}
+
+test "a week of 30 bills fits in a chat, with its address and in any alphabet" {
+  var trip = busy_week(each("a", "ж", "李").repeat(10))
+  agreed = settle(trip.arrows(), trip.lines)
+  for payment in agreed.payments { trip.toggle_paid(agreed, payment) }
+  expect pack(trip).size <= 4000 - 100 and unpack(pack(trip)) == trip
+}
+
+// These write what the page's own types can't hold.
+data ForgedSharer { person: Int, weight: Int }
+
+data ForgedBill {
+  note: Text = "Taxi",
+  payer: Int = 1,
+  total: Int = 900,
+  way: Way = :evenly,
+  is_spread: Bool = false,
+  sharers: List<ForgedSharer> = shared([(1, 1), (2, 1), (0, 1)]),
+}
+
+data ForgedEntry { bill: (Text, Int, Int, Way, Bool, List<ForgedSharer>)?, arrow: Arrow? }
+
+// Being optional, each entry is written with its own names, as the page's are.
+data ForgedTrip { friends: List<Friend>, debts: List<ForgedEntry?> }
+ForgedTrip is json.Json, bytes.Bytes
+
+fn shared(weights: [(Int, Int)]) -> List<ForgedSharer> {
+  weights.map(((person, weight)) => ForgedSharer { person, weight })
+}
+
+fn opens(terms: ForgedBill?, arrow: Arrow? = none) -> Bool {
+  bill = terms.map(it => (it.note, it.payer, it.total, it.way, it.is_spread, it.sharers))
+  forged = ForgedTrip { friends: picnic().friends, debts: [ForgedEntry { bill, arrow }] }
+  opened = unpack(codec.base64_url(bytes.encode(forged)))
+  expect unpack(codec.base64_url(json.encode(forged))) == opened
+  opened is not none
+}
+
+test "a link with a bill that the form would refuse is refused" {
+  accepted = [
+    ForgedBill { note: "é".repeat(60), total: 1_000_000_000 },
+    ForgedBill { way: :by_parts, sharers: shared([(2, 99)]) },
+    ForgedBill { way: :by_amounts, total: 3 },
+    ForgedBill { way: :by_amounts, is_spread: true },
+  ]
+  for bill in accepted { expect opens(bill) }
+
+  refused = [
+    ForgedBill { note: "a".repeat(61) },
+    ForgedBill { total: 0 },
+    ForgedBill { total: 1_000_000_001 },
+    ForgedBill { payer: 4, sharers: shared([(0, 1)]) },
+    ForgedBill { is_spread: true },
+    ForgedBill { sharers: [] },
+    ForgedBill { sharers: shared([(1, 1)]) },
+    ForgedBill { sharers: shared([(4, 1)]) },
+    ForgedBill { sharers: shared([(2, 1), (2, 1)]) },
+    ForgedBill { sharers: shared([(1, 1), (2, 5)]) },
+    // This order would send an odd cent to the wrong friend.
+    ForgedBill { sharers: shared([(0, 1), (1, 1), (2, 1)]) },
+    ForgedBill { way: :by_parts, sharers: shared([(2, 0)]) },
+    ForgedBill { way: :by_parts, sharers: shared([(2, 100)]) },
+    ForgedBill { way: :by_amounts, total: 2 },
+    ForgedBill { way: :by_amounts, total: 4 },
+    ForgedBill { way: :by_amounts, is_spread: true, sharers: shared([(2, Int.max_value())]) },
+  ]
+  for bill in refused { expect not opens(bill) }
+}
+
+test "a link is refused if a row is both a debt and a bill, or neither" {
+  expect opens(none, Arrow(0, 1, 5))
+  expect not opens(ForgedBill {}, Arrow(0, 1, 5))
+  expect not opens(none)
 }

@@ -94,6 +94,15 @@ test "a trip that the first version saved is read as it was, and is written the 
   expect json.encode(trip.written()) == text
 }
 
+test "a bill is read as it was first saved, and is written the same way" {
+  text = `{"title":"","currency":"euro","friends":[{"id":2,"name":"Cy"},{"id":0,"name":"Ana"}],`
+    + `"debts":[{"note":"","is_repayment":false,"bill":["Tea",2,10,"by_amounts",true,`
+    + `[{"person":2,"weight":1},{"person":0,"weight":3}]]}],`
+    + `"lines":[{"low":0,"high":2}],"paid":[{"from":0,"to":2,"cents":7}]}`
+  trip = reread(text)
+  expect trip.arrows() == [Arrow(0, 2, 7)] and json.encode(trip.written()) == text
+}
+
 test "a saved trip whose names clash is kept, and the later ones are numbered" {
   text = json.encode(three_friends().written())
   triplets = reread(text.replace("Ben", "Ana").replace("Cy", "ANA"))

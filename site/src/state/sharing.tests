@@ -1,7 +1,7 @@
 import codec
 import test_tabs { css, open_tab }
 import ../helpers {
-  arrows, names, open_picnic, open_trip, payments, picnic, picnic_ticked, text_of,
+  arrows, bills, busy_week, names, open_picnic, open_trip, payments, picnic, picnic_ticked, text_of,
 }
 import ../rules/arrow { Arrow }
 import ../rules/samples
@@ -15,6 +15,21 @@ test "a link opens the same plan on a friend's phone" {
   friend = open_tab("/#{link.cut('#').1 else ""}", browser: "phone")
   expect payments(friend) == ["Ana pays Dee $30.00", "Dee pays Ben $20.00", "Dee pays Cy $15.25"]
   expect not friend.address().contains("trip=")
+}
+
+test "a week of 30 bills is 30 rows, and its link opens the same bills, payments and ticks" {
+  set_time_limit(2m)
+  tab = open_trip(busy_week("Restaurant"))
+  expect tab.count(css(".entry")) == 30
+  rows = bills(tab)
+  for step in ["Settle up", css("li:first-child .payment input"), "Copy link"] { tab.click(step) }
+  link = tab.copied() else panic("nothing was copied")
+  expect link.size <= 4000
+
+  friend = open_tab("/#{link.cut('#').1 else ""}", browser: "phone")
+  expect payments(friend) == payments(tab) and friend.is_visible("1 of 7 paid.")
+  friend.click("Debts")
+  expect bills(friend) == rows and friend.stored(:local, "trip") == tab.stored(:local, "trip")
 }
 
 test "a link only replaces someone's own trip if they agree" {
