@@ -20,7 +20,7 @@ expect said(:reroute([3, 6, 0, 7, 2], 1125))
   == "Dev has no line to Cleo. That debt of €11.25 is passed along through Gus, Ana and Hana."
 
 expect said(:finish)
-  == "20 debts become 7 payments. €236.40 changes hands to clear €552.40 of debt."
+  == "8 debts and 6 bills become 7 payments. €236.40 changes hands to clear €552.40 of debt."
 
 // Dev has no line to Ben, so the caption mustn't suggest that money can go that way.
 expect said(:reroute([3, 1, 2], 5)).ends_with("is set against others, by way of Ben.")

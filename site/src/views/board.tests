@@ -1,5 +1,5 @@
 import test_tabs { css, open_tab }
-import ../helpers { arrows, roads }
+import ../helpers { arrows, bills, roads }
 
 with test_tabs
 
@@ -14,5 +14,13 @@ test "the first screen draws the sample's debts, lines and net positions" {
       + "Gus→Cleo Gus→Dev Hana→Cleo Hana→Elif"
   expect roads(tab).join(" ")
     == "Ana–Ben Ana–Gus Ana–Hana Ben–Cleo Cleo–Elif Cleo–Hana Dev–Gus Elif–Finn Finn–Gus Gus–Hana"
-  expect tab.texts(css(".tag.person-0")) == ["€31.50", "€12.40", "€20"]
+  expect tab.texts(css(".tag.person-0")) == ["€12.40", "€20", "€31.50"]
+}
+
+test "the sample shows a bill that's shared in each way" {
+  expect bills(open_tab("/"))[..3] == [
+    "Apartment, paid by Ana | By parts: Ana, Ben, Dev and Finn | €240.00",
+    "Fado night, paid by Cleo | Evenly: Ana, Cleo and Gus | €94.50",
+    "Sardines, paid by Finn | By amounts: Cleo and Finn | €40.75",
+  ]
 }
