@@ -1,6 +1,7 @@
 // Plays whole sessions on a trip, and on a plain record of what was owed and what was handed over.
 import ../helpers { entered }
 import ./arrow { Arrow, Person, total }
+import ./bill { Sharer, Terms, Way, bill_for }
 import ./lines { Line }
 import ./links
 import ./plan { settle }
@@ -11,9 +12,17 @@ type OneOfFive = Int where 0 <= it < 5
 
 data Owing { from: OneOfFive, to: OneOfFive, cents: u8 } where from != to
 
+// Someone whose weight is 0 doesn't share. Small numbers make ties, and shares of nothing.
+type Weight = Int where 0 <= it <= 3
+
+data Outing { payer: OneOfFive, cents: u8, way: Way, weights: [Weight; 5] }
+  where weights.sum(weight => weight) > weights[payer]
+
+type Row = debt(Owing) | bill(Outing)
+
 type Action =
-  | add(Owing)
-  | change(place: u8, to: Owing)
+  | add(Row)
+  | change(place: u8, to: Row)
   | delete(place: u8)
   | flip_line(Owing)
   | press(place: u8)
@@ -31,11 +40,56 @@ fn drop_one(edit arrows: List<Arrow>, arrow: Arrow) {
 }
 
 fn Ledger.forget(edit self, entry: Entry) {
-  :debt(debt) = entry else panic("no action adds a bill")
-  if debt.is_repayment {
-    drop_one(edit @handed_over, Arrow(debt.arrow.to, debt.arrow.from, debt.arrow.cents))
-  } else {
-    drop_one(edit @owed, debt.arrow)
+  for arrow in entry.arrows() {
+    if entry.is_repayment() {
+      drop_one(edit @handed_over, Arrow(arrow.to, arrow.from, arrow.cents))
+    } else {
+      drop_one(edit @owed, arrow)
+    }
+  }
+}
+
+fn Outing.weight(self, person: Person) -> Int {
+  if @way == :evenly { min(@weights[person], 1) } else { @weights[person] }
+}
+
+// The ticket's rule, in which each odd cent is found by going round the friends from the payer.
+fn Outing.arrows(self, friends: [Person]) -> List<Arrow> {
+  (cents, whole) = (Int(@cents) + 1, friends.sum(person => @weight(person)))
+  start = friends.find(@payer) else panic("the payer has left")
+  round = friends[start..] + friends[..start]
+  var shares = round.map(person => cents * @weight(person) / whole)
+  for fraction in reverse 0..whole {
+    for at, person in round {
+      if cents * @weight(person) % whole == fraction and shares.sum() < cents { shares[at] += 1 }
+    }
+  }
+
+  var owed = List<Arrow>()
+  for at in 1..5 {
+    if shares[at] > 0 { owed.push(Arrow(round[at], @payer, shares[at])) }
+  }
+
+  owed
+}
+
+// Notes what's owed for a row, and gives the entry that its form would save.
+fn Ledger.enter(edit self, trip: Trip, row: Row) -> Entry {
+  match row {
+    :debt(owing) => {
+      @owed.push(owing.arrow())
+      :debt(Debt { arrow: owing.arrow() })
+    }
+    :bill(outing) => {
+      @owed.append(outing.arrows(trip.people()))
+      Outing { payer, cents, way, .. } = outing
+      sharers = trip.people_from(payer)
+        .filter(person => outing.weight(person) > 0)
+        .map(person => Sharer { person, weight: outing.weight(person) })
+      is_spread = way == :by_amounts
+      terms = Terms { note: "", payer, total: Int(cents) + 1, way, is_spread, sharers }
+      :bill(bill_for(terms) else panic("it was refused"))
+    }
   }
 }
 
@@ -83,15 +137,11 @@ fn leave_and_return(edit trip: Trip, edit ledger: Ledger, leaver: Person) {
 fn act(edit trip: Trip, edit ledger: Ledger, action: Action) {
   payments = settle(trip.arrows(), trip.lines).payments
   match action {
-    :add(owing) => {
-      trip.add_entry(:debt(Debt { arrow: owing.arrow() }))
-      ledger.owed.push(owing.arrow())
-    }
-    :change(place, owing) => if not trip.entries.is_empty() {
+    :add(row) => trip.add_entry(ledger.enter(trip, row))
+    :change(place, row) => if not trip.entries.is_empty() {
       at = place % trip.entries.size
       ledger.forget(trip.entries[at])
-      ledger.owed.push(owing.arrow())
-      trip.replace_entry(at, :debt(Debt { arrow: owing.arrow() }))
+      trip.replace_entry(at, ledger.enter(trip, row))
     }
     :delete(place) => if not trip.entries.is_empty() {
       at = place % trip.entries.size
