@@ -26,8 +26,8 @@ pub fn all_joined(names: Str) -> Trip {
   trip
 }
 
-// Lisbon's friends, with 20 even bills, five by parts and five by amounts. Each note is the stem and
-// two letters.
+// Lisbon's friends, with 20 even bills, five by parts and five by amounts. Each note is the stem
+// and two letters.
 pub fn busy_week(stem: Str) -> Trip {
   var trip = all_joined("Ana Ben Cleo Dev Elif Finn Gus Hana")
   trip.title = "A week in Lisbon"
@@ -38,9 +38,19 @@ pub fn busy_week(stem: Str) -> Trip {
       20..=24 => (Way.by_parts, 30, 70)
       else => (Way.by_amounts, 5000, 9000)
     }
-    sharers = trip.people_from(payer).map(person => Sharer { person, weight: least + (number + person) * 7919 % spread })
+
+    sharers = trip.people_from(payer)
+      .map(person => Sharer { person, weight: least + (number + person) * 7919 % spread })
     note = Note("{stem}{Char(u8(97 + number / 10))}{Char(u8(97 + number % 10))}")
-    terms = Terms { note, payer, total: 99_999 - number * 1013, way, is_spread: way == :by_amounts, sharers }
+    terms = Terms {
+      note,
+      payer,
+      total: 99_999 - number * 1013,
+      way,
+      is_spread: way == :by_amounts,
+      sharers,
+    }
+
     trip.add_entry(:bill(bill_for(terms) else panic("it was refused")))
   }
 

@@ -95,7 +95,10 @@ pub fn removal_warning(trip: Trip, plan: Plan, leaver: Person) -> Text? {
 
   name = trip.name(leaver)
   var warning = "", erased = List<Text>()
-  if count > 0 { erased.push(count.with_noun("debt or payment", "debts or payments")) }
+  if count > 0 {
+    erased.push(count.with_noun("debt or payment", "debts or payments"))
+  }
+
   lost_lines = trip.lines.size - after.lines.size
   if lost_lines > 0 { erased.push(lost_lines.with_noun("line", "lines")) }
   if not erased.is_empty() { warning.add("That erases {name}'s {listed(erased)}. ") }
@@ -123,7 +126,10 @@ fn fate_of(bills: [Entry], leaver: Person) -> Text {
 
   var fates = List<Text>()
   if going > 0 { fates.push(going.with_noun("bill goes", "bills go")) }
-  if shrinking > 0 { fates.push(shrinking.with_noun("bill shrinks", "bills shrink")) }
+  if shrinking > 0 {
+    fates.push(shrinking.with_noun("bill shrinks", "bills shrink"))
+  }
+
   listed(fates)
 }
 

@@ -37,7 +37,12 @@ pub fn open_form(wanted: Form) { @form = wanted }
 pub fn close_form() { @form = none }
 
 pub fn save_form(at: Int?, entry: Entry) {
-  trips.change(it => if at is some(place) { it.replace_entry(place, entry) } else { it.add_entry(entry) })
+  trips.change(it => if at is some(place) {
+    it.replace_entry(place, entry)
+  } else {
+    it.add_entry(entry)
+  })
+
   close_form()
 }
 

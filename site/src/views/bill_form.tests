@@ -1,6 +1,7 @@
 import test_tabs { BrowserTab, css, open_tab, role }
 import ../helpers {
-  all_joined, arrows, begin_bill, bills, crowd, entries, open_picnic, open_trip, plan_of, share_by, shares,
+  all_joined, arrows, begin_bill, bills, crowd, entries, open_picnic, open_trip, plan_of, share_by,
+  shares,
 }
 
 with test_tabs
