@@ -35,6 +35,8 @@ pub Entry is StandIn {
 }
 
 pub fn Entry.arrows(self) -> List<Arrow> {
+  claim result == owed_on(self)
+
   match self {
     :debt(debt) => [debt.arrow]
     :bill(bill) => bill.arrows()
@@ -58,6 +60,16 @@ pub fn Entry.mentions(self, person: Person) -> Bool {
   }
 }
 
+// They differ at most in a note, or in how the same shares were arrived at.
+spec fn charge_alike(entry: Entry, other: Entry) -> Bool {
+  match (entry, other) {
+    (:debt(a), :debt(b)) => a.arrow == b.arrow
+    (:bill(a), :bill(b)) => a.terms.payer == b.terms.payer
+      and every person: Person { cost(a.shares, person) == cost(b.shares, person) }
+    else => false
+  }
+}
+
 // One can replace the other without a new plan.
 fn Entry.costs_the_same(self, other: Entry) -> Bool {
   match (self, other) {
@@ -68,7 +80,24 @@ fn Entry.costs_the_same(self, other: Entry) -> Bool {
 }
 
 // It mentions no stranger, and a bill lists its sharers in the order that ties have to go.
+spec fn belongs(entry: Entry, friends: [Friend]) -> Bool {
+  match entry {
+    :debt(debt) => has_both(friends, debt.arrow.from, debt.arrow.to)
+    :bill(bill) => go_round(friends, bill.terms.payer, bill.terms.sharers)
+  }
+}
+
+spec fn go_round(friends: [Friend], payer: Person, sharers: [Sharer]) -> Bool {
+  every later, sharer in sharers {
+    has_both(friends, sharer.person, payer) and every earlier in 0..later {
+      turn(friends, payer, sharers[earlier].person) <= turn(friends, payer, sharer.person)
+    }
+  }
+}
+
 fn Entry.fits(self, friends: [Friend]) -> Bool {
+  claim result == belongs(self, friends)
+
   match self {
     :debt(debt) => has_both(friends, debt.arrow.from, debt.arrow.to)
     :bill(bill) => {
@@ -98,11 +127,13 @@ fn seat_of(friends: [Friend], person: Person) -> Size {
 }
 
 // The claims' own list of who owes whom.
-spec fn owed_for(entries: [Entry]) -> [Arrow] {
-  entries.flat_map(entry => match entry {
+spec fn owed_for(entries: [Entry]) -> [Arrow] { entries.flat_map(owed_on) }
+
+spec fn owed_on(entry: Entry) -> [Arrow] {
+  match entry {
     :debt(debt) => [debt.arrow]
-    :bill(bill) => owed_on(bill)
-  })
+    :bill(bill) => owed_to(bill.terms.payer, bill.shares)
+  }
 }
 
 // How an entry should change someone's net position.

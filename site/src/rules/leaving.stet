@@ -18,35 +18,53 @@ pub fn Trip.remove_friend(edit self, leaver: Person) {
       and begins_with(@entries, (old @entries).filter_map(entry => entry.without(leaver)))
   }
 
-  claim every entry in @entries {
-    (old @entries).any(before => before.without(leaver) == entry)
-      or entry.is_repayment()
-      or is_carried_for(entry, (old self).name(leaver))
+  claim if succeeds {
+    every entry in @entries {
+      (old @entries).any(before => before.without(leaver) == entry)
+        or entry.is_repayment()
+        or is_carried_for(entry, (old self).name(leaver))
+    }
   }
 
   claim if not (old self).involves(leaver) { has_same_plan(self, old self) }
 
   due = @due(leaver)
   if due != 0 { fail NotSquare { cents: due } }
-  if not @involves(leaver) { return @friends.retain(friend => friend.id != leaver) }
+  if not @involves(leaver) {
+    prove every entry in @entries {
+      belongs(entry, @friends.filter(friend => friend.id != leaver))
+    } by {
+      others_still_belong(entry, @friends, leaver)
+    }
 
-  proof what_is_erased(self, leaver)
+    return @friends.retain(friend => friend.id != leaver)
+  }
+
   kept = @paid.filter(made => not made.touches(leaver))
   repaid = repayments(kept)
   carried = @carried_over(leaver)
   prove are_between_others(repaid, @friends, leaver)
   prove are_between_others(carried, @friends, leaver)
 
+  left = @entries.filter_map(entry => entry.without(leaver))
+  proof what_is_erased(@entries, @friends, leaver)
+
   @paid = []
-  @entries = @entries.filter_map(entry => entry.without(leaver))
+  @entries = left + repaid + carried
   prove are_between_others(@entries, @friends, leaver)
-  @entries.append(repaid + carried)
-  prove are_between_others(@entries, @friends, leaver)
+  prove every entry in @entries {
+    belongs(entry, @friends.filter(friend => friend.id != leaver))
+  } by {
+    others_still_belong(entry, @friends, leaver)
+  }
+
   @lines.retain(line => not line.touches(leaver))
   @friends.retain(friend => friend.id != leaver)
 }
 
 pub fn Entry.without(self, leaver: Person) -> Entry? {
+  claim if not @mentions(leaver) { result == self }
+
   match self {
     :debt(debt) => if debt.arrow.touches(leaver) { none } else { self }
     :bill(bill) => :bill(try bill.without(leaver))
@@ -60,7 +78,7 @@ spec fn is_carried_for(entry: Entry, name: Str) -> Bool {
 }
 
 spec fn are_between_others(entries: [Entry], friends: [Friend], leaver: Person) -> Bool {
-  every entry in entries { entry.fits(friends) and not entry.mentions(leaver) }
+  every entry in entries { belongs(entry, friends) and not entry.mentions(leaver) }
 }
 
 fn Trip.involves(self, person: Person) -> Bool {
@@ -72,7 +90,7 @@ fn Trip.involves(self, person: Person) -> Bool {
 // What a square friend's debts and payments come to, as debts between the others.
 pub fn Trip.carried_over(self, leaver: Person) -> List<Entry> {
   claim every person: Person {
-    position(owed_for(result), person) == dealings(self, leaver, person)
+    still_due(result, [], person) == dealings(self, leaver, person)
   }
 
   claim if outstanding(self, leaver) == 0 { are_between_others(result, @friends, leaver) }
@@ -80,13 +98,23 @@ pub fn Trip.carried_over(self, leaver: Person) -> List<Entry> {
 
   debts = @arrows().filter(arrow => arrow.touches(leaver))
   paid = @paid.filter(made => made.touches(leaver))
+  proof arrows_join_friends(@entries, @friends)
   prove every person: Person {
     has_both(@friends, person, person) or position(debts, person) == position(paid, person)
   }
 
   prove dealings(self, leaver, leaver) == outstanding(self, leaver)
   note = "Carried over when {@name(leaver)} left"
-  in_typable_parts(unpaid_debts(debts, paid)).map(arrow => Entry.debt(Debt { arrow, note }))
+  as_debts(in_typable_parts(unpaid_debts(debts, paid)), note)
+}
+
+fn as_debts(arrows: [Arrow], note: Str) -> List<Entry> {
+  claim every person: Person { still_due(result, [], person) == position(arrows, person) }
+  claim every entry in result {
+    any arrow in arrows { entry == :debt(Debt { arrow, note }) }
+  }
+
+  arrows.map(arrow => Entry.debt(Debt { arrow, note }))
 }
 
 // The part of a person's net position that comes from the leaver's debts and payments.

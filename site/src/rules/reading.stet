@@ -57,8 +57,7 @@ pub fn Trip.written(self) -> Written {
 // A saved trip may be someone's only copy, so one that breaks a rule is mended, and loses no cent.
 pub fn mend(written: Written) -> Trip {
   claim every person: Person {
-    outstanding(result, person)
-      == position(owed_for(written.entries), person) - position(written.paid, person)
+    outstanding(result, person) == still_due(written.entries, written.paid, person)
   }
 
   claim begins_with(result.entries, written.entries)

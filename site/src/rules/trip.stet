@@ -3,7 +3,9 @@ import bytes { Bytes }
 import json { Json }
 import unicode
 import ./arrow { Arrow, Person, everyone, gain, net, position }
-import ./bill { Bill, cost, owed_on }
+import ./bill {
+  Bill, Share, Sharer, cost, has_a_cost, owed_by_sharers, owed_comes_to, owed_to, owed_without,
+}
 import ./leftovers { unpaid_debts }
 import ./lines { Line }
 import ./money { Currency, amount_of, most_typed_cents }
@@ -45,7 +47,7 @@ pub type Trip {
   }
   claim has_clear_names(@friends)
   // Nothing mentions someone who has left, so a newcomer who gets their number inherits nothing.
-  claim every entry in @entries { entry.fits(@friends) }
+  claim every entry in @entries { belongs(entry, @friends) }
   claim every line in @lines { has_both(@friends, line.low, line.high) }
   claim every made in @paid { has_both(@friends, made.from, made.to) }
   claim @lines.all_distinct(line => line)
@@ -69,7 +71,10 @@ spec fn begins_with(entries: [Entry], kept: [Entry]) -> Bool {
 }
 
 spec fn ticks_fit_the_plan(entries: [Entry], lines: [Line], paid: [Arrow]) -> Bool {
-  if payments_for(owed_for(entries), lines) returns payments { progress.ticks_fit(payments, paid) }
+  debts = owed_for(entries)
+  if debts.size <= Size.max_items() and payments_for(debts, lines) returns payments {
+    progress.ticks_fit(payments, paid)
+  }
 }
 
 // A list of payments would be ambiguous if someone had no name, or another's.
@@ -107,7 +112,14 @@ pub fn Trip.people_from(self, payer: Person) -> List<Person> {
   @people().sorted_by(person => turn(@friends, payer, person))
 }
 
-pub fn Trip.arrows(self) -> List<Arrow> { @entries.flat_map(entry => entry.arrows()) }
+pub fn Trip.arrows(self) -> List<Arrow> {
+  claim result == owed_for(@entries)
+  claim every person: Person { position(result, person) == still_due(@entries, [], person) } by {
+    arrows_have_the_effect(@entries, person)
+  }
+
+  @entries.flat_map(entry => entry.arrows())
+}
 
 // A view may ask for the name of someone who has just been removed, before it's taken away.
 pub fn Trip.name(self, person: Person) -> Text {
@@ -115,7 +127,7 @@ pub fn Trip.name(self, person: Person) -> Text {
 }
 
 pub fn Trip.add_friend(edit self, typed: Str) {
-  claim has_same_plan(self, old self)
+  claim has_same_plan(self, old self) and @entries == old @entries
 
   id = everyone().first_where(person => @friends.all(friend => friend.id != person))
     else fail NameProblem.no_room
@@ -142,23 +154,24 @@ fn Trip.is_taken(self, name: Str, asker: Person) -> Bool {
 }
 
 pub fn Trip.add_entry(edit self, entry: Entry) {
-  claim succeeds == entry.fits(@friends)
+  claim succeeds == belongs(entry, @friends)
   claim if succeeds {
     @entries.last() == entry and every person: Person {
       outstanding(self, person) == outstanding(old self, person) + effect(entry, person)
     }
   }
 
-  claim if owed_for([entry]).is_empty() { has_same_plan(self, old self) }
+  claim if owed_on(entry).is_empty() { has_same_plan(self, old self) }
 
   if not entry.fits(@friends) { fail NotOnTrip {} }
   if not entry.arrows().is_empty() { @record_payments() }
+  proof one_more_entry(@entries, entry)
   @entries.push(entry)
 }
 
 pub fn Trip.replace_entry(edit self, at: Int, entry: Entry) {
   require 0 <= at < @entries.size
-  claim succeeds == entry.fits(@friends)
+  claim succeeds == belongs(entry, @friends)
   claim if succeeds {
     @entries[at] == entry and every person: Person {
       outstanding(self, person)
@@ -169,16 +182,22 @@ pub fn Trip.replace_entry(edit self, at: Int, entry: Entry) {
   }
 
   claim every place, other in old @entries { place == at or @entries.get(place) == other }
-  claim if entry.costs_the_same((old @entries)[at]) { has_same_plan(self, old self) }
+  claim if fails or charge_alike(entry, (old @entries)[at]) {
+    has_same_plan(self, old self)
+  } else {
+    @paid.is_empty() and @entries[(old @entries).size..] == repayments(old @paid)
+  }
 
   if not entry.fits(@friends) { fail NotOnTrip {} }
+  proof compares_what_is_charged(entry, @entries[at], @friends)
   if not entry.costs_the_same(@entries[at]) { @record_payments() }
+  proof same_arrows(@entries, at, entry)
   @entries[at] = entry
 }
 
 pub fn Trip.remove_entry(edit self, at: Int) {
   require 0 <= at < @entries.size
-  claim begins_with(@entries, (old @entries).without(at))
+  claim @paid.is_empty() and @entries == (old @entries).without(at) + repayments(old @paid)
   claim every person: Person {
     outstanding(self, person) == outstanding(old self, person) - effect((old @entries)[at], person)
   }
@@ -253,7 +272,7 @@ pub spec fn outstanding(trip: Trip, person: Person) -> Int {
 }
 
 spec fn still_due(entries: [Entry], paid: [Arrow], person: Person) -> Int {
-  position(owed_for(entries), person) - position(paid, person)
+  entries.sum(entry => effect(entry, person)) - position(paid, person)
 }
 
 // Both have the same list of payments, with the same ticks. People may be paying from a copy of
@@ -272,9 +291,7 @@ fn Trip.record_payments(edit self) {
 }
 
 fn repayments(paid: [Arrow]) -> List<Entry> {
-  claim every person: Person {
-    position(owed_for(result), person) == -position(paid, person)
-  }
+  claim every person: Person { still_due(result, [], person) == -position(paid, person) }
 
   paid.map(made => Entry.debt(Debt {
     arrow: Arrow(made.to, made.from, made.cents),
