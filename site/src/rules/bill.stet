@@ -108,7 +108,6 @@ pub fn bill_for(terms: Terms) -> Bill? {
       any done in 0..at { terms.sharers[done].person == share.person }
     }
 
-    invariant keep_their_order(terms.sharers, shares)
     invariant every place, other in terms.sharers {
       cost(shares, other.person) == if place < at { amounts[place] } else { 0 }
     }

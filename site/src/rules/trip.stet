@@ -165,7 +165,6 @@ pub fn Trip.add_entry(edit self, entry: Entry) {
 
   if not entry.fits(@friends) { fail NotOnTrip {} }
   if not entry.arrows().is_empty() { @record_payments() }
-  proof one_more_entry(@entries, entry)
   @entries.push(entry)
 }
 

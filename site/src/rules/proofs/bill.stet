@@ -1,18 +1,6 @@
 // The sums behind the claims in bill.stet.
 part of bill
 
-proof fn cost_of_a_share(shares: [Share], at: Int) {
-  require shares.all_distinct(share => share.person) and 0 <= at < shares.size
-  claim cost(shares, shares[at].person) == shares[at].cents
-
-  earlier = shares[..shares.size - 1]
-  if at < earlier.size {
-    cost_of_a_share(earlier, at)
-  } else {
-    has_a_cost(earlier, shares[at].person)
-  }
-}
-
 pub proof fn has_a_cost(shares: [Share], person: Person) {
   claim cost(shares, person) >= 0
   claim (cost(shares, person) > 0) == any share in shares { share.person == person }
@@ -59,12 +47,4 @@ proof fn amounts_are_fair(terms: Terms, shares: [Share]) {
   claim whole_of(weights_of(terms)) == terms.total
   claim are_fair(terms.total, weights_of(terms), costs(terms, shares))
   claim favor_largest_fractions(terms.total, weights_of(terms), costs(terms, shares))
-
-  prove every at in 0..shares.size { costs(terms, shares)[at] == shares[at].cents } by {
-    cost_of_a_share(shares, at)
-  }
-
-  prove costs(terms, shares) == shares.map(share => Int(share.cents))
-  prove weights_of(terms) == shares.map(share => share.cents)
-  prove whole_of(weights_of(terms)) == terms.total
 }

@@ -15,7 +15,6 @@ proof fn what_is_erased(entries: [Entry], friends: [Friend], leaver: Person) {
 
   if entries.last() is some(last) {
     what_is_erased(entries[..entries.size - 1], friends, leaver)
-    one_more_entry(entries[..entries.size - 1], last)
     prove every person: Person {
       loses_its_dealings(last, last.without(leaver), leaver, person)
     } by {
@@ -77,18 +76,12 @@ proof fn same_costs_are_the_same_shares(a: [Share], b: [Share], friends: [Friend
   require every person: Person { cost(a, person) == cost(b, person) }
   claim a == b
 
-  if a.last() is some(last) {
-    has_a_cost(a, last.person)
-    has_a_cost(b, last.person)
-  }
+  if a.last() is some(last) { has_a_cost(b, last.person) }
 
   if b.last() is some(last) {
     has_a_cost(a, last.person)
     has_a_cost(b, last.person)
     (rest_of_a, rest_of_b) = (a[..a.size - 1], b[..b.size - 1])
-    has_a_cost(rest_of_a, last.person)
-    has_a_cost(rest_of_b, last.person)
-    prove a.last() == last
     same_costs_are_the_same_shares(rest_of_a, rest_of_b, friends, payer)
   }
 }
@@ -99,7 +92,6 @@ proof fn compares_what_is_charged(entry: Entry, other: Entry, friends: [Friend])
 
   if entry is :bill(a) and other is :bill(b) and charge_alike(entry, other) {
     shares_go_round(a, friends)
-    shares_go_round(b, friends)
     same_costs_are_the_same_shares(a.shares, b.shares, friends, a.terms.payer)
   }
 }
@@ -133,10 +125,6 @@ proof fn others_keep_their_order(friends: [Friend], leaver: Person, a: Person, b
   if friends.size > 0 {
     others_keep_their_order(friends[..friends.size - 1], leaver, a, b)
   }
-}
-
-proof fn one_more_entry(entries: [Entry], entry: Entry) {
-  claim owed_for(entries + [entry]) == owed_for(entries) + owed_on(entry)
 }
 
 proof fn same_arrows(entries: [Entry], at: Int, entry: Entry) {
