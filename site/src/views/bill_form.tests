@@ -188,6 +188,16 @@ test "a sharer with no amount stops a bill, even if the others add up" {
   expect bills(tab) == ["A bill, paid by Cleo | By amounts: Ana and Ben | $70.00"]
 }
 
+test "a sharer's amount takes a decimal comma where the total does" {
+  tab = open_trip(all_joined("Ana Ben"))
+  tab.set_language("de")
+  tab.reload()
+  begin_bill(tab, "Ana", "25,00")
+  share_by(tab, "amount", "12,50 12.50")
+  tab.click("Save")
+  expect plan_of(tab) == ["Ben pays Ana $12.50"]
+}
+
 test "the page shares the largest amounts to the cent" {
   tab = open_trip(all_joined("Ana Ben Cleo"))
   begin_bill(tab, "Ben", "9999999.99")
