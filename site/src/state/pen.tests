@@ -92,7 +92,7 @@ test "a crowded phone leaves the amounts off, until a friend is tapped" {
   tab.resize(390, 800)
   expect tab.count(css(".tag")) == 0
   tab.tap(ben)
-  expect tab.texts(css(".tag")) == ["€64", "€18.20", "€12.40", "€27", "€6.80"]
+  expect tab.texts(css(".tag")) == ["€18.20", "€12.40", "€6.80", "€27", "€64"]
 }
 
 test "a second finger that brushes the board doesn't end the drag" {
