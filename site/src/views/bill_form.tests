@@ -1,7 +1,7 @@
-import test_tabs { BrowserTab, css, open_tab, role }
+import test_tabs { BrowserTab, css, open_blank_tab, open_tab, role }
 import ../helpers {
   all_joined, arrows, begin_bill, bills, crowd, entries, open_picnic, open_trip, plan_of, share_by,
-  shares,
+  shares, text_of,
 }
 
 with test_tabs
@@ -189,9 +189,10 @@ test "a sharer with no amount stops a bill, even if the others add up" {
 }
 
 test "a sharer's amount takes a decimal comma where the total does" {
-  tab = open_trip(all_joined("Ana Ben"))
+  tab = open_blank_tab()
   tab.set_language("de")
-  tab.reload()
+  tab.visit("/")
+  tab.store(:local, "trip", text_of(all_joined("Ana Ben")))
   begin_bill(tab, "Ana", "25,00")
   share_by(tab, "amount", "12,50 12.50")
   tab.click("Save")
