@@ -1,5 +1,4 @@
 // Adds a bill, or changes one.
-import browser
 import widgets/dialog
 import ../rules/arrow { Person, everyone, total }
 import ../rules/bill { Note, Parts, Sharer, Terms, Way, bill_for }
@@ -153,14 +152,7 @@ view OwnAmountField(person: Person, edit amount: Amount?) {
     autocomplete="off"
     required
     value={edit @amount}
-    on.mount={await drop_zero_cents(element)}
   />
-}
-
-// A tied field would reopen 30 as "30.00". It stays tied, so that it reads numbers in any language.
-fn drop_zero_cents(field: HTMLInputElement) {
-  await sleep(0ms)  // The page writes the field's value once more after it appears.
-  if field.value.strip_suffix(".00") is some(whole) { field.value = whole }
 }
 
 table weight_hint(way: Way) -> Str {

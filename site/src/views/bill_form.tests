@@ -167,7 +167,8 @@ test "by amounts, a difference has to be spread, and the form reopens as it was 
   tab.click("Save")
   tab.reload()
   reopen(tab)
-  expect figures(tab, "amount") == "12.50 30 17.50" and tab.is_checked("Spread the difference")
+  expect figures(tab, "amount") == "12.50 30.00 17.50" and tab.value("Amount") == "70.00"
+  expect tab.is_checked("Spread the difference")
   tab.type("Amount", "54")
   expect shares(tab) == "$11.25 $27.00 $15.75"
   tab.click("Spread the difference")
