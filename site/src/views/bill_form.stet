@@ -51,55 +51,59 @@ pub view BillForm(at: Int?) {
     mismatch(@terms)
   }
 
-  <dialog.Dialog aria-labelledby="bill-title" on.close={desk.close_form()}>
+  <dialog.Dialog class="bill-dialog" aria-labelledby="bill-title" on.close={desk.close_form()}>
     <form on.submit={if @bill is some(bill) { desk.save_form(at, :bill(bill)) }}>
-      <h2 id="bill-title">
-        if at is none { "Split a bill" } else { "Change this bill" }
-      </h2>
-      <PersonField label="Who paid" person={edit @payer}/>
-      <AmountField amount={edit @amount}/>
-      <NoteField note={edit @note}/>
-      <fieldset class="sharers">
-        <legend>"Shared by"</legend>
-        <WayField way={edit @way}/>
-        if @way != :evenly {
-          <small id="weight-hint" class="hint">{weight_hint(@way)}</small>
-        }
-        for person in trips.trip.people() {
-          <div class="sharer">
-            <label>
-              <input
-                type="checkbox"
-                checked={@ticked.has(person)}
-                on.change={if checked { @ticked.add(person) } else { @ticked.swap_remove(person) }}
-              />
-              <Name person={person}/>
-            </label>
-            if @ticked.has(person) {
-              if @way == :by_parts {
-                <PartsField person={person} parts={edit @parts[person]}/>
-              }
-              if @way == :by_amounts {
-                <OwnAmountField person={person} amount={edit @amounts[person]}/>
-              }
-              <span class="amount">
-                if @bill is some(bill) {
-                  {trips.money(bill.share_of(person))}
-                } else if @way == :by_amounts
-                    and not @is_spread
-                    and @weights[person] is some(cents) {
-                  {trips.money(cents)}
-                } else {
-                  "–"
+      <div class="fields">
+        <h2 id="bill-title">
+          if at is none { "Split a bill" } else { "Change this bill" }
+        </h2>
+        <PersonField label="Who paid" person={edit @payer}/>
+        <AmountField amount={edit @amount}/>
+        <NoteField note={edit @note}/>
+        <fieldset class="sharers">
+          <legend>"Shared by"</legend>
+          <WayField way={edit @way}/>
+          if @way != :evenly {
+            <small id="weight-hint" class="hint">{weight_hint(@way)}</small>
+          }
+          for person in trips.trip.people() {
+            <div class="sharer">
+              <label>
+                <input
+                  type="checkbox"
+                  checked={@ticked.has(person)}
+                  on.change={
+                    if checked { @ticked.add(person) } else { @ticked.swap_remove(person) }
+                  }
+                />
+                <Name person={person}/>
+              </label>
+              if @ticked.has(person) {
+                if @way == :by_parts {
+                  <PartsField person={person} parts={edit @parts[person]}/>
                 }
-              </span>
-            }
-          </div>
+                if @way == :by_amounts {
+                  <OwnAmountField person={person} amount={edit @amounts[person]}/>
+                }
+                <span class="amount">
+                  if @bill is some(bill) {
+                    {trips.money(bill.share_of(person))}
+                  } else if @way == :by_amounts
+                      and not @is_spread
+                      and @weights[person] is some(cents) {
+                    {trips.money(cents)}
+                  } else {
+                    "–"
+                  }
+                </span>
+              }
+            </div>
+          }
+        </fieldset>
+        if @way == :by_amounts {
+          <label><input type="checkbox" checked={edit @is_spread}/>"Spread the difference"</label>
         }
-      </fieldset>
-      if @way == :by_amounts {
-        <label><input type="checkbox" checked={edit @is_spread}/>"Spread the difference"</label>
-      }
+      </div>
       if @refusal is some(refusal) {
         <p class="problem" role="alert">{refusal}</p>
       } else if @bill is some(bill) {

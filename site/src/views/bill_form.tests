@@ -246,11 +246,51 @@ test "twelve friends can share a bill in each way on a phone" {
   for (unit, figure) in [("", ""), ("parts", "99 "), ("amount", "833333.33 ")] {
     begin_bill(tab, "Bo", "9999999.96", "W".repeat(60))
     if unit != "" { share_by(tab, unit, figure.repeat(12)) }
-    expect not tab.overflows_horizontally(css("html, dialog, form, .sharers, .ways, .sharer"))
+    expect not tab.overflows_horizontally(
+      css("html, dialog, form, .fields, .sharers, .ways, .sharer")
+    )
     box = tab.bounding_box(css("dialog"))
     expect box.x >= 0.0 and box.x + box.width <= 390.0
     tab.click("Save")
   }
 
   expect bills(tab).size == 3 and not tab.overflows_horizontally(css("html, .panel-body"))
+}
+
+fn is_within(tab: BrowserTab, target: Str, frame: Str) -> Bool {
+  (inner, outer) = (tab.bounding_box(target), tab.bounding_box(frame))
+  outer.y <= inner.y and inner.y + inner.height <= outer.y + outer.height
+}
+
+fn expect_buttons_in_view(tab: BrowserTab, buttons: [Str]) {
+  box = tab.bounding_box(css("dialog"))
+  expect box.y >= 0.0 and box.y + box.height <= 800.0
+  for button in buttons {
+    expect is_within(tab, button, css("dialog"))
+    expect not tab.bounding_box(button).overlaps(tab.bounding_box(css(".fields")))
+  }
+}
+
+test "with twelve sharers by amounts, the buttons stay in view and every field can be reached" {
+  set_time_limit(3m)
+  tab = open_trip(all_joined("Ana Ben Cleo Dev Elif Finn Gus Hana Ines Jon Kemi Lars"))
+  tab.resize(each(1280, 390), 800)
+  begin_bill(tab, "Ana", "130")
+  expect_buttons_in_view(tab, ["Cancel", "Save"])
+  share_by(tab, "amount", "10 ".repeat(12))
+  expect tab.is_visible("$10.00 is missing from the amounts.")
+  expect is_within(tab, role(:alert), css("dialog"))
+  for step in ["Spread the difference", "Save", css(".bill")] { tab.click(step) }
+
+  expect_buttons_in_view(tab, ["Delete", "Cancel", "Save"])
+  expect not is_within(tab, "Spread the difference", css(".fields"))
+  amounts = tab.texts(css(".sharer .name")).map(name => "{name}'s amount")
+  for field in amounts + ["Spread the difference", "What for", "Amount", "Who paid"] {
+    tab.focus(field)
+    expect is_within(tab, field, css(".fields"))
+  }
+
+  tab.scroll_by(css(".fields"), 0.0, 1000.0)
+  expect is_within(tab, "Spread the difference", css(".fields"))
+  expect_buttons_in_view(tab, ["Delete", "Cancel", "Save"])
 }
