@@ -64,6 +64,17 @@ test "a link from before bills were kept opens with its ticks, and its bill stay
   expect settle(trip.arrows(), trip.lines).payments == [Arrow(0, 1, 334), Arrow(1, 2, 667)]
 }
 
+test "a link from before part payments opens with its bill, its repayment and its tick" {
+  link = "hmwtAVfEWx-i2MdD-UZQaWNuaWOkAt8w2F1DQW5hAENCZW4BQkN5AkNEZWUDwFtOZoRSdKed0qJhxeBGQ2hlZXNl"
+    + "g2EKuBVkYwEAGaAPAIRSdKed0qJhxeBEV2luZYNhCrgVZGMCARnQBwCEUnSnndKiYcXgRUJyZWFkg2EKuBVkYwAC"
+    + "GegDAIRSdKed0qJhxeBAg2EKuBVkYwIDGQ0CAIRSdKed0qJhxWZFVGVhYWEAGVDDwBkmAKQCF2EZzgAZ1DABGdQw"
+    + "AhnUMAMZ1DBA4ACEUnSnndKiYcXgQINhCrgVZGMBAxkEKQGkAtAlIIQAAwEDAgMAAaEDYQq4FWRjAwIZ3yo"
+  trip = unpack(link) else panic("it was refused")
+  expect trip.entries[4] is :bill(_) and trip.entries[5].is_repayment()
+  expect settle(trip.arrows(), trip.lines).payments == [Arrow(2, 3, 10_975), Arrow(3, 0, 34_500)]
+  expect trip.paid == [Arrow(2, 3, 10_975)]
+}
+
 test "a week of 30 bills fits in a chat, with its address and in any alphabet" {
   var trip = busy_week(each("a", "ж", "李").repeat(10))
   agreed = settle(trip.arrows(), trip.lines)
