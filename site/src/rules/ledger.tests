@@ -4,6 +4,7 @@ import ./arrow { Arrow, Person, total }
 import ./bill { Sharer, Terms, Way, bill_for }
 import ./lines { Line }
 import ./links
+import ./money { Cents }
 import ./plan { settle }
 import ./samples
 import ./trip { Debt, Entry, NotSquare, Trip }
@@ -26,6 +27,7 @@ type Action =
   | delete(place: u8)
   | flip_line(Owing)
   | press(place: u8)
+  | pay_part(place: u8, pick: u8)
   | pay_all
   | leave_and_return(OneOfFive)
 
@@ -112,6 +114,21 @@ fn press(edit trip: Trip, edit ledger: Ledger, payment: Arrow) {
   if was_paid and not trip.paid.has(payment) { drop_one(edit ledger.handed_over, payment) }
 }
 
+// The amount is anything from a cent to a cent too much.
+fn pay_part(edit trip: Trip, edit ledger: Ledger, payment: Arrow, pick: u8) {
+  agreed = settle(trip.arrows(), trip.lines)
+  cents = Cents(1 + pick % (payment.cents + 1))
+  is_waiting = agreed.payments.any(other => other.to == payment.from and not trip.paid.has(other))
+  if is_waiting or trip.paid.has(payment) or cents > payment.cents {
+    expect trip.pay_part(agreed, payment, cents) fails _
+    return
+  }
+
+  trip.pay_part(agreed, payment, cents)
+  ledger.handed_over.push(Arrow(payment.from, payment.to, cents))
+  expect if cents == payment.cents { trip.paid.has(payment) } else { trip.paid.is_empty() }
+}
+
 // The ledger starts again from the debts that are carried over, once they've matched it.
 fn leave_and_return(edit trip: Trip, edit ledger: Ledger, leaver: Person) {
   (before, name) = (ledger.positions(), trip.name(leaver))
@@ -154,6 +171,9 @@ fn act(edit trip: Trip, edit ledger: Ledger, action: Action) {
     }
     :press(place) => if not payments.is_empty() {
       press(edit trip, edit ledger, payments[place % payments.size])
+    }
+    :pay_part(place, pick) => if not payments.is_empty() {
+      pay_part(edit trip, edit ledger, payments[place % payments.size], pick)
     }
     :pay_all => {
       for payment in payments {

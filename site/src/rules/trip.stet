@@ -8,12 +8,13 @@ import ./bill {
 }
 import ./leftovers { unpaid_debts }
 import ./lines { Line }
-import ./money { Currency, amount_of, most_typed_cents }
+import ./money { Cents, Currency, amount_of, most_typed_cents }
 import ./plan { Plan, payments_for }
 import ./progress
 
 part entry
 part leaving
+part part_payment
 part proofs/trip
 part reading
 
@@ -58,8 +59,8 @@ pub type Trip {
   claim every pub method except [replace_entry, remove_entry, remove_friend] {
     begins_with(@entries, old @entries)
   }
-  // Only a debt, a bill or a tick changes what anyone owes or is owed.
-  claim every pub method except [add_entry, replace_entry, remove_entry, toggle_paid] {
+  // Only a debt, a bill, a tick or a part payment changes what anyone owes or is owed.
+  claim every pub method except [add_entry, replace_entry, remove_entry, toggle_paid, pay_part] {
     every person: Person {
       still_due(@entries, @paid, person) == still_due(old @entries, old @paid, person)
     }

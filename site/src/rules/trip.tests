@@ -1,4 +1,4 @@
-import ../helpers { entered }
+import ../helpers { entered, picnic }
 import ./arrow { net }
 
 fn three_friends() -> Trip {
@@ -141,6 +141,28 @@ test "a payment of an earlier plan can't be ticked" {
   expect trip.toggle_paid(earlier, Arrow(0, 1, 2000)) fails WrongPlan {}
   trip.toggle_paid(plan.settle(trip.arrows(), trip.lines), Arrow(0, 1, 2000))
   expect trip.paid.is_empty()
+}
+
+// In the picnic, Ana pays Dee $30, and then Dee pays Ben $20 and Cy $15.25.
+test "part of a payment is refused unless it's unticked, in turn and no smaller than the part" {
+  var trip = picnic()
+  agreed = plan.settle(trip.arrows(), trip.lines)
+  expect trip.pay_part(agreed, Arrow(0, 3, 3000), 3001) fails MoreThanThePayment {}
+  expect trip.pay_part(agreed, Arrow(0, 1, 3000), 5) fails NotDue {}
+  expect trip.pay_part(agreed, Arrow(3, 1, 2000), 5) fails NotDue {}
+  trip.pay_part(agreed, Arrow(0, 3, 3000), 3000)
+  expect trip.paid == [Arrow(0, 3, 3000)] and trip.entries == picnic().entries
+  expect trip.pay_part(agreed, Arrow(0, 3, 3000), each(5, 3000)) fails NotDue {}
+}
+
+test "a part payment makes repayments of itself and the ticks, and can't be sent twice" {
+  var trip = picnic()
+  agreed = plan.settle(trip.arrows(), trip.lines)
+  trip.toggle_paid(agreed, Arrow(0, 3, 3000))
+  trip.pay_part(agreed, Arrow(3, 1, 2000), 1999)
+  expect trip.pay_part(agreed, Arrow(3, 1, 2000), 1999) fails WrongPlan {}
+  expect trip.paid.is_empty() and trip.entries.count(entry => entry.is_repayment()) == 2
+  expect trip.people().map(person => trip.due(person)) == [0, 1, 1525, -1526]
 }
 
 // Ana can only reach Cy through Ben. This ticks the first few payments, and then removes Ben. It

@@ -1,0 +1,53 @@
+// Noting that some of a payment was handed over.
+part of trip
+
+// It isn't one of the payments, has been ticked, or is a go-between's whose money hasn't come.
+pub data NotDue {}
+pub data MoreThanThePayment {}
+
+// This tells a part payment from a repayment that was once a tick, which has no note.
+const part_note = "Part of a payment"
+
+pub fn Trip.pay_part(edit self, plan: Plan, payment: Arrow, cents: Cents) {
+  spec is_own_plan = plan.debts == owed_for(old @entries) and plan.lines == old @lines
+  spec is_next = plan.payments.has(payment)
+    and not (old @paid).has(payment)
+    and every other in plan.payments { other.to != payment.from or (old @paid).has(other) }
+  claim succeeds == (is_own_plan and is_next and cents <= payment.cents)
+  claim if fails { identical(self, old self) }
+
+  // It counts once, for the two on its row and for nobody else.
+  claim if succeeds {
+    every person: Person {
+      outstanding(self, person) - outstanding(old self, person)
+        == if person == payment.from { cents } else if person == payment.to { -cents } else { 0 }
+    }
+  }
+
+  claim if succeeds and cents == payment.cents {
+    @entries == old @entries and @paid == old @paid + [payment]
+  }
+
+  claim if succeeds and cents < payment.cents {
+    back = Debt {
+      arrow: Arrow(payment.to, payment.from, cents),
+      note: part_note,
+      is_repayment: true,
+    }
+
+    @paid.is_empty() and @entries == old @entries + repayments(old @paid) + [Entry.debt(back)]
+  }
+
+  // Whoever pays is never out of pocket by more than they owed.
+  claim if succeeds {
+    outstanding(self, payment.from) <= max(still_due(old @entries, [], payment.from), 0)
+  }
+
+  if plan.debts != @arrows() or plan.lines != @lines { fail WrongPlan {} }
+  if @paid.has(payment) or not progress.can_toggle(plan.payments, @paid, payment) { fail NotDue {} }
+  if cents > payment.cents { fail MoreThanThePayment {} }
+  if cents == payment.cents { return @toggle_paid(plan, payment) }
+
+  arrow = Arrow(payment.to, payment.from, cents)
+  @add_entry(:debt(Debt { arrow, note: part_note, is_repayment: true }))
+}
