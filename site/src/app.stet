@@ -8,6 +8,7 @@ import ./state/trips
 import ./views/bill_form { BillForm }
 import ./views/debt_form { DebtForm }
 import ./views/panel { Panel }
+import ./views/part_form { PartForm }
 import ./views/stage { Stage }
 import ./views/top_bar { TopBar }
 
@@ -46,6 +47,7 @@ view Page() {
       match form {
         :debt(from, to, at) => <DebtForm debtor={from} creditor={to} at={at}/>
         :bill(at) => <BillForm at={at}/>
+        :part_paid(payment) => <PartForm payment={payment}/>
       }
     }
     <dialog.ConfirmDialog/>

@@ -2,6 +2,7 @@
 import ../rules/arrow { Arrow, Person }
 import ../rules/trip { Entry }
 import ./playback
+import ./settlement
 import ./trips
 
 pub table Part | label: Str {
@@ -15,7 +16,7 @@ pub table Part | label: Str {
 pub type Spotlight = person(Person) | arrows(List<Arrow>)
 
 // `at` is the place of a debt or a bill that's being changed.
-pub type Form = debt(from: Person, to: Person, at: Int?) | bill(at: Int?)
+pub type Form = debt(from: Person, to: Person, at: Int?) | bill(at: Int?) | part_paid(Arrow)
 
 pub var form: Form? = none
 pub var part = Part.debts
@@ -59,6 +60,13 @@ task follow_debts {
 
   @spotlight = none
   if @form is some(:debt(_, _, some(_)) | :bill(some(_))) { @form = none }
+}
+
+// The payment may have gone, or someone else may just have noted the same money.
+task follow_payments {
+  restart on settlement.plan.payments, trips.trip.paid
+
+  if @form is some(:part_paid(_)) { @form = none }
 }
 
 pub fn point_at(target: Spotlight?) { @spotlight = target }

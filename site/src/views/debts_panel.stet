@@ -78,10 +78,12 @@ view BillRow(at: Int, bill: Bill) {
 }
 
 view RepaymentRow(at: Int, debt: Debt) {
+  live origin = if debt.note.is_empty() { "Ticked off earlier" } else { debt.note }
+
   <button class="plain entry repayment" on.click={forget(at)}>
     <span class="what">
       <span><Name person={debt.arrow.to}/>" paid "<Name person={debt.arrow.from}/></span>
-      <small>"Ticked off earlier, and drawn as an arrow back"</small>
+      <small>"{@origin}, and drawn as an arrow back"</small>
     </span>
     <span class="amount">{trips.money(debt.arrow.cents)}</span>
   </button>

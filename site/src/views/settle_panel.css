@@ -30,6 +30,21 @@
 .payment input { flex: none; width: 1.2rem; height: 1.2rem; margin: 0 }
 .payment:has(:checked) .amount { color: var(--muted-foreground); text-decoration: line-through }
 
+/* The button is outside the label, whose presses tick. Its room under the amount is kept once it has
+   gone, so that a tick doesn't move the next row under the finger. */
+.payment-row { position: relative }
+.payment { align-items: start }
+.payment .amount { min-width: 4.5rem; padding-bottom: 1.75rem; text-align: end }
+
+.part-paid {
+  position: absolute;
+  inset-block-start: 2.1rem;
+  inset-inline-end: 2.3rem;
+  height: 1.5rem;
+  padding-inline: .5rem;
+  font-size: .75rem;
+}
+
 .turn {
   flex: none;
   width: 1.1em;

@@ -54,7 +54,7 @@ view Payments() {
       <CopyList/>
     </header>
     <Progress/>
-    <ol class="rows">
+    <ol class="rows" tabindex="-1">
       for at, payment in settlement.plan.payments key (payment.from, payment.to) {
         <Payment number={at + 1} payment={payment}/>
       }
@@ -87,13 +87,15 @@ view Progress() {
 
 view Payment(number: Int, payment: Arrow) {
   live payments = settlement.plan.payments
+  live is_paid = trips.trip.paid.has(payment)
+  live is_locked = not can_toggle(@payments, trips.trip.paid, payment)
 
-  <li>
-    <label
-      class="entry payment"
-      on.pointerenter={desk.point_at(:arrows([payment]))}
-      on.pointerleave={desk.point_at(none)}
-    >
+  <li
+    class="payment-row"
+    on.pointerenter={desk.point_at(:arrows([payment]))}
+    on.pointerleave={desk.point_at(none)}
+  >
+    <label class="entry payment">
       <span class="turn">"{number}"</span>
       <span class="what">
         <span><Name person={payment.from}/>" pays "<Name person={payment.to}/></span>
@@ -105,11 +107,21 @@ view Payment(number: Int, payment: Arrow) {
       <input
         type="checkbox"
         aria-label="{trips.name(payment.from)} has paid {trips.name(payment.to)}"
-        checked={trips.trip.paid.has(payment)}
-        disabled={not can_toggle(@payments, trips.trip.paid, payment)}
+        checked={@is_paid}
+        disabled={@is_locked}
         on.change={trips.change(it => it.toggle_paid(settlement.plan, payment))}
       />
     </label>
+    if not @is_paid {
+      <button
+        class="small part-paid"
+        aria-label="Part paid by {trips.name(payment.from)} to {trips.name(payment.to)}"
+        disabled={@is_locked}
+        on.click={desk.open_form(:part_paid(payment))}
+      >
+        "Part paid"
+      </button>
+    }
   </li>
 }
 

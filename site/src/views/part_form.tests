@@ -1,0 +1,196 @@
+import test_tabs { BrowserTab, css, open_blank_tab, open_tab, role }
+import ../helpers { all_joined, begin_bill, entries, open_trip, payments, picnic, plan_of, text_of }
+import ../rules/samples
+import ../rules/trip { Trip }
+
+with test_tabs
+
+const field = "Amount handed over"
+const anas_button = "Part paid by Ana to Cleo"
+
+// Ana owes Cleo $50, and Ben owes her $30.
+fn trio(lines: [(Str, Str)] = [("Ana", "Ben"), ("Ana", "Cleo"), ("Ben", "Cleo")]) -> Trip {
+  debts = [("Ana", "Cleo", 5000, "Hotel"), ("Ben", "Cleo", 3000, "")]
+  samples.build("", :dollar, ["Ana", "Ben", "Cleo"], debts, lines)
+}
+
+fn open_plan(trip: Trip) -> BrowserTab {
+  tab = open_trip(trip)
+  tab.click("Settle up")
+  tab
+}
+
+fn note(tab: BrowserTab, amount: Str, button: Str = anas_button) {
+  for step in ["Settle up", button] { tab.click(step) }
+  tab.type(field, amount)
+  tab.click("Save")
+  expect tab.count(css("dialog")) == 0
+}
+
+fn repayments(tab: BrowserTab) -> List<Text> {
+  tab.click("Debts")
+  entries(tab, ".repayment")
+}
+
+test "a part payment is a repayment that doesn't swell the total, and one Undo takes it back" {
+  tab = open_plan(trio())
+  note(tab, "20")
+  expect payments(tab) == ["Ana pays Cleo $30.00", "Ben pays Cleo $30.00"]
+  expect repayments(tab) == ["Ana paid Cleo $20.00"] and tab.is_visible("2 debts, $80.00")
+  tab.click("Friends")
+  expect tab.texts(css(".standing")) == ["owes $30.00", "owes $30.00", "is owed $60.00"]
+  tab.click("Undo")
+  expect plan_of(tab) == ["Ana pays Cleo $50.00", "Ben pays Cleo $30.00"] and repayments(tab) == []
+}
+
+test "two parts outlast a reload and a link, and one can be forgotten" {
+  tab = open_plan(trio())
+  for amount in ["20", "12.50"] { note(tab, amount) }
+  expect payments(tab)[0] == "Ana pays Cleo $17.50"
+  tab.click("Copy link")
+  link = tab.copied() else panic("nothing was copied")
+  friend = open_tab("/#{link.cut('#').1 else ""}", browser: "phone")
+  tab.reload()
+  for reader in [tab, friend] {
+    expect plan_of(reader) == ["Ana pays Cleo $17.50", "Ben pays Cleo $30.00"]
+    expect repayments(reader) == ["Ana paid Cleo $12.50", "Ana paid Cleo $20.00"]
+  }
+
+  for step in [css(".repayment", showing: "$20.00"), "Forget it"] { tab.click(step) }
+  expect plan_of(tab) == ["Ana pays Cleo $37.50", "Ben pays Cleo $30.00"]
+}
+
+test "only an amount from a cent to the payment is saved, and leaving the form changes nothing" {
+  tab = open_plan(trio())
+  saved = tab.stored(:local, "trip")
+  tab.click(anas_button)
+  expect tab.texts(css("dialog p")) == ["Ana pays Cleo $50.00"] and tab.is_focused(field)
+  for typed in ["", "0", "-4", "1.005", "lots", "9".repeat(30), "50.01", "10000000.01"] {
+    tab.type(field, typed)
+    tab.press("enter")
+    expect tab.is_visible("From 0.01 to 50.00")
+    if typed.ends_with(".01") {
+      expect tab.is_visible("The most is $50.00.") and tab.is_disabled("Save")
+    }
+  }
+
+  tab.type(field, "20")
+  if each(true, false) { tab.press("escape") } else { tab.click("Cancel") }
+  expect tab.count(css("dialog")) == 0 and not tab.is_checked("Ana has paid Cleo")
+  expect tab.stored(:local, "trip") == saved and tab.is_disabled("Undo")
+  note(tab, "49.99")
+  expect payments(tab) == ["Ana pays Cleo $0.01", "Ben pays Cleo $30.00"]
+}
+
+test "a part makes the ticks repayments, and the whole amount only ticks its row" {
+  tab = open_plan(trio())
+  expect tab.texts(css(".part-paid")) == ["Part paid", "Part paid"]
+  tab.click("Ben has paid Cleo")
+  expect tab.count(css(".part-paid")) == 1
+  note(tab, "20")
+  expect payments(tab) == ["Ana pays Cleo $30.00"]
+  expect repayments(tab) == ["Ana paid Cleo $20.00", "Ben paid Cleo $30.00"]
+  expect tab.texts(css(".repayment small")) == [
+    "Part of a payment, and drawn as an arrow back",
+    "Ticked off earlier, and drawn as an arrow back",
+  ]
+
+  tab.click("Undo")
+  expect plan_of(tab) == ["Ana pays Cleo $50.00", "Ben pays Cleo $30.00"]
+  expect tab.is_checked("Ben has paid Cleo") and not tab.is_checked("Ana has paid Cleo")
+  note(tab, "50")
+  expect tab.is_checked("Ben has paid Cleo") and tab.is_checked("Ana has paid Cleo")
+  expect tab.is_visible("All paid. Everyone is square!") and repayments(tab) == []
+  tab.click("Undo")
+  expect plan_of(tab).size == 2 and tab.is_visible("1 of 2 paid.")
+}
+
+test "a part payment leaves another friend's left-over as it was" {
+  tab = open_plan(trio([("Ana", "Cleo")]))
+  note(tab, "20")
+  expect payments(tab) == ["Ana pays Cleo $30.00"]
+  tab.click("Copy list")
+  expect (tab.copied() else "").ends_with("Ben still owes Cleo $30.00, with no way to pay yet.")
+}
+
+test "part of a bill's share still counts once the bill is deleted" {
+  tab = open_trip(all_joined("Ana Ben Cleo"))
+  begin_bill(tab, "Ana", "90")
+  tab.click("Save")
+  note(tab, "10", button: "Part paid by Ben to Ana")
+  expect payments(tab) == ["Ben pays Ana $20.00", "Cleo pays Ana $30.00"]
+  for step in ["Friends", "Remove Ben"] { tab.click(step) }
+  expect tab.has_text(css(".toast"), "Ben still owes $20.00, and can't be removed.")
+  for step in ["Debts", css(".bill"), "Delete"] { tab.click(step) }
+  expect plan_of(tab) == ["Ana pays Ben $10.00"]
+}
+
+test "a go-between can't pay a part until all of their own money has come" {
+  tab = open_plan(picnic())
+  expect tab.is_disabled("Part paid by Dee to Ben")
+  note(tab, "10", button: "Part paid by Ana to Dee")
+  expect payments(tab) == ["Ana pays Dee $20.00", "Dee pays Ben $20.00", "Dee pays Cy $15.25"]
+  expect tab.is_disabled("Part paid by Dee to Ben")
+  tab.click("Ana has paid Dee")
+  note(tab, "5", button: "Part paid by Dee to Ben")
+  expect payments(tab) == ["Dee pays Ben $15.00", "Dee pays Cy $15.25"]
+}
+
+test "part of a payment that's too large to type is still in the usual range" {
+  debts = List.filled(2, ("Ana", "Cleo", 1_000_000_000, ""))
+  tab = open_plan(samples.build("", :dollar, ["Ana", "Cleo"], debts, [("Ana", "Cleo")]))
+  tab.click(anas_button)
+  tab.type(field, "10000000.01")
+  expect tab.is_visible("The most is $10,000,000.00.") and tab.is_disabled("Save")
+  tab.type(field, "10000000")
+  tab.click("Save")
+  expect payments(tab) == ["Ana pays Cleo $10,000,000.00"]
+}
+
+test "a part takes a decimal comma where other amounts do" {
+  tab = open_blank_tab()
+  tab.set_language("de")
+  tab.visit("/")
+  tab.store(:local, "trip", text_of(trio()))
+  note(tab, each("12,50", "12.50"))
+  expect payments(tab)[0] == "Ana pays Cleo $37.50"
+}
+
+type Meanwhile = tick | untick | same_part | new_line | new_amount
+
+test "the form closes if another tab changes the payments or their ticks" {
+  meanwhile = each(Meanwhile.all)
+  tab = open_plan(
+    trio(
+      if meanwhile == :new_line { [("Ana", "Cleo")] } else { [("Ana", "Cleo"), ("Ben", "Cleo")] }
+    )
+  )
+  if meanwhile == :untick { tab.click("Ben has paid Cleo") }
+  other = open_tab("/")
+  other.click("Settle up")
+  tab.click(anas_button)
+  tab.type(field, "20")
+  expect tab.count(css("dialog")) == 1
+  match meanwhile {
+    :tick | :untick => other.click("Ben has paid Cleo")
+    :same_part => note(other, "20")
+    :new_line => other.click("Join Ben and Cleo")
+    :new_amount => tab.store(:local, "trip", text_of(trio()).replace("3000", "3100"))
+  }
+
+  expect tab.count(css("dialog")) == 0
+  expect repayments(tab).size == if meanwhile == :same_part { 1 } else { 0 }
+}
+
+test "the form outlasts another tab's change that leaves the payments alone, and keeps that change" {
+  tab = open_plan(trio())
+  tab.click(anas_button)
+  tab.type(field, "20")
+  tab.store(
+    :local,
+    "trip",
+    text_of(trio([("Ana", "Cleo"), ("Ben", "Cleo")])).replace("Hotel", "Inn"),
+  )
+  tab.click("Save")
+  expect repayments(tab) == ["Ana paid Cleo $20.00"] and tab.is_visible("Inn")
+}
