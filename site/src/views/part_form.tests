@@ -1,4 +1,4 @@
-import test_tabs { BrowserTab, css, open_blank_tab, open_tab, role }
+import test_tabs { BrowserTab, css, open_blank_tab, open_tab }
 import ../helpers { all_joined, begin_bill, entries, open_trip, payments, picnic, plan_of, text_of }
 import ../rules/samples
 import ../rules/trip { Trip }
@@ -193,4 +193,66 @@ test "the form outlasts another tab's change that leaves the payments alone, and
   )
   tab.click("Save")
   expect repayments(tab) == ["Ana paid Cleo $20.00"] and tab.is_visible("Inn")
+}
+
+test "the focus stays in the list when the whole amount takes the button away" {
+  tab = open_plan(trio())
+  note(tab, "20")
+  expect tab.is_focused(anas_button)
+  note(tab, "30")
+  expect tab.is_focused(css("ol.rows"))
+}
+
+fn open_on_phone(trip: Trip) -> BrowserTab {
+  tab = open_blank_tab()
+  if each(true, false) { tab.add_touch_screen() }
+  tab.resize(390, 800)
+  tab.visit("/")
+  tab.store(:local, "trip", text_of(trip))
+  tab.click("Settle up")
+  tab
+}
+
+// Nothing scrolls sideways, and nothing in the list is off the screen or on top of something else.
+fn expect_readable(tab: BrowserTab) {
+  expect not tab.overflows_horizontally(css("html, .panel-body, .payment, .what, dialog, form"))
+  pieces = tab.bounding_boxes(css(".payment .what, .payment input, .part-paid"))
+  for at, piece in pieces {
+    expect piece.x >= 0.0 and piece.x + piece.width <= 390.0
+    expect pieces[..at].all(other => not other.overlaps(piece))
+  }
+
+  // An amount's box ends with the room for its button, and 20 pixels are enough for its figures.
+  amounts = tab.bounding_boxes(css(".payment .amount"))
+  for at, button in tab.bounding_boxes(css(".part-paid")) {
+    expect button.y >= amounts[at].y + 20.0
+    expect button.y + button.height <= amounts[at].y + amounts[at].height
+  }
+}
+
+test "a part payment can be noted on a phone, and a tick moves no row" {
+  set_time_limit(2m)
+  tab = open_on_phone(trio())
+  expect_readable(tab)
+  tab.click(anas_button)
+  tab.type(field, "20")
+  expect_readable(tab)
+  tab.click("Save")
+  expect_readable(tab)
+  expect payments(tab) == ["Ana pays Cleo $30.00", "Ben pays Cleo $30.00"]
+  height = tab.bounding_box(css("ol.rows")).height
+  tab.click("Ana has paid Cleo")
+  expect tab.bounding_box(css("ol.rows")).height == height
+  expect repayments(tab) == ["Ana paid Cleo $20.00"]
+  expect not tab.overflows_horizontally(css("html, .panel-body"))
+}
+
+test "the longest names and the largest amount fit a phone, in the list and in the form" {
+  set_time_limit(2m)
+  (from, to) = ("W".repeat(24), "M".repeat(24))
+  tab = open_on_phone(
+    samples.build("", :franc, [from, to], [(from, to, 1_000_000_000, "")], [(from, to)])
+  )
+  tab.click(css(".part-paid"))
+  expect_readable(tab)
 }

@@ -32,17 +32,27 @@
 
 /* The button is outside the label, whose presses tick. Its room under the amount is kept once it has
    gone, so that a tick doesn't move the next row under the finger. */
-.payment-row { position: relative }
+.payment-row { --button-height: 1.625rem; position: relative }
 .payment { align-items: start }
-.payment .amount { min-width: 4.5rem; padding-bottom: 1.75rem; text-align: end }
+
+.payment .amount {
+  min-width: 4.5rem;
+  padding-bottom: calc(var(--button-height) + .2rem);
+  text-align: end;
+}
 
 .part-paid {
   position: absolute;
   inset-block-start: 2.1rem;
   inset-inline-end: 2.3rem;
-  height: 1.5rem;
+  height: var(--button-height);
+  min-height: 0;
   padding-inline: .5rem;
   font-size: .75rem;
+}
+
+@media (pointer: coarse) {
+  .payment-row { --button-height: 2.25rem }
 }
 
 .turn {
