@@ -38,9 +38,15 @@ pub fn Trip.pay_part(edit self, plan: Plan, payment: Arrow, cents: Cents) {
     @paid.is_empty() and @entries == old @entries + repayments(old @paid) + [Entry.debt(back)]
   }
 
-  // Whoever pays is never out of pocket by more than they owed.
-  claim if succeeds {
+  // Whoever pays is never out of pocket by more than they owed. Every plan came from a search that
+  // returned, so the second condition leaves nothing out.
+  claim if succeeds and payments_for(plan.debts, plan.lines) returns _ {
     outstanding(self, payment.from) <= max(still_due(old @entries, [], payment.from), 0)
+  } by {
+    if succeeds and payments_for(plan.debts, plan.lines) returns _ {
+      ticked = old @paid + [payment]
+      progress.ticks_front_no_money(plan.debts, plan.lines, plan.payments, ticked, payment.from)
+    }
   }
 
   if plan.debts != @arrows() or plan.lines != @lines { fail WrongPlan {} }

@@ -163,6 +163,9 @@ pub fn Trip.add_entry(edit self, entry: Entry) {
   }
 
   claim if owed_on(entry).is_empty() { has_same_plan(self, old self) }
+  claim if succeeds and not owed_on(entry).is_empty() {
+    @paid.is_empty() and @entries == old @entries + repayments(old @paid) + [entry]
+  }
 
   if not entry.fits(@friends) { fail NotOnTrip {} }
   if not entry.arrows().is_empty() { @record_payments() }
