@@ -19,6 +19,12 @@ pub fn picnic(lines: [(Str, Str)] = [("Ana", "Dee"), ("Ben", "Dee"), ("Cy", "Dee
   samples.build("Picnic", :dollar, ["Ana", "Ben", "Cy", "Dee"], debts, lines)
 }
 
+// Ana owes Cleo $50, and Ben owes her $30.
+pub fn rome(lines: [(Str, Str)] = [("Ana", "Ben"), ("Ana", "Cleo"), ("Ben", "Cleo")]) -> Trip {
+  debts = [("Ana", "Cleo", 5000, "Hotel"), ("Ben", "Cleo", 3000, "")]
+  samples.build("Rome", :dollar, ["Ana", "Ben", "Cleo"], debts, lines)
+}
+
 // These friends can all pay each other, and owe nothing yet.
 pub fn all_joined(names: Str) -> Trip {
   var trip = samples.build("", :dollar, names.words().list(), [], [])
@@ -114,6 +120,20 @@ pub fn share_by(tab: BrowserTab, unit: Str, figures: Str) {
 }
 
 pub fn shares(tab: BrowserTab) -> Text { tab.texts(css(".sharer .amount")).join(" ") }
+
+pub fn note_part(tab: BrowserTab, amount: Str, button: Str = "Part paid by Ana to Cleo") {
+  for step in ["Settle up", button] { tab.click(step) }
+  tab.type("Amount handed over", amount)
+  tab.click("Save")
+  expect tab.count(css("dialog")) == 0
+}
+
+// Gives an address that a tab can visit.
+pub fn copied_link(tab: BrowserTab) -> Text {
+  tab.click("Copy link")
+  link = tab.copied() else panic("nothing was copied")
+  "/#{link.cut('#').1 else ""}"
+}
 
 pub fn plan_of(tab: BrowserTab) -> List<Text> {
   tab.click("Settle up")

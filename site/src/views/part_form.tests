@@ -1,5 +1,8 @@
 import test_tabs { BrowserTab, css, open_blank_tab, open_tab }
-import ../helpers { all_joined, begin_bill, entries, open_trip, payments, picnic, plan_of, text_of }
+import ../helpers {
+  all_joined, begin_bill, copied_link, entries, note_part, open_trip, payments, picnic, plan_of,
+  rome, text_of,
+}
 import ../rules/samples
 import ../rules/trip { Trip }
 
@@ -8,23 +11,10 @@ with test_tabs
 const field = "Amount handed over"
 const anas_button = "Part paid by Ana to Cleo"
 
-// Ana owes Cleo $50, and Ben owes her $30.
-fn trio(lines: [(Str, Str)] = [("Ana", "Ben"), ("Ana", "Cleo"), ("Ben", "Cleo")]) -> Trip {
-  debts = [("Ana", "Cleo", 5000, "Hotel"), ("Ben", "Cleo", 3000, "")]
-  samples.build("", :dollar, ["Ana", "Ben", "Cleo"], debts, lines)
-}
-
 fn open_plan(trip: Trip) -> BrowserTab {
   tab = open_trip(trip)
   tab.click("Settle up")
   tab
-}
-
-fn note(tab: BrowserTab, amount: Str, button: Str = anas_button) {
-  for step in ["Settle up", button] { tab.click(step) }
-  tab.type(field, amount)
-  tab.click("Save")
-  expect tab.count(css("dialog")) == 0
 }
 
 fn repayments(tab: BrowserTab) -> List<Text> {
@@ -33,8 +23,8 @@ fn repayments(tab: BrowserTab) -> List<Text> {
 }
 
 test "a part payment is a repayment that doesn't swell the total, and one Undo takes it back" {
-  tab = open_plan(trio())
-  note(tab, "20")
+  tab = open_plan(rome())
+  note_part(tab, "20")
   expect payments(tab) == ["Ana pays Cleo $30.00", "Ben pays Cleo $30.00"]
   expect repayments(tab) == ["Ana paid Cleo $20.00"] and tab.is_visible("2 debts, $80.00")
   tab.click("Friends")
@@ -44,12 +34,10 @@ test "a part payment is a repayment that doesn't swell the total, and one Undo t
 }
 
 test "two parts outlast a reload and a link, and one can be forgotten" {
-  tab = open_plan(trio())
-  for amount in ["20", "12.50"] { note(tab, amount) }
+  tab = open_plan(rome())
+  for amount in ["20", "12.50"] { note_part(tab, amount) }
   expect payments(tab)[0] == "Ana pays Cleo $17.50"
-  tab.click("Copy link")
-  link = tab.copied() else panic("nothing was copied")
-  friend = open_tab("/#{link.cut('#').1 else ""}", browser: "phone")
+  friend = open_tab(copied_link(tab), browser: "phone")
   tab.reload()
   for reader in [tab, friend] {
     expect plan_of(reader) == ["Ana pays Cleo $17.50", "Ben pays Cleo $30.00"]
@@ -61,7 +49,7 @@ test "two parts outlast a reload and a link, and one can be forgotten" {
 }
 
 test "only an amount from a cent to the payment is saved, and leaving the form changes nothing" {
-  tab = open_plan(trio())
+  tab = open_plan(rome())
   saved = tab.stored(:local, "trip")
   tab.click(anas_button)
   expect tab.texts(css("dialog p")) == ["Ana pays Cleo $50.00"] and tab.is_focused(field)
@@ -78,16 +66,16 @@ test "only an amount from a cent to the payment is saved, and leaving the form c
   if each(true, false) { tab.press("escape") } else { tab.click("Cancel") }
   expect tab.count(css("dialog")) == 0 and not tab.is_checked("Ana has paid Cleo")
   expect tab.stored(:local, "trip") == saved and tab.is_disabled("Undo")
-  note(tab, "49.99")
+  note_part(tab, "49.99")
   expect payments(tab) == ["Ana pays Cleo $0.01", "Ben pays Cleo $30.00"]
 }
 
 test "a part makes the ticks repayments, and the whole amount only ticks its row" {
-  tab = open_plan(trio())
+  tab = open_plan(rome())
   expect tab.texts(css(".part-paid")) == ["Part paid", "Part paid"]
   tab.click("Ben has paid Cleo")
   expect tab.count(css(".part-paid")) == 1
-  note(tab, "20")
+  note_part(tab, "20")
   expect payments(tab) == ["Ana pays Cleo $30.00"]
   expect repayments(tab) == ["Ana paid Cleo $20.00", "Ben paid Cleo $30.00"]
   expect tab.texts(css(".repayment small")) == [
@@ -98,7 +86,7 @@ test "a part makes the ticks repayments, and the whole amount only ticks its row
   tab.click("Undo")
   expect plan_of(tab) == ["Ana pays Cleo $50.00", "Ben pays Cleo $30.00"]
   expect tab.is_checked("Ben has paid Cleo") and not tab.is_checked("Ana has paid Cleo")
-  note(tab, "50")
+  note_part(tab, "50")
   expect tab.is_checked("Ben has paid Cleo") and tab.is_checked("Ana has paid Cleo")
   expect tab.is_visible("All paid. Everyone is square!") and repayments(tab) == []
   tab.click("Undo")
@@ -106,8 +94,8 @@ test "a part makes the ticks repayments, and the whole amount only ticks its row
 }
 
 test "a part payment leaves another friend's left-over as it was" {
-  tab = open_plan(trio([("Ana", "Cleo")]))
-  note(tab, "20")
+  tab = open_plan(rome([("Ana", "Cleo")]))
+  note_part(tab, "20")
   expect payments(tab) == ["Ana pays Cleo $30.00"]
   tab.click("Copy list")
   expect (tab.copied() else "").ends_with("Ben still owes Cleo $30.00, with no way to pay yet.")
@@ -117,7 +105,7 @@ test "part of a bill's share still counts once the bill is deleted" {
   tab = open_trip(all_joined("Ana Ben Cleo"))
   begin_bill(tab, "Ana", "90")
   tab.click("Save")
-  note(tab, "10", button: "Part paid by Ben to Ana")
+  note_part(tab, "10", button: "Part paid by Ben to Ana")
   expect payments(tab) == ["Ben pays Ana $20.00", "Cleo pays Ana $30.00"]
   for step in ["Friends", "Remove Ben"] { tab.click(step) }
   expect tab.has_text(css(".toast"), "Ben still owes $20.00, and can't be removed.")
@@ -128,11 +116,11 @@ test "part of a bill's share still counts once the bill is deleted" {
 test "a go-between can't pay a part until all of their own money has come" {
   tab = open_plan(picnic())
   expect tab.is_disabled("Part paid by Dee to Ben")
-  note(tab, "10", button: "Part paid by Ana to Dee")
+  note_part(tab, "10", button: "Part paid by Ana to Dee")
   expect payments(tab) == ["Ana pays Dee $20.00", "Dee pays Ben $20.00", "Dee pays Cy $15.25"]
   expect tab.is_disabled("Part paid by Dee to Ben")
   tab.click("Ana has paid Dee")
-  note(tab, "5", button: "Part paid by Dee to Ben")
+  note_part(tab, "5", button: "Part paid by Dee to Ben")
   expect payments(tab) == ["Dee pays Ben $15.00", "Dee pays Cy $15.25"]
 }
 
@@ -151,8 +139,8 @@ test "a part takes a decimal comma where other amounts do" {
   tab = open_blank_tab()
   tab.set_language("de")
   tab.visit("/")
-  tab.store(:local, "trip", text_of(trio()))
-  note(tab, each("12,50", "12.50"))
+  tab.store(:local, "trip", text_of(rome()))
+  note_part(tab, each("12,50", "12.50"))
   expect payments(tab)[0] == "Ana pays Cleo $37.50"
 }
 
@@ -161,7 +149,7 @@ type Meanwhile = tick | untick | same_part | new_line | new_amount
 test "the form closes if another tab changes the payments or their ticks" {
   meanwhile = each(Meanwhile.all)
   tab = open_plan(
-    trio(
+    rome(
       if meanwhile == :new_line { [("Ana", "Cleo")] } else { [("Ana", "Cleo"), ("Ben", "Cleo")] }
     )
   )
@@ -173,9 +161,9 @@ test "the form closes if another tab changes the payments or their ticks" {
   expect tab.count(css("dialog")) == 1
   match meanwhile {
     :tick | :untick => other.click("Ben has paid Cleo")
-    :same_part => note(other, "20")
+    :same_part => note_part(other, "20")
     :new_line => other.click("Join Ben and Cleo")
-    :new_amount => tab.store(:local, "trip", text_of(trio()).replace("3000", "3100"))
+    :new_amount => tab.store(:local, "trip", text_of(rome()).replace("3000", "3100"))
   }
 
   expect tab.count(css("dialog")) == 0
@@ -183,23 +171,23 @@ test "the form closes if another tab changes the payments or their ticks" {
 }
 
 test "the form outlasts another tab's change that leaves the payments alone, and keeps that change" {
-  tab = open_plan(trio())
+  tab = open_plan(rome())
   tab.click(anas_button)
   tab.type(field, "20")
   tab.store(
     :local,
     "trip",
-    text_of(trio([("Ana", "Cleo"), ("Ben", "Cleo")])).replace("Hotel", "Inn"),
+    text_of(rome([("Ana", "Cleo"), ("Ben", "Cleo")])).replace("Hotel", "Inn"),
   )
   tab.click("Save")
   expect repayments(tab) == ["Ana paid Cleo $20.00"] and tab.is_visible("Inn")
 }
 
 test "the focus stays in the list when the whole amount takes the button away" {
-  tab = open_plan(trio())
-  note(tab, "20")
+  tab = open_plan(rome())
+  note_part(tab, "20")
   expect tab.is_focused(anas_button)
-  note(tab, "30")
+  note_part(tab, "30")
   expect tab.is_focused(css("ol.rows"))
 }
 
@@ -232,7 +220,7 @@ fn expect_readable(tab: BrowserTab) {
 
 test "a part payment can be noted on a phone, and a tick moves no row" {
   set_time_limit(2m)
-  tab = open_on_phone(trio())
+  tab = open_on_phone(rome())
   expect_readable(tab)
   tab.click(anas_button)
   tab.type(field, "20")
