@@ -1,5 +1,5 @@
-import test_tabs { open_tab }
-import ../helpers { names, open_picnic }
+import test_tabs { BrowserTab, css, open_tab }
+import ../helpers { copied_link, names, note_part, open_picnic, open_trip, payments, rome }
 
 with test_tabs
 
@@ -36,4 +36,67 @@ test "Undo can't erase what another tab has done" {
   other.click("New trip")
   other.click("Sample: a group that can't settle")
   expect names(tab) == "Ines Jon Kemi Lars Mei Noor" and tab.is_disabled("Undo")
+}
+
+const usual_advice =
+  "This page keeps one trip at a time. To keep yours, cancel and copy its link first."
+
+// What the question says between its title and its usual advice.
+fn warning(tab: BrowserTab) -> List<Text> {
+  var said = tab.texts(css("dialog :is(p, li)"))
+  expect said.pop() == usual_advice
+  said
+}
+
+test "an old link says which payment it would forget, and follows another tab's ticks" {
+  first = open_trip(rome())
+  link = copied_link(first)
+  for step in ["Settle up", "Ana has paid Cleo"] { first.click(step) }
+  second = open_tab("/")
+  second.click("Settle up")
+  (tab, other) = each((first, second), (second, first))
+  tab.visit(link)
+  expect tab.texts(css("dialog h2")) == ["Replace your trip with “Rome”?"]
+  expect warning(tab) == ["1 payment would be forgotten:", "Ana paid Cleo $50.00"]
+  tab.click("Cancel")
+  expect tab.is_checked("Ana has paid Cleo")
+
+  tab.visit(link)
+  other.click("Ben has paid Cleo")
+  expect warning(tab)
+    == ["2 payments would be forgotten:", "Ana paid Cleo $50.00", "Ben paid Cleo $30.00"]
+  tab.click("Replace")
+  expect payments(tab).size == 2 and tab.count(css(".payment :checked")) == 0
+}
+
+test "equal payments are matched one for one, and three at most are listed" {
+  tab = open_trip(rome())
+  note_part(tab, "20")
+  link = copied_link(tab)
+  note_part(tab, "20")
+  tab.click("Ben has paid Cleo")
+  tab.visit(link)
+  (anas, bens) = ("Ana paid Cleo $20.00", "Ben paid Cleo $30.00")
+  expect warning(tab) == ["2 payments would be forgotten:", anas, bens]
+  tab.click("Cancel")
+
+  for amount in ["1", "2"] { note_part(tab, amount) }
+  tab.visit(link)
+  expect warning(tab)
+    == ["4 payments would be forgotten, including:", anas, bens, "Ana paid Cleo $1.00"]
+  for step in ["Cancel", "New trip", "Start from scratch"] { tab.click(step) }
+  expect warning(tab) == ["5 payments would be forgotten, including:", anas, anas, bens]
+}
+
+test "a tick that has become a repayment isn't forgotten" {
+  tab = open_trip(rome())
+  for step in ["Settle up", "Ana has paid Cleo"] { tab.click(step) }
+  link = copied_link(tab)
+  tab.click("Debts")
+  for friend in [".token.person-1", ".token.person-0"] { tab.click(css(friend)) }
+  tab.type("Amount", "5")
+  tab.click("Save")
+  expect tab.count(css(".repayment")) == 1
+  tab.visit(link)
+  expect warning(tab) == []
 }
