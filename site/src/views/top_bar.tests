@@ -1,5 +1,8 @@
 import test_tabs { BrowserTab, css, open_tab }
-import ../helpers { copied_link, names, note_part, open_picnic, open_trip, payments, rome }
+import ../helpers { copied_link, entries, names, note_part, open_picnic, open_trip, payments, rome }
+import ../rules/links
+import ../rules/plan { settle }
+import ../rules/trip { Trip }
 
 with test_tabs
 
@@ -99,4 +102,67 @@ test "a tick that has become a repayment isn't forgotten" {
   expect tab.count(css(".repayment")) == 1
   tab.visit(link)
   expect warning(tab) == []
+}
+
+// Swapping two names parts them from their numbers, and redrawing the lines makes ticks repayments.
+type Step = tick(place: u8) | part(place: u8, is_larger: Bool) | swap_names | redraw_lines
+type Session = List<Step> where it.size <= 6
+
+fn rome_after(session: [Step]) -> Trip {
+  var trip = rome()
+  for step in session {
+    agreed = settle(trip.arrows(), trip.lines)
+    due = agreed.payments.filter(payment => not trip.paid.has(payment))
+    match step {
+      :tick(place) => if not due.is_empty() { trip.toggle_paid(agreed, due[place % due.size]) }
+      :part(place, is_larger) => if not due.is_empty() {
+        payment = due[place % due.size]
+        trip.pay_part(agreed, payment, min(if is_larger { 3000 } else { 1000 }, payment.cents))
+      }
+      :swap_names => for (person, name) in [(0, "X"), (1, trip.name(0)), (0, trip.name(1))] {
+        trip.rename(person, name)
+      }
+      :redraw_lines => for are_drawn in [false, true] { trip.set_all_lines(are_drawn) }
+    }
+  }
+
+  trip
+}
+
+// The repayments and the ticked payments that the page shows.
+fn shown_as_paid(tab: BrowserTab) -> List<Text> {
+  tab.click("Debts")
+  repaid = entries(tab, ".repayment")
+  tab.click("Settle up")
+  repaid + entries(tab, ".payment:has(:checked)").map(row => row.replace(" pays ", " paid "))
+}
+
+test "however a trip is replaced, the question counts just the payments that then go" (
+  shared: Session,
+  mine: Session,
+  theirs: Session,
+) {
+  set_time_limit(3m)
+  tab = open_trip(rome_after(shared + mine))
+  var lost = shown_as_paid(tab)
+  route = each("link", "Start from scratch", "Sample: a week in Lisbon")
+  if route == "link" {
+    tab.visit("/#trip={links.pack(rome_after(shared + theirs))}")
+  } else {
+    for step in ["New trip", route] { tab.click(step) }
+  }
+
+  is_asked = tab.is_visible("Replace")
+  said = if is_asked { warning(tab) } else { [] }
+  if is_asked { tab.click("Replace") }
+  for kept in shown_as_paid(tab) {
+    if lost.find(kept) is some(at) { _ = lost.remove(at) }
+  }
+
+  expect said.is_empty() == lost.is_empty()
+  if lost.is_empty() { return }
+  expect said[0].starts_with("{lost.size} payment") and said.size == 1 + min(lost.size, 3)
+  for row in said[1..] {
+    expect said.count(it => it == row) <= lost.count(it => it == row)
+  }
 }
