@@ -17,6 +17,7 @@ part leaving
 part part_payment
 part proofs/trip
 part reading
+part replacing
 
 pub data Friend { key id: Person, name: Text }
 pub Friend is Json

@@ -18,11 +18,16 @@ pub data Offer { trip: Trip, part: desk.Part }
 pub var offer: Offer? = none
 
 pub fn propose(trip: Trip, part: desk.Part) {
+  trips.catch_up()
   @offer = Offer { trip, part }
   if not trips.has_own_work or trip == trips.trip { accept() }
 }
 
+// A yes only counts for the trip that the question showed. Otherwise it stays open, up to date.
 pub fn accept() {
+  asked_about = copy trips.trip
+  trips.catch_up()
+  if trips.trip != asked_about { return }
   accepted = @offer.take() else return
   trips.open(accepted.trip)
   desk.open(accepted.part)

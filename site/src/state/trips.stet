@@ -62,6 +62,9 @@ pub fn may_erase(question: Str, detail: Str, accept: Str, instead: Str) -> Bool 
   false
 }
 
+// A tab that was frozen hasn't heard what other tabs saved meanwhile.
+pub fn catch_up() { @saved.read_again() }
+
 pub fn open(other: Trip) { change(it => it = other) }
 
 pub fn undo_change() {

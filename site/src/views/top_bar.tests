@@ -1,8 +1,10 @@
-import test_tabs { BrowserTab, css, open_tab }
-import ../helpers { copied_link, entries, names, note_part, open_picnic, open_trip, payments, rome }
+import test_tabs { BrowserTab, css, open_blank_tab, open_tab }
+import ../helpers {
+  copied_link, entries, names, note_part, open_picnic, open_trip, payments, rome, text_of,
+}
 import ../rules/links
 import ../rules/plan { settle }
-import ../rules/trip { Trip }
+import ../rules/trip { Debt, Trip }
 
 with test_tabs
 
@@ -46,7 +48,7 @@ const usual_advice =
 
 // What the question says between its title and its usual advice.
 fn warning(tab: BrowserTab) -> List<Text> {
-  var said = tab.texts(css("dialog :is(p, li)"))
+  var said = tab.texts(css("dialog form :is(p, li)"))
   expect said.pop() == usual_advice
   said
 }
@@ -104,9 +106,45 @@ test "a tick that has become a repayment isn't forgotten" {
   expect warning(tab) == []
 }
 
+test "a payment is matched by its names, whatever their case or order and the trip's currency" {
+  tab = open_trip(rome())
+  for step in ["Settle up", "Ana has paid Cleo", "Ben has paid Cleo"] { tab.click(step) }
+  debts = [("Cleo", "Ben", 3000, "This arrow is a debt, and not Ben's repayment")]
+  var other = samples.build("", :euro, ["Cleo", "Ben", "ANA"], debts, [])
+  other.add_entry(:debt(Debt { arrow: Arrow(0, 2, 5000), is_repayment: true }))
+  tab.visit("/#trip={links.pack(other)}")
+  expect warning(tab) == ["1 payment would be forgotten:", "Ben paid Cleo $30.00"]
+}
+
+// A tab that was frozen misses what other tabs have saved.
+test "a tick that this tab never heard of is counted before anything is replaced" {
+  tab = open_trip(each(rome(), samples.ski_cabin()))
+  tab.store(:local, "trip", text_of(rome_after([:tick(0)])), is_heard: false)
+  for step in ["New trip", "Start from scratch"] { tab.click(step) }
+  expect warning(tab) == ["1 payment would be forgotten:", "Ana paid Cleo $50.00"]
+
+  tab.store(:local, "trip", text_of(rome_after([:tick(0), :tick(0)])), is_heard: false)
+  tab.click("Replace")
+  expect warning(tab)[0] == "2 payments would be forgotten:" and names(tab) == "Ana Ben Cleo"
+  tab.click("Replace")
+  expect names(tab) == ""
+}
+
+test "a tick that couldn't be saved is counted too, and Cancel keeps it" {
+  tab = open_trip(rome())
+  link = copied_link(tab)
+  tab.set_storage_full(true)
+  for step in ["Settle up", "Ana has paid Cleo"] { tab.click(step) }
+  tab.visit(link)
+  expect warning(tab) == ["1 payment would be forgotten:", "Ana paid Cleo $50.00"]
+  tab.click("Cancel")
+  expect tab.is_checked("Ana has paid Cleo")
+}
+
 // Swapping two names parts them from their numbers, and redrawing the lines makes ticks repayments.
 type Step = tick(place: u8) | part(place: u8, is_larger: Bool) | swap_names | redraw_lines
 type Session = List<Step> where it.size <= 6
+type Route = link(theirs: Session) | scratch | sample
 
 fn rome_after(session: [Step]) -> Trip {
   var trip = rome()
@@ -140,16 +178,17 @@ fn shown_as_paid(tab: BrowserTab) -> List<Text> {
 test "however a trip is replaced, the question counts just the payments that then go" (
   shared: Session,
   mine: Session,
-  theirs: Session,
+  route: Route,
 ) {
   set_time_limit(3m)
-  tab = open_trip(rome_after(shared + mine))
+  tab = open_blank_tab()  // This saves drawing the sample on each run.
+  tab.store(:local, "trip", text_of(rome_after(shared + mine)))
+  tab.visit("/")
   var lost = shown_as_paid(tab)
-  route = each("link", "Start from scratch", "Sample: a week in Lisbon")
-  if route == "link" {
-    tab.visit("/#trip={links.pack(rome_after(shared + theirs))}")
-  } else {
-    for step in ["New trip", route] { tab.click(step) }
+  match route {
+    :link(theirs) => tab.visit("/#trip={links.pack(rome_after(shared + theirs))}")
+    :scratch => for step in ["New trip", "Start from scratch"] { tab.click(step) }
+    :sample => for step in ["New trip", "Sample: a group that can't settle"] { tab.click(step) }
   }
 
   is_asked = tab.is_visible("Replace")
