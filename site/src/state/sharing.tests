@@ -1,7 +1,8 @@
 import codec
 import test_tabs { css, open_tab }
 import ../helpers {
-  arrows, bills, busy_week, names, open_picnic, open_trip, payments, picnic, picnic_ticked, text_of,
+  arrows, bills, busy_week, copied_link, names, open_picnic, open_trip, payments, picnic,
+  picnic_ticked, rome, text_of,
 }
 import ../rules/arrow { Arrow }
 import ../rules/samples
@@ -47,6 +48,12 @@ test "a damaged link says so, and changes nothing" {
   tab = open_picnic()
   tab.visit("/#trip=eyJ0aXRs")
   expect tab.has_text(css(".toast"), "damaged") and names(tab) == "Ana Ben Cy Dee"
+}
+
+test "a link with one character changed doesn't open with another amount" {
+  link = copied_link(open_trip(rome()))
+  friend = open_tab(link.replace("GYgT", "GYgX"), browser: "phone")
+  expect payments(friend) == [] and friend.has_text(css(".toast"), "damaged")
 }
 
 test "a link with two friends called Ana is damaged" {
