@@ -1,7 +1,8 @@
 import json
-import ../helpers { busy_week, entered, picnic, picnic_ticked, text_of }
+import ../helpers { busy_week, entered, picnic, picnic_ticked, rome, slips, text_of }
 import ./arrow { Arrow }
 import ./bill { Way }
+import ./money { Cents }
 import ./plan { settle }
 import ./samples
 import ./trip { Friend }
@@ -21,6 +22,27 @@ test "a trip comes back from its link, unless that was cut short" {
   trip = samples.build("Été 🏖", :euro, ["Zoë", "李"], [("Zoë", "李", 5, "\"a\" & b?")], [])
   expect unpack(pack(trip)) == trip
   for size in 0..pack(trip).size { expect unpack(pack(trip).first_bytes(size)) is none }
+}
+
+test "no slip of any character, anywhere in a link, gives another trip" {
+  set_time_limit(2m)
+  trip = rome()
+  link = pack(trip)
+  for at in 0..=link.size {
+    for char in (List.filled_by(128, code => Char(u8(code))) + ['é', '李', '🏖']) {
+      for slipped in slips(link, at, char) { expect (unpack(slipped) else trip) == trip }
+    }
+  }
+}
+
+test "nor does a slip in the link of any other trip" (title: Text, cents: Cents, char: Char) {
+  set_time_limit(2m)
+  trip = samples.build(title, :euro, ["A", "B"], [("A", "B", cents, "")], [])
+  link = pack(trip)
+  expect unpack(link) == trip
+  for at in 0..=link.size {
+    for slipped in slips(link, at, char) { expect (unpack(slipped) else trip) == trip }
+  }
 }
 
 test "a link with absurd amounts is refused" {
@@ -73,6 +95,14 @@ test "a link from before part payments opens with its bill, its repayment and it
   expect trip.entries[4] is :bill(_) and trip.entries[5].is_repayment()
   expect settle(trip.arrows(), trip.lines).payments == [Arrow(2, 3, 10_975), Arrow(3, 0, 34_500)]
   expect trip.paid == [Arrow(2, 3, 10_975)]
+}
+
+test "a link from before links were sealed opens with its payments" {
+  link = "hmwtAVfEWx-i2MdD-URSb21lowLfMNhdQ0FuYQBDQmVuAURDbGVvAsBbTmKEUnSnndKiYcXgQINhCrgVZGMCABmI"
+    + "EwCEUnSnndKiYcXgQINhCrgVZGMCARm4CwCjAtAlIIQAAQACAQJg"
+  trip = unpack(link) else panic("it was refused")
+  expect trip.friends == rome().friends and trip.title == "Rome"
+  expect settle(trip.arrows(), trip.lines).payments == [Arrow(0, 2, 5000), Arrow(1, 2, 3000)]
 }
 
 test "a week of 30 bills fits in a chat, with its address and in any alphabet" {

@@ -2,7 +2,7 @@ import codec
 import test_tabs { css, open_tab }
 import ../helpers {
   arrows, bills, busy_week, copied_link, names, open_picnic, open_trip, payments, picnic,
-  picnic_ticked, rome, text_of,
+  picnic_ticked, rome, slips, text_of,
 }
 import ../rules/arrow { Arrow }
 import ../rules/samples
@@ -54,6 +54,27 @@ test "a link with one character changed doesn't open with another amount" {
   link = copied_link(open_trip(rome()))
   friend = open_tab(link.replace("GYgT", "GYgX"), browser: "phone")
   expect payments(friend) == [] and friend.has_text(css(".toast"), "damaged")
+}
+
+// An address gives % and # a meaning of their own.
+test "a slip anywhere in a copied link is refused as damaged, or gives the trip that was sent" {
+  set_time_limit(5m)
+  link = copied_link(open_trip(rome())).strip_prefix("/#trip=") else panic("it isn't a trip's link")
+  tab = open_tab("/#trip={link}", browser: "phone")
+  sent = payments(tab)
+  expect sent == ["Ana pays Cleo $50.00", "Ben pays Cleo $30.00"]
+  tab.click("Debts")
+  saved = tab.stored(:local, "trip")
+  char = each('A', '%', '#')
+  for at in 0..=link.size {
+    for slipped in slips(link, at, char).filter(it => it != link) {
+      tab.visit("/#trip={slipped}")
+      expect tab.count(css("dialog")) == 0 and tab.stored(:local, "trip") == saved
+      is_refused = tab.count(css(".toast"), showing: "damaged") == 1
+      expect is_refused or payments(tab) == sent
+      tab.click(if is_refused { "Dismiss" } else { "Debts" })
+    }
+  }
 }
 
 test "a link with two friends called Ana is damaged" {
