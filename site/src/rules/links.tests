@@ -7,11 +7,12 @@ import ./plan { settle }
 import ./samples
 import ./trip { Friend }
 
-// Opens a link that has this trip in it. Links of both kinds have to give the same answer.
+// Opens a link that has this trip in it. Links of all three kinds have to give the same answer.
 fn open_link(text: Str) -> Trip? {
   opened = unpack(codec.base64_url(text))
   written = json.decode<Written>(text)
-  expect unpack(codec.base64_url(bytes.encode(written))) == opened
+  body = codec.base64_url(bytes.encode(written))
+  expect unpack(body) == opened and unpack(seal.sealed(body)) == opened
   opened
 }
 
@@ -103,6 +104,13 @@ test "a link from before links were sealed opens with its payments" {
   trip = unpack(link) else panic("it was refused")
   expect trip.friends == rome().friends and trip.title == "Rome"
   expect settle(trip.arrows(), trip.lines).payments == [Arrow(0, 2, 5000), Arrow(1, 2, 3000)]
+}
+
+test "a sealed link opens with its tick" {
+  link = "163.05edc8ad.hmwtAVfEWx-i2MdD-URSb21lowLfMNhdQ0FuYQBDQmVuAURDbGVvAsBbTmKEUnSnndKiYcXgRUh"
+    + "vdGVsg2EKuBVkYwIAGYgTAIRSdKed0qJhxeBAg2EKuBVkYwIBGbgLAKMC0CUghAABAAIBAqEDYQq4FWRjAgAZiBM"
+  trip = unpack(link) else panic("it was refused")
+  expect trip.entries == rome().entries and trip.paid == [Arrow(0, 2, 5000)]
 }
 
 test "a week of 30 bills fits in a chat, with its address and in any alphabet" {
