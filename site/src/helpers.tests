@@ -139,7 +139,10 @@ pub fn copied_link(tab: BrowserTab) -> Text {
 pub fn slips(link: Str, at: Int, char: Char) -> List<Text> {
   (before, rest) = (link[..at], link[at..])
   var slipped: List<Text> = ["{before}{char}{rest}"]
-  if rest.size >= 1 { slipped += ["{before}{char}{rest[1..]}", "{before}{rest[1..]}"] }
+  if rest.size >= 1 {
+    slipped += ["{before}{char}{rest[1..]}", "{before}{rest[1..]}"]
+  }
+
   if rest.size >= 2 { slipped.push("{before}{rest[1..2]}{rest[..1]}{rest[2..]}") }
   slipped
 }
