@@ -1,4 +1,4 @@
-import test_tabs { BrowserTab, css, open_blank_tab, open_tab }
+import test_tabs { BrowserTab, css, open_blank_tab, open_tab, wait }
 import ../helpers {
   all_joined, begin_bill, copied_link, entries, note_part, open_trip, payments, picnic, plan_of,
   rome, text_of,
@@ -243,4 +243,49 @@ test "the longest names and the largest amount fit a phone, in the list and in t
   )
   tab.click(css(".part-paid"))
   expect_readable(tab)
+}
+
+const notice =
+  "The remaining payments have changed. If you've sent the list to a chat, send it again."
+
+// Elif is joined to nobody, so either Ana or Ben will be left waiting for her.
+fn without_elif() -> Trip {
+  debts = [("Dev", "Cleo", 3000, ""), ("Elif", "Ana", 3000, ""), ("Cleo", "Ben", 2000, "")]
+  var trip = samples.build("", :dollar, ["Ana", "Ben", "Cleo", "Dev", "Elif"], debts, [])
+  for line in trip.possible_lines().filter(it => not it.touches(4)) { trip.set_line(line, true) }
+  trip
+}
+
+test "a part that changes who pays whom says so in view, until Undo takes it back" {
+  set_time_limit(2m)
+  tab = open_plan(without_elif())
+  width = each(1280, 390)
+  tab.resize(width, 800)
+  expect payments(tab) == ["Dev pays Ana $30.00"]
+  note_part(tab, "10", button: "Part paid by Dev to Ana")
+  expect payments(tab) == ["Dev pays Ben $20.00"] and tab.is_visible(notice)
+  wait(1m)
+  box = tab.bounding_box(css("*", text: notice))
+  expect box.x >= 0.0 and box.x + box.width <= F64(width)
+  expect box.y >= 0.0 and box.y + box.height <= 800.0
+  tab.click("Undo")
+  expect payments(tab) == ["Dev pays Ana $30.00"] and not tab.is_visible(notice)
+}
+
+test "there's no notice when the list is the old one, less what was paid" {
+  beside_a_tick = open_plan(rome())
+  beside_a_tick.click("Ben has paid Cleo")
+  note_part(beside_a_tick, "20")
+  expect payments(beside_a_tick) == ["Ana pays Cleo $30.00"]
+    and not beside_a_tick.is_visible(notice)
+
+  whole = open_plan(rome())
+  note_part(whole, "50")
+  expect whole.is_checked("Ana has paid Cleo") and not whole.is_visible(notice)
+
+  (debts, lines) = ([("Ana", "Cleo", 5000, "")], [("Ana", "Ben"), ("Ben", "Cleo")])
+  by_way_of_ben = open_plan(samples.build("", :dollar, ["Ana", "Ben", "Cleo"], debts, lines))
+  note_part(by_way_of_ben, "20", button: "Part paid by Ana to Ben")
+  expect payments(by_way_of_ben) == ["Ana pays Ben $30.00", "Ben pays Cleo $50.00"]
+  expect not by_way_of_ben.is_visible(notice)
 }
