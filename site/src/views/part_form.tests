@@ -3,8 +3,10 @@ import ../helpers {
   all_joined, begin_bill, copied_link, entries, note_part, open_trip, payments, picnic, plan_of,
   rome, text_of,
 }
+import ../rules/arrow { Arrow }
+import ../rules/lines { Line }
 import ../rules/samples
-import ../rules/trip { Trip }
+import ../rules/trip { Debt, Trip }
 
 with test_tabs
 
@@ -288,4 +290,49 @@ test "there's no notice when the list is the old one, less what was paid" {
   note_part(by_way_of_ben, "20", button: "Part paid by Ana to Ben")
   expect payments(by_way_of_ben) == ["Ana pays Ben $30.00", "Ben pays Cleo $50.00"]
   expect not by_way_of_ben.is_visible(notice)
+}
+
+type OneOfFive = Int where 0 <= it < 5
+data Pair { from: OneOfFive, to: OneOfFive } where from != to
+type Variation = owe_ten(Pair) | flip_line(Pair)
+type Variations = List<Variation> where it.size <= 5
+
+fn varied(take trip: Trip, variations: [Variation]) -> Trip {
+  for variation in variations {
+    match variation {
+      :owe_ten(pair) => trip.add_entry(:debt(Debt { arrow: Arrow(pair.from, pair.to, 1000) }))
+      :flip_line(pair) => {
+        line = Line(pair.from, pair.to)
+        trip.set_line(line, not trip.lines.has(line))
+      }
+    }
+  }
+
+  trip
+}
+
+fn unticked(tab: BrowserTab) -> List<Text> { entries(tab, ".payment:not(:has(:checked))") }
+
+// Every amount is in tens, so some of these parts are whole payments, which tick their rows.
+test "after any part, the notice shows exactly when the list isn't the old one less that part" (
+  variations: Variations,
+  picks: [u8; 3],
+) {
+  set_time_limit(3m)
+  tab = open_blank_tab()  // This saves drawing the sample on each run.
+  tab.store(:local, "trip", text_of(varied(without_elif(), variations)))
+  tab.visit("/")
+  for pick in picks {
+    tab.click("Settle up")
+    due = entries(tab, ".payment:has(input:enabled:not(:checked))")
+    if due.is_empty() { return }
+    row = due[pick % due.size]
+    [payer, _, payee, amount] = row.words().list() else panic("it isn't a payment")
+    left = (amount[1..].cut('.').0.to_int() else panic("it isn't an amount")) - 10
+    var expected = unticked(tab).filter(other => other != row)
+    if left > 0 { expected.push("{payer} pays {payee} ${left}.00") }
+
+    note_part(tab, "10", button: "Part paid by {payer} to {payee}")
+    expect tab.is_visible(notice) == (unticked(tab).sorted() != expected.sorted())
+  }
 }
