@@ -20,7 +20,7 @@ pub view PartForm(payment: Arrow) {
   fn save() {
     cents = @amount?.units else return
     if @is_too_much { return }
-    trips.change(it => it.pay_part(settlement.plan, payment, Cents(cents)))
+    settlement.pay_part(payment, Cents(cents))
     desk.close_form()
   }
 

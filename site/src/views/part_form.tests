@@ -274,6 +274,34 @@ test "a part that changes who pays whom says so in view, until Undo takes it bac
   expect payments(tab) == ["Dev pays Ana $30.00"] and not tab.is_visible(notice)
 }
 
+type Ending = ok | dismiss | tick | other_tab
+
+test "the notice stays in each part of the page, until it's dismissed or the trip changes" {
+  tab = open_plan(without_elif())
+  note_part(tab, "10", button: "Part paid by Dev to Ana")
+  for step in ["Friends", "Settle up", "Copy list", "Copy list", "Copy list", "Copy link"] {
+    tab.click(step)
+  }
+
+  wait(1h)
+  expect tab.is_visible(notice)
+  match each(Ending.all) {
+    :ok => tab.click("OK")
+    :dismiss => tab.click("Dismiss")
+    :tick => tab.click("Dev has paid Ben")
+    :other_tab => tab.store(:local, "trip", text_of(rome()))
+  }
+
+  expect not tab.is_visible(notice)
+}
+
+test "a part that's refused for the trip's limit brings no notice" {
+  debts = [("Ana", "Cleo", 50_000_000_000_000, "")]
+  tab = open_plan(samples.build("", :dollar, ["Ana", "Cleo"], debts, [("Ana", "Cleo")]))
+  note_part(tab, "10")
+  expect tab.has_text(css(".toast"), "500 billion") and not tab.is_visible(notice)
+}
+
 test "there's no notice when the list is the old one, less what was paid" {
   beside_a_tick = open_plan(rome())
   beside_a_tick.click("Ben has paid Cleo")
