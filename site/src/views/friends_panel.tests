@@ -303,3 +303,26 @@ test "the page asks before a bill goes, even if nobody owes a cent on it" {
   expect tab.texts(css("dialog p"))
     == ["1 bill goes. What each of the others owes or is owed in all stays the same."]
 }
+
+test "the question warns that a bill which shrinks won't give the leaver's share back" {
+  tab = open_three([("Cleo", "Ben", 3000, "")], triangle)
+  begin_bill(tab, "Ana", "90")
+  tab.click("Save")
+  ask_to_remove(tab, "Ben")
+  expect tab.texts(css("dialog p")) == [
+    "That erases Ben's 1 debt or payment and 2 lines. 1 bill shrinks. What each of the others owes "
+      + "or is owed in all stays the same, by way of 1 new debt between them. Check the bills first. "
+      + "Changing or deleting one later won't take back Ben's share.",
+  ]
+  for step in [role(:button, "Remove"), "Debts", css(".bill"), "Delete"] { tab.click(step) }
+  expect plan_of(tab) == ["Cleo pays Ana $30.00"]
+}
+
+test "with a debt in place of that bill, there's no such warning" {
+  tab = open_three([("Cleo", "Ben", 3000, ""), ("Ben", "Ana", 3000, "")], triangle)
+  ask_to_remove(tab, "Ben")
+  expect tab.texts(css("dialog p")) == [
+    "That erases Ben's 2 debts or payments and 2 lines. What each of the others owes or is owed "
+      + "in all stays the same, by way of 1 new debt between them.",
+  ]
+}
