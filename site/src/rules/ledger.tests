@@ -1,5 +1,5 @@
 // Plays whole sessions on a trip, and on a plain record of what was owed and what was handed over.
-import ../helpers { entered }
+import ../helpers { all_joined, entered }
 import ./arrow { Arrow, Person, total }
 import ./bill { Sharer, Terms, Way, bill_for }
 import ./lines { Line }
@@ -8,6 +8,7 @@ import ./money { Cents }
 import ./plan { settle }
 import ./samples
 import ./trip { Debt, Entry, NotSquare, Trip }
+import ./wording
 
 type OneOfFive = Int where 0 <= it < 5
 
@@ -195,6 +196,28 @@ test "whatever is changed, every cent that was handed over counts once" (session
     expect Ledger { owed: trip.arrows(), handed_over: trip.paid }.positions() == ledger.positions()
     expect links.unpack(links.pack(trip)) == trip
   }
+}
+
+test "a removal warns exactly when a bill stays that isn't the one that was entered" (
+  outings: [Outing; 3],
+  leaver: OneOfFive,
+) {
+  var trip = all_joined("A B C D E"), ledger = Ledger {}
+  for outing in outings { trip.add_entry(ledger.enter(trip, :bill(outing))) }
+  (due, other) = (trip.due(leaver), (leaver + 1) % 5)
+  if due > 0 {
+    trip.add_entry(:debt(Debt { arrow: Arrow(leaver, other, due) }))
+  }
+
+  if due < 0 {
+    trip.add_entry(:debt(Debt { arrow: Arrow(other, leaver, -due) }))
+  }
+
+  question = wording.removal_warning(trip, settle(trip.arrows(), trip.lines), leaver) else ""
+  var after = copy trip
+  after.remove_friend(leaver)
+  has_shrunk = after.entries.any(entry => entry is :bill(_) and not trip.entries.has(entry))
+  expect question.contains("won't take back {trip.name(leaver)}'s share") == has_shrunk
 }
 
 test "the friends on a trip that's paid can leave in any order" (picks: [u8; 8]) {
