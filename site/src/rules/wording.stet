@@ -115,8 +115,15 @@ pub fn removal_warning(trip: Trip, plan: Plan, leaver: Person) -> Text? {
   }
 
   left_over = settle(after.arrows(), after.lines).left_over()
-  if left_over == plan.left_over() { return warning }
-  "{warning} Without {name}, {trip.currency.format(left_over)} will have no line to travel on."
+  if left_over != plan.left_over() {
+    warning.add(" Without {name}, {trip.currency.format(left_over)} will have no line to travel on.")
+  }
+
+  if bills.any(bill => bill.without(leaver) is not none) {
+    warning.add(" Check the bills first. Changing or deleting one later won't take back {name}'s share.")
+  }
+
+  warning
 }
 
 // Gives "1 bill goes and 2 bills shrink".

@@ -285,7 +285,8 @@ test "the question says how many bills go or shrink, and the rest is carried ove
   ask_to_remove(tab, "Ben")
   expect tab.texts(css("dialog p")) == [
     "That erases Ben's 2 lines. 1 bill goes and 1 bill shrinks. What each of the others owes or is "
-      + "owed in all stays the same, by way of 1 new debt between them.",
+      + "owed in all stays the same, by way of 1 new debt between them. Check the bills first. "
+      + "Changing or deleting one later won't take back Ben's share.",
   ]
   tab.click(role(:button, "Remove"))
   expect plan_of(tab) == ["Ana pays Cleo $60.00"]
