@@ -1,5 +1,6 @@
-import test_tabs { css, open_tab }
+import test_tabs { BrowserTab, css, open_tab }
 import ../helpers { arrows, bills, roads }
+import ../picture/point { Point }
 
 with test_tabs
 
@@ -23,4 +24,68 @@ test "the sample shows a bill that's shared in each way" {
     "Fado night, paid by Cleo | Evenly: Ana, Cleo and Gus | €94.50",
     "Sardines, paid by Finn | By amounts: Cleo and Finn | €40.75",
   ]
+}
+
+// The smallest type among the matches, in pixels, from the height of their one line.
+fn least_type(tab: BrowserTab, selector: Str, line_height: F64, borders: F64 = 0.0) -> F64 {
+  sizes = tab.bounding_boxes(css(selector)).map(box => (box.height - borders) / line_height)
+  sizes.min() else panic("nothing matches")
+}
+
+fn expect_readable_sample(tab: BrowserTab, height: Int) {
+  // A box is measured to a 64th of a pixel, so type of exactly 8 pixels comes out a little under.
+  expect least_type(tab, ".token > *", 1.2) >= 7.98
+  expect least_type(tab, ".tag", 1.4, borders: 2.0) >= 7.98
+  expect not tab.overflows_horizontally(css("html, .token > *"))
+  expect tab.bounding_box(css(".board")).height <= F64(height)
+}
+
+test "the sample can be read on a large phone that's held sideways" {
+  set_time_limit(2m)
+  (width, height) = each((915, 412), (932, 430))
+  tab = open_tab("/")
+  tab.resize(width, height)
+  expect tab.count(css(".tag")) == 20
+  expect_readable_sample(tab, height)
+}
+
+const ana = css(".token.person-0")
+
+fn middles(tab: BrowserTab) -> List<Point> {
+  tab.bounding_boxes(css(".token"))
+    .map(box => Point { x: box.x + box.width / 2.0, y: box.y + box.height / 2.0 })
+}
+
+fn expect_still(tab: BrowserTab, before: [Point]) {
+  for at, middle in middles(tab) { expect middle.distance_to(before[at]) < 0.1 }
+}
+
+// Drags from Ana to the middle of the board, and gives where everyone was before the press.
+fn begin_drag(tab: BrowserTab) -> List<Point> {
+  tab.hover(ana)
+  before = middles(tab)
+  tab.pointer_down()
+  tab.point_at(css(".board svg"), 200.0, 235.0)
+  expect tab.count(css(".sketch")) == 1
+  before
+}
+
+test "nobody moves as a drag begins, and letting go where Elif was joins her to Ana" {
+  set_time_limit(3m)
+  (width, height) = each((915, 412), (932, 430), (390, 800), (1024, 768), (1280, 800))
+  tab = open_tab("/")
+  tab.resize(width, height)
+  for part in ["Debts", "Lines"] {
+    tab.click(part)
+    before = begin_drag(tab)
+    expect_still(tab, before)
+    if part == "Lines" {
+      frame = tab.bounding_box(css(".board"))
+      tab.point_at(css(".board"), before[4].x - frame.x, before[4].y - frame.y)
+    }
+
+    tab.pointer_up()
+  }
+
+  expect roads(tab).has("Ana–Elif")
 }
