@@ -1,6 +1,7 @@
-import test_tabs { BrowserTab, css, open_tab }
-import ../helpers { arrows, bills, roads }
+import test_tabs { BrowserTab, css, open_tab, wait }
+import ../helpers { arrows, bills, open_saved, roads, text_of }
 import ../picture/point { Point }
+import ../rules/samples
 
 with test_tabs
 
@@ -49,6 +50,22 @@ test "the sample can be read on a large phone that's held sideways" {
   expect_readable_sample(tab, height)
 }
 
+// The lowest are what's left of a screen under the browser's own bars.
+test "on any such phone, the whole board fits and can be read in each part" {
+  set_time_limit(5m)
+  tab = open_tab("/")
+  for part in ["Debts", "Settle up"] {
+    tab.click(part)
+    wait(1s)
+    for width in [667, 740, 844, 899, 900, 956] {
+      for height in [340, 390, 440] {
+        tab.resize(width, height)
+        expect_readable_sample(tab, height)
+      }
+    }
+  }
+}
+
 const ana = css(".token.person-0")
 
 fn middles(tab: BrowserTab) -> List<Point> {
@@ -88,4 +105,49 @@ test "nobody moves as a drag begins, and letting go where Elif was joins her to 
   }
 
   expect roads(tab).has("Ana–Elif")
+}
+
+test "in any window nobody moves during a drag, however long the name in the caption is" {
+  set_time_limit(10m)
+  tab = open_saved(text_of(samples.lisbon()).replace("Ana", each("Ana", "W".repeat(24))))
+  tab.click(each("Friends", "Debts", "Lines"))
+  for width in [360, 620, 899, 900, 1000, 1199, 1200, 1600] {
+    for height in [400, 520, 900] {
+      tab.resize(width, height)
+      expect_still(tab, begin_drag(tab))
+      tab.pointer_up()
+    }
+  }
+}
+
+test "a drag holds the friends still while they're gliding back to their seats" {
+  set_time_limit(2m)
+  tab = open_tab("/")
+  usual = middles(tab)
+  tab.click("Settle up")
+  wait(2s)
+  tab.click("Lines")
+  wait(300ms)
+  _ = begin_drag(tab)
+  held = middles(tab)
+  wait(1s)
+  expect_still(tab, held)
+  tab.pointer_up()
+  wait(1s)
+  expect_still(tab, usual)
+}
+
+test "a drag from a friend who's partly off the screen doesn't scroll the page" {
+  set_time_limit(2m)
+  tab = open_tab("/")
+  tab.resize(390, 800)
+  tab.click(each("Friends", "Debts", "Lines"))
+  tab.scroll_by(css(".board"), 0.0, middles(tab)[0].y - 10.0)
+  wait(1s)
+  before = middles(tab)
+  expect before[0].y < 20.0
+  tab.finger_down(ana, 30.0, 45.0)
+  tab.finger_move(css(".board svg"), 200.0, 235.0)
+  expect tab.count(css(".sketch")) == 1
+  expect_still(tab, before)
 }
