@@ -65,7 +65,7 @@ h2 { font-family: var(--font-heading); letter-spacing: 0 }
   text-align: center;
 }
 
-/* The ledge keeps its height, so the board doesn't jump as captions change. */
+/* Most captions fit the ledge's least height, so the board seldom jumps as they change. */
 .ledge {
   display: flex;
   align-items: center;
@@ -77,9 +77,14 @@ h2 { font-family: var(--font-heading); letter-spacing: 0 }
   background: var(--card);
 }
 
-.caption { flex: 1 1 14rem; overflow-wrap: anywhere }
+.caption { position: relative; flex: 1 1 14rem; overflow-wrap: anywhere }
 .caption h2 { margin: 0 0 .15rem; font-size: 1.3rem }
 .caption p { margin: 0; color: var(--muted-foreground) }
+
+/* What's said during a drag lies over the usual caption and takes no room, so the board can't move. */
+.covered { visibility: hidden }
+.cover { position: absolute; inset: 0; display: grid; align-content: safe center; overflow: hidden }
+
 .untangle { height: 3rem; padding-inline: 1.4rem; font-size: 1.05rem }
 
 /* The panel beside the board, and the rows that its lists share. */

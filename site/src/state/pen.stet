@@ -1,4 +1,5 @@
 // Drawing on the board, by dragging from one person to another or by pressing each in turn.
+import browser
 import ../picture/point { Point }
 import ../rules/arrow { Person }
 import ../rules/lines { Line, can_pay }
@@ -14,6 +15,8 @@ var picked: Person? = none
 
 // The browser follows a drag with a click on the person where it began.
 var was_dragged = false
+
+pub live is_down = @drag is not none
 
 pub live start: Person? = if @drag is some(drag) and drag.tip is not none {
   drag.from
@@ -31,7 +34,11 @@ fn person_at(point: Point) -> Person? {
 
 pub fn press(person: Person, pointer: Int) {
   // A finger's drag moves no focus by itself, and a name is only saved as its field is left.
-  if desk.part == :friends { Window.focus("friend-{person}") }
+  // Window.focus would scroll the board from under the finger.
+  if desk.part == :friends and document.get_element_by_id("friend-{person}") is some(token) {
+    token.focus(prevent_scroll: true)
+  }
+
   @was_dragged = false
   if desk.part != :settle { @drag = Drag { from: person, pointer } }
 }

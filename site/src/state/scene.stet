@@ -60,7 +60,9 @@ fn spotlit(all: [Thread]) -> List<Thread> {
   all.map(thread => if spotlight.shines_on(thread.arrow) { thread } else { thread.dimmed() })
 }
 
+// It pauses for a drag, which is aimed at where people are.
 task glide {
+  run while not pen.is_down
   restart on @is_at_ending
 
   (from, to) = (@tidiness, if @is_at_ending { 1.0 } else { 0.0 })

@@ -23,10 +23,6 @@ pub view Stage() {
 }
 
 fn headline() -> Text {
-  if pen.start.map(person => trips.name(person)) is some(name) {
-    return if desk.part == :lines { "Whom can {name} pay?" } else { "Whom does {name} owe?" }
-  }
-
   if trips.is_unreadable {
     return "Your saved trip couldn't be read, so this is a sample."
   }
@@ -38,17 +34,24 @@ fn headline() -> Text {
   "With these lines, {trips.money(settlement.plan.left_over())} is left over."
 }
 
-table advice(part: desk.Part, is_drawing: Bool) -> Str {
-  _       | true  => "Choose a second friend, or an empty spot to stop."
-  :settle | false => "Add some debts, and then come back to see them untangled."
-  :lines  | false => "Drag between two friends to add a line. Do it again to remove it."
-  _       | false => "To add a debt, drag from whoever owes to whoever is owed."
+table advice(part: desk.Part) -> Str {
+  :settle => "Add some debts, and then come back to see them untangled."
+  :lines  => "Drag between two friends to add a line. Do it again to remove it."
+  _       => "To add a debt, drag from whoever owes to whoever is owed."
 }
 
 view Prompt() {
   <div class="caption" role="status">
-    <h2>{headline()}</h2>
-    <p>{advice(desk.part, pen.start is not none)}</p>
+    <div class.covered={pen.start is not none}>
+      <h2>{headline()}</h2>
+      <p>{advice(desk.part)}</p>
+    </div>
+    if pen.start.map(person => trips.name(person)) is some(name) {
+      <div class="cover">
+        <h2>if desk.part == :lines { "Whom can {name} pay?" } else { "Whom does {name} owe?" }</h2>
+        <p>"Choose a second friend, or an empty spot to stop."</p>
+      </div>
+    }
   </div>
   <button
     class="primary untangle"
