@@ -171,11 +171,19 @@ dialog form h2 { margin: 0; font-size: 1.4rem }
   .ledge { flex-wrap: wrap }
 }
 
-@media (width < 900px) {
+@media (width < 900px), (height < 500px) {
   .app { height: auto; min-height: 100dvh }
   .app > main { grid-template: auto 1fr / minmax(0, 1fr); gap: .75rem; padding: 0 .6rem .6rem }
   .top { padding-inline: .75rem }
   .easel { aspect-ratio: 800 / 640 }
+}
+
+/* A phone that's held sideways gives the board its whole height, with the ledge beside it if there's
+   room. Unlike dvh, svh doesn't change as the browser's bars slide away. */
+@media (width >= 620px) and (height < 500px) {
+  .stage { display: flex; flex-wrap: wrap; align-items: start; justify-content: center }
+  .easel { flex: none; max-width: 100%; height: calc(100svh - .5rem) }
+  .ledge { flex: 1 1 20rem }
 }
 
 @media (width < 620px) {

@@ -113,3 +113,9 @@ svg { display: block; width: 100%; height: 100%; overflow: visible }
 .token b.long { font-size: .95em }
 .token small { color: inherit; font-size: .9em }
 .token small.long { font-size: .7em }
+
+/* On a phone that's held sideways, the words don't shrink as far as the drawing does. */
+@media (width >= 620px) and (height < 500px) {
+  .board { font-size: max(var(--words) * var(--unit), 8px) }
+  .token small { font-size: 1em }
+}
