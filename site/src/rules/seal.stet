@@ -31,8 +31,6 @@ pub spec fn differs_in_one_spot(sent: [u8], got: [u8], at: Int, removed: Int, pu
 pub proof fn an_intact_text_opens(body: Str) {
   require not body.has('.')
   claim if sealed(body) returns sent and opened(sent) returns found { found == body }
-
-  has_two_dots(body)
 }
 
 pub proof fn a_slip_is_noticed(body: Str, text: Str, at: Int, removed: Int, put: [u8]) {
@@ -43,9 +41,6 @@ pub proof fn a_slip_is_noticed(body: Str, text: Str, at: Int, removed: Int, put:
 
   if differs_in_one_spot(header(body) + body.bytes, text, at, removed, put) {
     keeps_a_dot(body, text, at, removed, put)
-    if opened(text) returns some(other) {
-      prove text.bytes == header(other) + other.bytes and not other.has('.')
-      same_body(body, other, at, removed, put)
-    }
+    if opened(text) returns some(other) { same_body(body, other, at, removed, put) }
   }
 }

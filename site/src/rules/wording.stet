@@ -116,11 +116,15 @@ pub fn removal_warning(trip: Trip, plan: Plan, leaver: Person) -> Text? {
 
   left_over = settle(after.arrows(), after.lines).left_over()
   if left_over != plan.left_over() {
-    warning.add(" Without {name}, {trip.currency.format(left_over)} will have no line to travel on.")
+    warning.add(
+      " Without {name}, {trip.currency.format(left_over)} will have no line to travel on."
+    )
   }
 
   if bills.any(bill => bill.without(leaver) is not none) {
-    warning.add(" Check the bills first. Changing or deleting one later won't take back {name}'s share.")
+    warning.add(
+      " Check the bills first. Changing or deleting one later won't take back {name}'s share."
+    )
   }
 
   warning

@@ -14,9 +14,11 @@ pub live unpaid = unpaid_debts(trips.debts, @plan.payments)
 pub live balance_sheet =
   trips.trip.people().map(person => balance(trips.debts, @plan.payments, person))
 
-const reroute_notice = "The remaining payments have changed. If you've sent the list to a chat, send it again."
+const reroute_notice =
+  "The remaining payments have changed. If you've sent the list to a chat, send it again."
 
-// The latest change was a part payment that did more than reduce its row, and that's yet to be said.
+// The latest change was a part payment that did more than reduce its row, and that's yet to be
+// said.
 var has_rerouted = false
 
 pub fn pay_part(payment: Arrow, cents: Cents) {

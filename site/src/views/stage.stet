@@ -48,7 +48,9 @@ view Prompt() {
     </div>
     if pen.start.map(person => trips.name(person)) is some(name) {
       <div class="cover">
-        <h2>if desk.part == :lines { "Whom can {name} pay?" } else { "Whom does {name} owe?" }</h2>
+        <h2>
+          if desk.part == :lines { "Whom can {name} pay?" } else { "Whom does {name} owe?" }
+        </h2>
         <p>"Choose a second friend, or an empty spot to stop."</p>
       </div>
     }

@@ -21,12 +21,6 @@ proof fn keeps_a_dot(body: [u8], text: [u8], at: Int, removed: Int, put: [u8]) {
   claim text.has('.')
 
   has_two_dots(body)
-  digits = signed_decimal(body.size).size
-  if at > digits {
-    prove text[digits] == '.'
-  } else {
-    prove text[digits + 9 - removed + put.size] == '.'
-  }
 }
 
 proof fn same_body(body: [u8], other: [u8], at: Int, removed: Int, put: [u8]) {
@@ -41,21 +35,18 @@ proof fn same_body(body: [u8], other: [u8], at: Int, removed: Int, put: [u8]) {
   if at + removed < start {
     // The last dot and all that follows it are as they were.
     prove got[got.size - body.size - 1] == '.' and got[got.size - body.size..] == body
-    prove got[got.size - other.size - 1] == '.' and got[got.size - other.size..] == other
-    prove other.size == body.size
   } else {
     // The size is as it was, so nothing was dropped or added.
     prove got[..digits + 1] == sent[..digits + 1]
     prove signed_decimal(other.size).size == digits
-    prove signed_decimal(other.size) == signed_decimal(body.size)
     prove other.size == body.size and put.size == removed
+
+    // So a slip in the body changed two bytes at most, and left the checksum alone.
     if removed > 0 and at + removed > start {
       prove checksum(other) == checksum(body)
       codec.hex_round_trip(crc32_of(0, body).be_bytes())
       codec.hex_round_trip(crc32_of(0, other).be_bytes())
-      prove crc32_of(0, other) == crc32_of(0, body)
       (from, to) = (max(at - start, 0), at + removed - start)
-      prove other[..from] == body[..from] and other[to..] == body[to..]
       checksum_shows_two_bytes(body, other, from, to)
     }
   }
@@ -78,7 +69,6 @@ proof fn checksum_shows_two_bytes(a: [u8], b: [u8], from: Int, to: Int) {
   }
 
   prove a[from] == b[from] and a[to - 1] == b[to - 1]
-  prove every place in 0..a.size { a[place] == b[place] }
 }
 
 spec fn register(data: [u8], count: Int) -> u32 {
