@@ -1,5 +1,7 @@
 import test_tabs { css, open_tab }
-import ./helpers { crowd, open_picnic, open_saved, open_trip, payments, picnic, text_of }
+import ./helpers/fixtures { crowd, picnic, text_of }
+import ./helpers/lists { payments }
+import ./helpers/steps { open_picnic, open_saved, open_trip }
 
 with test_tabs
 

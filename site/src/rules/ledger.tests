@@ -1,5 +1,5 @@
 // Plays whole sessions on a trip, and on a plain record of what was owed and what was handed over.
-import ../helpers { all_joined, entered }
+import ../helpers/fixtures { all_joined, entered }
 import ./arrow { Arrow, Person, total }
 import ./bill { Sharer, Terms, Way, bill_for }
 import ./lines { Line }

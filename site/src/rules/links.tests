@@ -1,5 +1,5 @@
 import json
-import ../helpers { busy_week, entered, picnic, picnic_ticked, rome, slips, text_of }
+import ../helpers/fixtures { busy_week, entered, picnic, picnic_ticked, rome, slips, text_of }
 import ./arrow { Arrow }
 import ./bill { Way }
 import ./money { Cents }

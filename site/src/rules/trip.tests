@@ -1,4 +1,4 @@
-import ../helpers { entered, picnic }
+import ../helpers/fixtures { entered, picnic }
 import ./arrow { net }
 
 fn three_friends() -> Trip {

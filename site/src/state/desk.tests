@@ -1,5 +1,7 @@
 import test_tabs { css, wait }
-import ../helpers { names, open_picnic, picnic, picnic_ticked, text_of }
+import ../helpers/drawing { names }
+import ../helpers/fixtures { picnic, picnic_ticked, text_of }
+import ../helpers/steps { open_picnic }
 import ../rules/samples
 
 with test_tabs

@@ -1,5 +1,7 @@
 import test_tabs { css, open_tab }
-import ../helpers { arrows, entries, open_picnic, roads }
+import ../helpers/drawing { arrows, roads }
+import ../helpers/lists { entries }
+import ../helpers/steps { open_picnic }
 
 with test_tabs
 

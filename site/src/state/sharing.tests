@@ -1,9 +1,9 @@
 import codec
 import test_tabs { css, open_tab }
-import ../helpers {
-  arrows, bills, busy_week, copied_link, names, open_picnic, open_trip, payments, picnic,
-  picnic_ticked, rome, slips, text_of,
-}
+import ../helpers/drawing { arrows, names }
+import ../helpers/fixtures { busy_week, picnic, picnic_ticked, rome, slips, text_of }
+import ../helpers/lists { bills, payments }
+import ../helpers/steps { copied_link, open_picnic, open_trip }
 import ../rules/arrow { Arrow }
 import ../rules/samples
 

@@ -1,5 +1,5 @@
 import test_tabs { BrowserTab, css }
-import ../helpers { open_trip }
+import ../helpers/steps { open_trip }
 import ../rules/samples
 
 with test_tabs

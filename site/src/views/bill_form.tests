@@ -1,8 +1,8 @@
 import test_tabs { BrowserTab, css, open_blank_tab, open_tab, role }
-import ../helpers {
-  all_joined, arrows, begin_bill, bills, crowd, entries, open_picnic, open_trip, plan_of, share_by,
-  shares, text_of,
-}
+import ../helpers/drawing { arrows }
+import ../helpers/fixtures { all_joined, crowd, text_of }
+import ../helpers/lists { bills, entries, plan_of, shares }
+import ../helpers/steps { begin_bill, open_picnic, open_trip, share_by }
 
 with test_tabs
 

@@ -1,5 +1,8 @@
 import test_tabs { BrowserTab, css, open_tab, wait }
-import ../helpers { arrows, bills, open_saved, roads, text_of }
+import ../helpers/drawing { arrows, roads }
+import ../helpers/fixtures { text_of }
+import ../helpers/lists { bills }
+import ../helpers/steps { open_saved }
 import ../picture/point { Point }
 import ../rules/samples
 

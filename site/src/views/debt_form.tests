@@ -1,5 +1,7 @@
 import test_tabs { css, open_tab }
-import ../helpers { arrows, entries, open_picnic, open_trip, payments }
+import ../helpers/drawing { arrows }
+import ../helpers/lists { entries, payments }
+import ../helpers/steps { open_picnic, open_trip }
 import ../rules/trip { Trip }
 
 with test_tabs

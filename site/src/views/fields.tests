@@ -1,5 +1,5 @@
 import test_tabs { css, open_blank_tab }
-import ../helpers { open_picnic }
+import ../helpers/steps { open_picnic }
 
 with test_tabs
 

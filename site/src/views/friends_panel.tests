@@ -1,8 +1,8 @@
 import test_tabs { BrowserTab, css, open_tab, role }
-import ../helpers {
-  all_joined, arrows, begin_bill, bills, entries, names, open_picnic, open_trip, payments, plan_of,
-  roads, share_by, shares, text_of,
-}
+import ../helpers/drawing { arrows, names, roads }
+import ../helpers/fixtures { all_joined, text_of }
+import ../helpers/lists { bills, entries, payments, plan_of, shares }
+import ../helpers/steps { begin_bill, open_picnic, open_trip, share_by }
 import ../rules/samples
 
 with test_tabs

@@ -1,5 +1,8 @@
 import test_tabs { css }
-import ../helpers { open_picnic, open_trip, payments, picnic, roads }
+import ../helpers/drawing { roads }
+import ../helpers/fixtures { picnic }
+import ../helpers/lists { payments }
+import ../helpers/steps { open_picnic, open_trip }
 
 with test_tabs
 

@@ -1,8 +1,7 @@
 import test_tabs { BrowserTab, css, open_blank_tab, open_tab, wait }
-import ../helpers {
-  all_joined, begin_bill, copied_link, entries, note_part, open_trip, payments, picnic, plan_of,
-  rome, text_of,
-}
+import ../helpers/fixtures { all_joined, picnic, rome, text_of }
+import ../helpers/lists { entries, payments, plan_of }
+import ../helpers/steps { begin_bill, copied_link, note_part, open_trip }
 import ../rules/arrow { Arrow }
 import ../rules/lines { Line }
 import ../rules/samples

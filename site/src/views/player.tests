@@ -1,5 +1,7 @@
 import test_tabs { BrowserTab, css, open_tab, wait }
-import ../helpers { arrows, open_picnic, open_trip, picnic, seat }
+import ../helpers/drawing { arrows, seat }
+import ../helpers/fixtures { picnic }
+import ../helpers/steps { open_picnic, open_trip }
 import ../rules/samples
 
 with test_tabs

@@ -1,5 +1,8 @@
 import test_tabs { BrowserTab, css, open_tab }
-import ../helpers { arrows, entries, open_saved, open_trip, payments, picnic, picnic_ticked }
+import ../helpers/drawing { arrows }
+import ../helpers/fixtures { picnic, picnic_ticked }
+import ../helpers/lists { entries, payments }
+import ../helpers/steps { open_saved, open_trip }
 import ../rules/arrow { Arrow }
 import ../rules/samples
 import ../rules/trip { Trip }

@@ -1,7 +1,8 @@
 import test_tabs { BrowserTab, css, open_blank_tab, open_tab }
-import ../helpers {
-  copied_link, entries, names, note_part, open_picnic, open_trip, payments, rome, text_of,
-}
+import ../helpers/drawing { names }
+import ../helpers/fixtures { rome, text_of }
+import ../helpers/lists { entries, payments }
+import ../helpers/steps { copied_link, note_part, open_picnic, open_trip }
 import ../rules/links
 import ../rules/plan { settle }
 import ../rules/trip { Debt, Trip }
