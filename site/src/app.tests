@@ -1,4 +1,4 @@
-import test_tabs { css, open_tab }
+import test_tabs { css }
 import ./helpers/fixtures { crowd, picnic, text_of }
 import ./helpers/lists { payments }
 import ./helpers/steps { open_picnic, open_saved, open_trip }
@@ -19,9 +19,7 @@ test "the largest trip settles, and every tab fits a phone" {
 }
 
 test "if the saved trip can't be read, the page says so" {
-  tab = open_tab("/")
-  tab.store(:local, "trip", "not a trip")
-  tab.reload()
+  tab = open_saved("not a trip")
   expect tab.is_visible("Your saved trip couldn't be read, so this is a sample.")
 }
 

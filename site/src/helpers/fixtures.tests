@@ -5,6 +5,9 @@ import ../rules/bill { Note, Sharer, Terms, Way, bill_for }
 import ../rules/samples
 import ../rules/trip { Trip }
 
+// Among so few people, generated debts and lines often meet.
+pub type OneOfFive = Int where 0 <= it < 5
+
 // Ana is $30 behind and Dee is $5.25 behind. Ben is $20 ahead and Cy is $15.25 ahead. With the
 // usual lines, Ana's money has to go through Dee.
 pub fn picnic(lines: [(Str, Str)] = [("Ana", "Dee"), ("Ben", "Dee"), ("Cy", "Dee")]) -> Trip {

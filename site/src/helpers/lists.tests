@@ -6,6 +6,11 @@ pub fn plan_of(tab: BrowserTab) -> List<Text> {
   payments(tab)
 }
 
+pub fn repayments(tab: BrowserTab) -> List<Text> {
+  tab.click("Debts")
+  entries(tab, ".repayment")
+}
+
 pub fn payments(tab: BrowserTab) -> List<Text> { entries(tab, ".payment") }
 
 // The rows of a list, such as "Ana pays Ben $5.00".

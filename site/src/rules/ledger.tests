@@ -1,5 +1,5 @@
 // Plays whole sessions on a trip, and on a plain record of what was owed and what was handed over.
-import ../helpers/fixtures { all_joined, entered }
+import ../helpers/fixtures { OneOfFive, all_joined, entered }
 import ./arrow { Arrow, Person, total }
 import ./bill { Sharer, Terms, Way, bill_for }
 import ./lines { Line }
@@ -9,8 +9,6 @@ import ./plan { settle }
 import ./samples
 import ./trip { Debt, Entry, NotSquare, Trip }
 import ./wording
-
-type OneOfFive = Int where 0 <= it < 5
 
 data Owing { from: OneOfFive, to: OneOfFive, cents: u8 } where from != to
 
@@ -56,7 +54,8 @@ fn Outing.weight(self, person: Person) -> Int {
   if @way == :evenly { min(@weights[person], 1) } else { @weights[person] }
 }
 
-// The ticket's rule, in which each odd cent is found by going round the friends from the payer.
+// Each share is rounded down. The odd cents go to the largest lost fractions, and among equal ones
+// they go round the friends from the payer.
 fn Outing.arrows(self, friends: [Person]) -> List<Arrow> {
   (cents, whole) = (Int(@cents) + 1, friends.sum(person => @weight(person)))
   start = friends.find(@payer) else panic("the payer has left")

@@ -2,11 +2,11 @@ import codec
 import json
 import random
 import sha256
+import ../helpers/fixtures { OneOfFive }
 import ./arrow { everyone, total }
 import ./flows { Score }
 import ./plan
 
-type OneOfFive = Int where 0 <= it < 5
 type Debtor = Int where 0 <= it < 2
 type Creditor = Int where 2 <= it < 5
 type FewCents = Int where 1 <= it <= 3

@@ -1,13 +1,10 @@
 import test_tabs { css, wait }
 import ../helpers/drawing { names }
 import ../helpers/fixtures { picnic, picnic_ticked, text_of }
-import ../helpers/steps { open_picnic }
+import ../helpers/steps { ana, cy, open_picnic }
 import ../rules/samples
 
 with test_tabs
-
-const ana = css(".token.person-0")
-const cy = css(".token.person-2")
 
 type Exit = click_tab | tap_tab | tap_friends | drag_mouse | drag_finger
 

@@ -1,13 +1,10 @@
 import test_tabs { css, open_tab }
 import ../helpers/drawing { arrows, roads }
 import ../helpers/lists { entries }
-import ../helpers/steps { open_picnic }
+import ../helpers/steps { ana, ben, dee, open_picnic, remove_and_confirm, tick }
 
 with test_tabs
 
-const ana = css(".token.person-0")
-const ben = css(".token.person-1")
-const dee = css(".token.person-3")
 const board = css(".board svg")
 
 test "dragging from one friend to another asks for the amount, and draws the debt" {
@@ -73,11 +70,8 @@ test "half an arrow is forgotten on a second press, on another tab, or when its 
   expect tab.is_visible("Whom can Ben pay?") and tab.count(css(".road")) == 3
 
   other = open_tab("/")
-  other.click("Settle up")
-  for box in ["Ana has paid Dee", "Dee has paid Ben"] { other.click(box) }
-  other.click("Friends")
-  other.click("Remove Ben")
-  other.click("Remove")
+  for box in ["Ana has paid Dee", "Dee has paid Ben"] { tick(other, box) }
+  remove_and_confirm(other, "Ben")
   expect tab.is_visible("These lines are enough to settle everything.")
 }
 

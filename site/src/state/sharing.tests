@@ -3,17 +3,14 @@ import test_tabs { css, open_tab }
 import ../helpers/drawing { arrows, names }
 import ../helpers/fixtures { busy_week, picnic, picnic_ticked, rome, slips, text_of }
 import ../helpers/lists { bills, payments }
-import ../helpers/steps { copied_link, open_picnic, open_trip }
+import ../helpers/steps { copied_link, open_picnic, open_plan, open_trip, tick }
 import ../rules/arrow { Arrow }
 import ../rules/samples
 
 with test_tabs
 
 test "a link opens the same plan on a friend's phone" {
-  tab = open_picnic()
-  tab.click("Copy link")
-  link = tab.copied() else panic("nothing was copied")
-  friend = open_tab("/#{link.cut('#').1 else ""}", browser: "phone")
+  friend = open_tab(copied_link(open_picnic()), browser: "phone")
   expect payments(friend) == ["Ana pays Dee $30.00", "Dee pays Ben $20.00", "Dee pays Cy $15.25"]
   expect not friend.address().contains("trip=")
 }
@@ -23,11 +20,9 @@ test "a week of 30 bills is 30 rows, and its link opens the same bills, payments
   tab = open_trip(busy_week("Restaurant"))
   expect tab.count(css(".entry")) == 30
   rows = bills(tab)
-  for step in ["Settle up", css("li:first-child .payment input"), "Copy link"] { tab.click(step) }
-  link = tab.copied() else panic("nothing was copied")
-  expect link.size <= 4000
-
-  friend = open_tab("/#{link.cut('#').1 else ""}", browser: "phone")
+  tick(tab, css("li:first-child .payment input"))
+  friend = open_tab(copied_link(tab), browser: "phone")
+  expect tab.copied() is some(whole_link) and whole_link.size <= 4000
   expect payments(friend) == payments(tab) and friend.is_visible("1 of 7 paid.")
   friend.click("Debts")
   expect bills(friend) == rows and friend.stored(:local, "trip") == tab.stored(:local, "trip")
@@ -50,6 +45,8 @@ test "a damaged link says so, and changes nothing" {
   expect tab.has_text(css(".toast"), "damaged") and names(tab) == "Ana Ben Cy Dee"
 }
 
+// In Rome's link, "GYgT" is the Base64 for Ana's debt of 5,000 cents, and "GYgX" would be 6,024.
+// That's still a valid trip, so only the seal can tell that it isn't the one that was sent.
 test "a link with one character changed doesn't open with another amount" {
   link = copied_link(open_trip(rome()))
   friend = open_tab(link.replace("GYgT", "GYgX"), browser: "phone")
@@ -91,8 +88,7 @@ test "a link with a tick that isn't one of its payments is damaged" {
 
 test "the copied list has the order, the go-betweens, the ticks and what's left over" {
   tab = open_trip(picnic([("Ana", "Dee"), ("Cy", "Dee")]))
-  tab.click("Settle up")
-  tab.click("Ana has paid Dee")
+  tick(tab, "Ana has paid Dee")
   tab.click("Copy list")
   expect tab.copied() == """
     Picnic
@@ -108,8 +104,7 @@ test "the copied list has the order, the go-betweens, the ticks and what's left 
 test "the copied list has a line for each left-over arrow on the board, if there are any" {
   debts = [("Ana", "Ben", 2000, ""), ("Dev", "Ben", 1000, ""), ("Dev", "Cleo", 4000, "")]
   lines = [("Ana", "Ben"), ("Ben", "Cleo")]
-  tab = open_trip(samples.build("", :dollar, ["Ana", "Ben", "Cleo", "Dev"], debts, lines))
-  tab.click("Settle up")
+  tab = open_plan(samples.build("", :dollar, ["Ana", "Ben", "Cleo", "Dev"], debts, lines))
   tab.click("Copy list")
   expect arrows(tab, ".unpaid") == ["Dev→Ben", "Dev→Cleo"]
   expect tab.copied() == """
@@ -134,11 +129,8 @@ test "the copied list has a line for each left-over arrow on the board, if there
 test "the list can be copied when there are only left-overs" {
   (debts, lines) = ([("Ana", "Cleo", 5000, "")], [("Ana", "Ben"), ("Ben", "Cleo")])
   tab = open_trip(samples.build("", :dollar, ["Ana", "Ben", "Cleo"], debts, lines))
-  for step in ["Settle up", "Ana has paid Ben", "Lines", "Clear all lines", "Settle up"] {
-    tab.click(step)
-  }
-
-  tab.click("Copy list")
+  tick(tab, "Ana has paid Ben")
+  for step in ["Lines", "Clear all lines", "Settle up", "Copy list"] { tab.click(step) }
   expect payments(tab) == []
   expect tab.copied() == """
     Ben will still owe $50.00.

@@ -1,5 +1,5 @@
 import test_tabs { BrowserTab, css }
-import ../helpers/steps { open_trip }
+import ../helpers/steps { open_trip, tick }
 import ../rules/samples
 
 with test_tabs
@@ -11,10 +11,7 @@ fn grow_by_five_dollars(tab: BrowserTab, growth: Growth) {
     :new_debt => enter(tab, "Add a debt", "5")
     :larger_debt => enter(tab, css(".debt", showing: "Tea"), "10")
     :bill => enter(tab, "Split a bill", "7.50")
-    :tick => {
-      tab.click("Settle up")
-      tab.click("Ben has paid Cy")
-    }
+    :tick => tick(tab, "Ben has paid Cy")
   }
 }
 

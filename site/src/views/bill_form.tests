@@ -1,8 +1,8 @@
-import test_tabs { BrowserTab, css, open_blank_tab, open_tab, role }
+import test_tabs { BrowserTab, css, open_tab, role }
 import ../helpers/drawing { arrows }
-import ../helpers/fixtures { all_joined, crowd, text_of }
+import ../helpers/fixtures { all_joined, crowd }
 import ../helpers/lists { bills, entries, plan_of, shares }
-import ../helpers/steps { begin_bill, open_picnic, open_trip, share_by }
+import ../helpers/steps { begin_bill, open_in_language, open_picnic, open_trip, share_by, tick }
 
 with test_tabs
 
@@ -32,8 +32,7 @@ test "a bill that nobody else shared can't be saved" {
 
 test "a bill that its payer didn't share is saved in full, beside a payment that was ticked" {
   tab = open_picnic()
-  tab.click("Settle up")
-  tab.click("Ana has paid Dee")
+  tick(tab, "Ana has paid Dee")
   tab.click("Debts")
   tab.click("Split a bill")
   tab.type("Amount", "10.01")
@@ -190,10 +189,7 @@ test "a sharer with no amount stops a bill, even if the others add up" {
 }
 
 test "a sharer's amount takes a decimal comma where the total does" {
-  tab = open_blank_tab()
-  tab.set_language("de")
-  tab.visit("/")
-  tab.store(:local, "trip", text_of(all_joined("Ana Ben")))
+  tab = open_in_language(all_joined("Ana Ben"), "de")
   begin_bill(tab, "Ana", "25,00")
   share_by(tab, "amount", "12,50 12.50")
   tab.click("Save")
@@ -211,7 +207,8 @@ test "the page shares the largest amounts to the cent" {
 test "ticks stay until a share changes, and then count as repayments" {
   tab = open_trip(all_joined("Ana Ben Cleo"))
   begin_bill(tab, "Ana", "90")
-  for step in ["Save", "Settle up", "Ben has paid Ana"] { tab.click(step) }
+  tab.click("Save")
+  tick(tab, "Ben has paid Ana")
   change(tab, "What for", "Lunch")
   expect plan_of(tab).size == 2 and tab.is_checked("Ben has paid Ana")
   reopen(tab)
@@ -231,7 +228,8 @@ test "ticks stay until a share changes, and then count as repayments" {
 test "a change to the payer's own share alone also makes the ticks repayments" {
   tab = open_trip(all_joined("Ana Ben Cleo"))
   begin_bill(tab, "Ana", "90")
-  for step in ["Save", "Settle up", "Ben has paid Ana"] { tab.click(step) }
+  tab.click("Save")
+  tick(tab, "Ben has paid Ana")
   reopen(tab)
   tab.type("Amount", "100")
   share_by(tab, "amount", "40 30 30")

@@ -2,7 +2,7 @@ import test_tabs { BrowserTab, css, open_tab, wait }
 import ../helpers/drawing { arrows, roads }
 import ../helpers/fixtures { text_of }
 import ../helpers/lists { bills }
-import ../helpers/steps { open_saved }
+import ../helpers/steps { ana, open_saved }
 import ../picture/point { Point }
 import ../rules/samples
 
@@ -68,8 +68,6 @@ test "on any such phone, the whole board fits and can be read in each part" {
     }
   }
 }
-
-const ana = css(".token.person-0")
 
 fn middles(tab: BrowserTab) -> List<Point> {
   tab.bounding_boxes(css(".token"))

@@ -2,22 +2,19 @@ import test_tabs { BrowserTab, css, open_tab, role }
 import ../helpers/drawing { arrows, names, roads }
 import ../helpers/fixtures { all_joined, text_of }
 import ../helpers/lists { bills, entries, payments, plan_of, shares }
-import ../helpers/steps { begin_bill, open_picnic, open_trip, share_by }
+import ../helpers/steps {
+  add_friend, ask_to_remove, begin_bill, open_picnic, open_trip, remove_and_confirm, share_by, tick,
+}
 import ../rules/samples
 
 with test_tabs
-
-fn add(tab: BrowserTab, name: Str) {
-  tab.type("New friend's name", name)
-  tab.press("enter")
-}
 
 test "a new trip begins by asking who came, and has room for twelve" {
   tab = open_tab("/")
   tab.click("New trip")
   tab.click("Start from scratch")
   expect tab.is_focused("New friend's name")
-  for number in 1..=13 { add(tab, "F{number}") }
+  for number in 1..=13 { add_friend(tab, "F{number}") }
   expect names(tab) == "F1 F2 F3 F4 F5 F6 F7 F8 F9 F10 F11 F12"
   expect tab.is_visible("There's room for 12 friends at most.")
 }
@@ -25,9 +22,9 @@ test "a new trip begins by asking who came, and has room for twelve" {
 test "a blank or repeated name is refused, with the reason" {
   tab = open_picnic()
   tab.click("Friends")
-  add(tab, " ")
+  add_friend(tab, " ")
   expect tab.is_visible("Type a name first.")
-  add(tab, "ana")
+  add_friend(tab, "ana")
   expect tab.has_text(css(".problem"), "already has that name")
   tab.type("Rename Ben", "Cy")
   tab.press("enter")
@@ -68,10 +65,8 @@ test "removing a friend asks first, and takes their debts and lines too" {
 
 test "once a go-between has passed the money on, removing them makes nobody pay twice" {
   tab = open_picnic()
-  tab.click("Settle up")
-  for box in ["Ana has paid Dee", "Dee has paid Ben", "Dee has paid Cy"] { tab.click(box) }
-  tab.click("Friends")
-  tab.click("Remove Dee")
+  for box in ["Ana has paid Dee", "Dee has paid Ben", "Dee has paid Cy"] { tick(tab, box) }
+  ask_to_remove(tab, "Dee")
   question = tab.texts(css("dialog p"))
   tab.click(role(:button, "Remove"))
   expect tab.texts(css(".token small")) == ["even", "even", "even"]
@@ -104,21 +99,6 @@ const through_ben = [("Ana", "Ben", 3000, "Taxi"), ("Ben", "Cleo", 3000, "Lunch"
 
 fn open_three(debts: [samples.Owing], lines: [(Str, Str)]) -> BrowserTab {
   open_trip(samples.build("", :dollar, ["Ana", "Ben", "Cleo"], debts, lines))
-}
-
-fn tick(tab: BrowserTab, box: Str) {
-  tab.click("Settle up")
-  tab.click(box)
-}
-
-fn ask_to_remove(tab: BrowserTab, name: Str) {
-  tab.click("Friends")
-  tab.click("Remove {name}")
-}
-
-fn remove_and_confirm(tab: BrowserTab, name: Str) {
-  ask_to_remove(tab, name)
-  tab.click(role(:button, "Remove"))
 }
 
 fn expect_all_even(tab: BrowserTab, friends: Int) {
@@ -260,7 +240,7 @@ test "a bill shrinks when a sharer is removed, and a newcomer has no share in it
   tick(tab, "Dev has paid Ana")
   saved = tab.stored(:local, "trip")
   remove_and_confirm(tab, "Dev")
-  add(tab, "Elif")
+  add_friend(tab, "Elif")
   expect tab.texts(css(".standing")).last() == "square"
   expect plan_of(tab) == ["Ben pays Ana $368.42", "Cleo pays Ana $157.90"]
   tab.click("Debts")

@@ -2,7 +2,7 @@ import test_tabs { css }
 import ../helpers/drawing { roads }
 import ../helpers/fixtures { picnic }
 import ../helpers/lists { payments }
-import ../helpers/steps { open_picnic, open_trip }
+import ../helpers/steps { open_picnic, open_plan }
 
 with test_tabs
 
@@ -36,8 +36,7 @@ test "all the lines can be drawn or cleared at once" {
 }
 
 test "the lines that the page suggests settle what was left over" {
-  tab = open_trip(picnic([("Cy", "Dee")]))
-  tab.click("Settle up")
+  tab = open_plan(picnic([("Cy", "Dee")]))
   tab.click("Join Ana and Ben")
   expect tab.count(css(".stuck li")) == 2
   tab.click("Join Ana and Cy")

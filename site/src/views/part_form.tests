@@ -1,7 +1,10 @@
 import test_tabs { BrowserTab, css, open_blank_tab, open_tab, wait }
-import ../helpers/fixtures { all_joined, picnic, rome, text_of }
-import ../helpers/lists { entries, payments, plan_of }
-import ../helpers/steps { begin_bill, copied_link, note_part, open_trip }
+import ../helpers/fixtures { OneOfFive, all_joined, picnic, rome, text_of }
+import ../helpers/lists { entries, payments, plan_of, repayments }
+import ../helpers/steps {
+  ask_to_remove, begin_bill, copied_link, note_part, open_in_language, open_plan, open_trip,
+  visit_with_saved,
+}
 import ../rules/arrow { Arrow }
 import ../rules/lines { Line }
 import ../rules/samples
@@ -11,17 +14,6 @@ with test_tabs
 
 const field = "Amount handed over"
 const anas_button = "Part paid by Ana to Cleo"
-
-fn open_plan(trip: Trip) -> BrowserTab {
-  tab = open_trip(trip)
-  tab.click("Settle up")
-  tab
-}
-
-fn repayments(tab: BrowserTab) -> List<Text> {
-  tab.click("Debts")
-  entries(tab, ".repayment")
-}
 
 test "a part payment is a repayment that doesn't swell the total, and one Undo takes it back" {
   tab = open_plan(rome())
@@ -108,7 +100,7 @@ test "part of a bill's share still counts once the bill is deleted" {
   tab.click("Save")
   note_part(tab, "10", button: "Part paid by Ben to Ana")
   expect payments(tab) == ["Ben pays Ana $20.00", "Cleo pays Ana $30.00"]
-  for step in ["Friends", "Remove Ben"] { tab.click(step) }
+  ask_to_remove(tab, "Ben")
   expect tab.has_text(css(".toast"), "Ben still owes $20.00, and can't be removed.")
   for step in ["Debts", css(".bill"), "Delete"] { tab.click(step) }
   expect plan_of(tab) == ["Ana pays Ben $10.00"]
@@ -137,10 +129,7 @@ test "part of a payment that's too large to type is still in the usual range" {
 }
 
 test "a part takes a decimal comma where other amounts do" {
-  tab = open_blank_tab()
-  tab.set_language("de")
-  tab.visit("/")
-  tab.store(:local, "trip", text_of(rome()))
+  tab = open_in_language(rome(), "de")
   note_part(tab, each("12,50", "12.50"))
   expect payments(tab)[0] == "Ana pays Cleo $37.50"
 }
@@ -196,8 +185,7 @@ fn open_on_phone(trip: Trip) -> BrowserTab {
   tab = open_blank_tab()
   if each(true, false) { tab.add_touch_screen() }
   tab.resize(390, 800)
-  tab.visit("/")
-  tab.store(:local, "trip", text_of(trip))
+  visit_with_saved(tab, text_of(trip))
   tab.click("Settle up")
   tab
 }
@@ -319,7 +307,6 @@ test "there's no notice when the list is the old one, less what was paid" {
   expect not by_way_of_ben.is_visible(notice)
 }
 
-type OneOfFive = Int where 0 <= it < 5
 data Pair { from: OneOfFive, to: OneOfFive } where from != to
 type Variation = owe_ten(Pair) | flip_line(Pair)
 type Variations = List<Variation> where it.size <= 5
@@ -346,9 +333,7 @@ test "after any part, the notice shows exactly when the list isn't the old one l
   picks: [u8; 3],
 ) {
   set_time_limit(3m)
-  tab = open_blank_tab()  // This saves drawing the sample on each run.
-  tab.store(:local, "trip", text_of(varied(without_elif(), variations)))
-  tab.visit("/")
+  tab = open_trip(varied(without_elif(), variations))
   for pick in picks {
     tab.click("Settle up")
     due = entries(tab, ".payment:has(input:enabled:not(:checked))")

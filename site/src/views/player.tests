@@ -1,7 +1,7 @@
 import test_tabs { BrowserTab, css, open_tab, wait }
 import ../helpers/drawing { arrows, seat }
 import ../helpers/fixtures { picnic }
-import ../helpers/steps { open_picnic, open_trip }
+import ../helpers/steps { open_picnic, open_plan }
 import ../rules/samples
 
 with test_tabs
@@ -46,8 +46,7 @@ test "pausing, stepping and sliding each stop the story where it is" {
 }
 
 test "what can't be paid is drawn apart from the payments" {
-  tab = open_trip(picnic([("Ana", "Ben"), ("Cy", "Dee")]))
-  tab.click("Settle up")
+  tab = open_plan(picnic([("Ana", "Ben"), ("Cy", "Dee")]))
   expect caption(tab).ends_with("$25.25 changes hands, and $10.00 has no line to travel on.")
   expect arrows(tab, ".usual") == ["Ana→Ben", "Dee→Cy"]
   expect arrows(tab, ".unpaid") == ["Ana→Cy"] and tab.texts(css(".tag.unpaid")) == ["$10 left over"]
@@ -56,8 +55,7 @@ test "what can't be paid is drawn apart from the payments" {
 test "debts that cancel between two groups aren't said to be left over" {
   debts = [("Ana", "Cy", 500, ""), ("Dee", "Ben", 500, "")]
   lines = [("Ana", "Ben"), ("Cy", "Dee")]
-  tab = open_trip(samples.build("", :dollar, ["Ana", "Ben", "Cy", "Dee"], debts, lines))
-  tab.click("Settle up")
+  tab = open_plan(samples.build("", :dollar, ["Ana", "Ben", "Cy", "Dee"], debts, lines))
   expect tab.count(css(".stuck")) == 0
   tab.click("Previous step")
   expect caption(tab)

@@ -2,18 +2,12 @@ import test_tabs { BrowserTab, css, open_tab }
 import ../helpers/drawing { arrows }
 import ../helpers/fixtures { picnic, picnic_ticked }
 import ../helpers/lists { entries, payments }
-import ../helpers/steps { open_saved, open_trip }
+import ../helpers/steps { ana, open_plan, open_saved, open_trip, tick }
 import ../rules/arrow { Arrow }
 import ../rules/samples
 import ../rules/trip { Trip }
 
 with test_tabs
-
-fn open_plan(trip: Trip) -> BrowserTab {
-  tab = open_trip(trip)
-  tab.click("Settle up")
-  tab
-}
 
 test "payments are listed in order, and the go-between's say what they wait for" {
   tab = open_plan(picnic())
@@ -52,8 +46,7 @@ test "a go-between's payments can only be ticked once their money has come" {
   tab.click("Dee has paid Ben")
   expect tab.is_disabled("Ana has paid Dee") and tab.is_visible("2 of 3 paid.")
   tab.reload()
-  tab.click("Settle up")
-  tab.click("Dee has paid Ben")
+  tick(tab, "Dee has paid Ben")  // This unticks it.
   expect tab.is_checked("Ana has paid Dee") and not tab.is_checked("Dee has paid Ben")
   tab.hover("Replay")  // While the pointer is on a payment, the board labels only that one.
   expect tab.texts(css(".tag.paid")) == ["✓ $30"]
@@ -202,7 +195,7 @@ test "a Join button whose label is wider than the panel wraps inside it" {
 
 test "Escape clears a friend's highlight" {
   tab = open_plan(stranded("Ana Ben Cleo Dev Elif"))
-  tab.click(css(".token.person-0"))
+  tab.click(ana)
   expect arrows(tab, ".unpaid") == ["Elif→Ana"]
   tab.press("escape")
   expect arrows(tab, ".unpaid") == ["Elif→Ana", "Elif→Ben", "Elif→Cleo", "Elif→Dev"]

@@ -1,8 +1,8 @@
-import test_tabs { BrowserTab, css, open_blank_tab, open_tab }
+import test_tabs { BrowserTab, css, open_tab }
 import ../helpers/drawing { names }
 import ../helpers/fixtures { rome, text_of }
-import ../helpers/lists { entries, payments }
-import ../helpers/steps { copied_link, note_part, open_picnic, open_trip }
+import ../helpers/lists { entries, payments, repayments }
+import ../helpers/steps { ana, ben, copied_link, note_part, open_picnic, open_trip, tick }
 import ../rules/links
 import ../rules/plan { settle }
 import ../rules/trip { Debt, Trip }
@@ -57,7 +57,7 @@ fn warning(tab: BrowserTab) -> List<Text> {
 test "an old link says which payment it would forget, and follows another tab's ticks" {
   first = open_trip(rome())
   link = copied_link(first)
-  for step in ["Settle up", "Ana has paid Cleo"] { first.click(step) }
+  tick(first, "Ana has paid Cleo")
   second = open_tab("/")
   second.click("Settle up")
   (tab, other) = each((first, second), (second, first))
@@ -96,10 +96,10 @@ test "equal payments are matched one for one, and three at most are listed" {
 
 test "a tick that has become a repayment isn't forgotten" {
   tab = open_trip(rome())
-  for step in ["Settle up", "Ana has paid Cleo"] { tab.click(step) }
+  tick(tab, "Ana has paid Cleo")
   link = copied_link(tab)
   tab.click("Debts")
-  for friend in [".token.person-1", ".token.person-0"] { tab.click(css(friend)) }
+  for friend in [ben, ana] { tab.click(friend) }
   tab.type("Amount", "5")
   tab.click("Save")
   expect tab.count(css(".repayment")) == 1
@@ -109,7 +109,7 @@ test "a tick that has become a repayment isn't forgotten" {
 
 test "a payment is matched by its names, whatever their case or order and the trip's currency" {
   tab = open_trip(rome())
-  for step in ["Settle up", "Ana has paid Cleo", "Ben has paid Cleo"] { tab.click(step) }
+  for box in ["Ana has paid Cleo", "Ben has paid Cleo"] { tick(tab, box) }
   debts = [("Cleo", "Ben", 3000, "This arrow is a debt, and not Ben's repayment")]
   var other = samples.build("", :euro, ["Cleo", "Ben", "ANA"], debts, [])
   other.add_entry(:debt(Debt { arrow: Arrow(0, 2, 5000), is_repayment: true }))
@@ -135,7 +135,7 @@ test "a tick that couldn't be saved is counted too, and Cancel keeps it" {
   tab = open_trip(rome())
   link = copied_link(tab)
   tab.set_storage_full(true)
-  for step in ["Settle up", "Ana has paid Cleo"] { tab.click(step) }
+  tick(tab, "Ana has paid Cleo")
   tab.visit(link)
   expect warning(tab) == ["1 payment would be forgotten:", "Ana paid Cleo $50.00"]
   tab.click("Cancel")
@@ -170,8 +170,7 @@ fn rome_after(session: [Step]) -> Trip {
 
 // The repayments and the ticked payments that the page shows.
 fn shown_as_paid(tab: BrowserTab) -> List<Text> {
-  tab.click("Debts")
-  repaid = entries(tab, ".repayment")
+  repaid = repayments(tab)
   tab.click("Settle up")
   repaid + entries(tab, ".payment:has(:checked)").map(row => row.replace(" pays ", " paid "))
 }
@@ -182,9 +181,7 @@ test "however a trip is replaced, the question counts just the payments that the
   route: Route,
 ) {
   set_time_limit(3m)
-  tab = open_blank_tab()  // This saves drawing the sample on each run.
-  tab.store(:local, "trip", text_of(rome_after(shared + mine)))
-  tab.visit("/")
+  tab = open_trip(rome_after(shared + mine))
   var lost = shown_as_paid(tab)
   match route {
     :link(theirs) => tab.visit("/#trip={links.pack(rome_after(shared + theirs))}")
