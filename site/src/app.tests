@@ -1,9 +1,27 @@
-import test_tabs { css }
+import test_tabs { css, open_tab }
 import ./helpers/fixtures { crowd, picnic, text_of }
 import ./helpers/lists { payments }
-import ./helpers/steps { open_picnic, open_saved, open_trip }
+import ./helpers/steps {
+  add_debt, add_friend, ana, begin_bill, ben, open_picnic, open_saved, open_trip,
+}
 
 with test_tabs
+
+test "the example in README.md runs as it's shown" {
+  tab = open_tab("/")
+  for step in ["New trip", "Start from scratch"] { tab.click(step) }
+  for name in ["Ana", "Ben", "Cleo"] { add_friend(tab, name) }
+  begin_bill(tab, "Ana", "90", "Dinner")
+  tab.click("Save")
+  add_debt(tab, "Ben", "Cleo", "10")
+  cleo = css(".token.person-2")
+  for step in ["Lines", ana, ben, ben, cleo, "Settle up", "Copy list"] { tab.click(step) }
+  expect tab.copied() == """
+    Pay in this order:
+    1. Cleo pays Ben $20.00
+    2. Ben pays Ana $60.00, after getting $20.00 from Cleo
+    """
+}
 
 test "the largest trip settles, and every tab fits a phone" {
   set_time_limit(3m)

@@ -54,6 +54,14 @@ pub fn remove_and_confirm(tab: BrowserTab, name: Str) {
   tab.click(role(:button, "Remove"))
 }
 
+pub fn add_debt(tab: BrowserTab, debtor: Str, creditor: Str, amount: Str) {
+  for step in ["Debts", "Add a debt"] { tab.click(step) }
+  tab.type("Who owes", debtor)
+  tab.type("To whom", creditor)
+  tab.type("Amount", amount)
+  tab.click("Save")
+}
+
 // Opens the form for a new bill, and fills in the top of it.
 pub fn begin_bill(tab: BrowserTab, payer: Str, total: Str, note: Str = "") {
   for step in ["Debts", "Split a bill"] { tab.click(step) }

@@ -15,6 +15,25 @@ test "a link opens the same plan on a friend's phone" {
   expect not friend.address().contains("trip=")
 }
 
+test "a link is written as it always was, and opening it over the same trip asks nothing" {
+  debts = [("Ana", "Cleo", 5000, ""), ("Ben", "Cleo", 3000, "")]
+  tab = open_trip(samples.build("Rome", :dollar, ["Ana", "Ben", "Cleo"], debts, []))
+  for step in ["Lines", "Join everyone"] { tab.click(step) }
+  tick(tab, "Ana has paid Cleo")
+  link = copied_link(tab)
+  expect link
+    == "/#trip=156.25a1e745.hmwtAVfEWx-i2MdD-URSb21lowLfMNhdQ0FuYQBDQmVuAURDbGVvAsBbTmKEUnSnndKiYcX"
+      + "gQINhCrgVZGMCABmIEwCEUnSnndKiYcXgQINhCrgVZGMCARm4CwCjAtAlIIQAAQACAQKhA2EKuBVkYwIAGYgT"
+
+  tab.click("Debts")
+  tab.visit(link)
+  expect tab.count(css("dialog")) == 0 and tab.is_checked("Ana has paid Cleo")
+  tab.click("Undo")
+  expect not tab.is_checked("Ana has paid Cleo")
+  tab.press("ctrl+shift+z")
+  expect tab.is_checked("Ana has paid Cleo")
+}
+
 test "a week of 30 bills is 30 rows, and its link opens the same bills, payments and ticks" {
   set_time_limit(2m)
   tab = open_trip(busy_week("Restaurant"))

@@ -177,6 +177,21 @@ test "by amounts, a difference has to be spread, and the form reopens as it was 
   expect plan_of(tab) == ["Ana pays Cleo $12.50", "Ben pays Cleo $30.00"]
 }
 
+test "each way keeps its figures while another is tried, and only the chosen one is saved" {
+  tab = open_trip(all_joined("Ana Ben Cleo"))
+  begin_bill(tab, "Ana", "90")
+  share_by(tab, "parts", "2")
+  share_by(tab, "amount", "50 30 20")
+  tab.click("Spread the difference")
+  expect shares(tab) == "$45.00 $27.00 $18.00"
+  tab.click("By parts")
+  expect shares(tab) == "$45.00 $22.50 $22.50"
+  tab.click("By amounts")
+  expect shares(tab) == "$45.00 $27.00 $18.00"
+  for step in ["Evenly", "Save"] { tab.click(step) }
+  expect plan_of(tab) == ["Ben pays Ana $30.00", "Cleo pays Ana $30.00"]
+}
+
 test "a sharer with no amount stops a bill, even if the others add up" {
   tab = open_trip(all_joined("Ana Ben Cleo"))
   begin_bill(tab, "Cleo", "70")

@@ -1,5 +1,6 @@
 import test_tabs { css, open_blank_tab }
-import ../helpers/steps { open_picnic }
+import ../helpers/fixtures { rome }
+import ../helpers/steps { open_picnic, open_trip }
 
 with test_tabs
 
@@ -33,4 +34,20 @@ test "every field for an amount has an example that it accepts, in any browser's
     tab.click("Save")
     expect tab.count(css("dialog")) == 0 and tab.stored(:local, "trip") != before
   }
+}
+
+test "a new debt and a part payment show the trip's symbol and their own hints, and no Delete" {
+  tab = open_trip(rome())
+  tab.click("Friends")
+  tab.type("Currency", "Euros")
+  for step in ["Debts", "Add a debt"] { tab.click(step) }
+  (hint_and_symbol, buttons) = (css("dialog :is(small, .input span)"), css("dialog footer button"))
+  expect tab.texts(hint_and_symbol) == ["Like 12.50, from 0.01 to 10,000,000", "€"]
+  expect tab.texts(buttons) == ["Cancel", "Save"]
+
+  for step in ["Cancel", "Settle up", "Part paid by Ana to Cleo"] { tab.click(step) }
+  expect tab.texts(hint_and_symbol) == ["From 0.01 to 50.00", "€"]
+  expect tab.texts(buttons) == ["Cancel", "Save"]
+  tab.type("Amount handed over", "60")
+  expect tab.is_visible("The most is €50.00.")
 }

@@ -307,3 +307,24 @@ test "with a debt in place of that bill, there's no such warning" {
       + "in all stays the same, by way of 1 new debt between them.",
   ]
 }
+
+test "the question can have every one of its sentences at once" {
+  names = ["Ana", "Ben", "Cleo", "Dev", "Elif"]
+  debts = [("Dev", "Elif", 500, ""), ("Cleo", "Ben", 1000, "")]
+  bills: List<samples.Receipt> = [
+    ("", "Ben", 4000, :evenly, [("Ben", 1), ("Ana", 1)]),
+    ("", "Ana", 9000, :evenly, [("Ana", 1), ("Ben", 1), ("Cleo", 1)]),
+  ]
+  tab = open_trip(samples.build("", :dollar, names, debts, chain[..] + [("Dev", "Elif")], bills))
+  tick(tab, "Dev has paid Elif")
+  ask_to_remove(tab, "Ben")
+  expect tab.texts(css("dialog p")) == [
+    "That erases Ben's 1 debt or payment and 2 lines. 1 bill goes and 1 bill shrinks. What each of "
+      + "the others owes or is owed in all stays the same, by way of 1 new debt between them. The "
+      + "payments that they've ticked off move to the list of debts. Without Ben, $40.00 will have no "
+      + "line to travel on. Check the bills first. Changing or deleting one later won't take back "
+      + "Ben's share.",
+  ]
+  for step in [role(:button, "Remove"), "Settle up", "Copy list"] { tab.click(step) }
+  expect (tab.copied() else "").ends_with("Cleo still owes Ana $40.00, with no way to pay yet.")
+}

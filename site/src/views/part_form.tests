@@ -282,6 +282,16 @@ test "the notice stays in each part of the page, until it's dismissed or the tri
   expect not tab.is_visible(notice)
 }
 
+test "the whole amount takes the notice away, and Undo doesn't bring it back" {
+  tab = open_plan(without_elif())
+  note_part(tab, "10", button: "Part paid by Dev to Ana")
+  expect tab.is_visible(notice)
+  note_part(tab, "20", button: "Part paid by Dev to Ben")
+  expect tab.is_checked("Dev has paid Ben") and not tab.is_visible(notice)
+  tab.click("Undo")
+  expect not tab.is_checked("Dev has paid Ben") and not tab.is_visible(notice)
+}
+
 test "a part that's refused for the trip's limit brings no notice" {
   debts = [("Ana", "Cleo", 50_000_000_000_000, "")]
   tab = open_plan(samples.build("", :dollar, ["Ana", "Cleo"], debts, [("Ana", "Cleo")]))
