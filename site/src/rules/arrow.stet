@@ -20,6 +20,8 @@ pub Arrow is Json
 
 pub fn Arrow.new(from: Person, to: Person, cents: Int) -> Arrow { Arrow { from, to, cents } }
 
+pub fn Arrow.reversed(self) -> Arrow { Arrow(@to, @from, @cents) }
+
 pub fn Arrow.goes(self, from: Person, to: Person) -> Bool { @from == from and @to == to }
 
 pub fn Arrow.touches(self, person: Person) -> Bool { @from == person or @to == person }

@@ -1,10 +1,13 @@
 // A row in the list of debts.
 part of trip
 
-pub type Entry = debt(Debt) | bill(Bill)
+pub type Entry = debt(Debt) | bill(Bill) | repayment(Repayment)
 
-// A debt is written as it was before there were bills. A bill has no arrow, so a page from that
-// time refuses the trip, and doesn't open it with money missing.
+// The arrow goes from whoever owes to whoever is owed.
+pub data Debt { arrow: Arrow, note: Text = "" }
+
+// Debts and repayments are written as they were before there were bills. A bill has no arrow, so a
+// page from that time refuses the trip, and doesn't open it with money missing.
 pub data WrittenEntry {
   arrow: Arrow? = none,
   note: Text = "",
@@ -15,19 +18,22 @@ pub data WrittenEntry {
 pub Entry is StandIn {
   fn stand_in(self) -> WrittenEntry {
     match self {
-      :debt(debt) => WrittenEntry {
-        arrow: debt.arrow,
-        note: debt.note,
-        is_repayment: debt.is_repayment,
-      }
+      :debt(debt) => WrittenEntry { arrow: debt.arrow, note: debt.note }
       :bill(bill) => WrittenEntry { bill }
+      :repayment(repayment) => WrittenEntry {
+        arrow: repayment.arrow_back(),
+        note: repayment.note,
+        is_repayment: true,
+      }
     }
   }
 
   fn from_stand_in(take written: WrittenEntry) -> Entry? {
     match written {
-      WrittenEntry { arrow: some(arrow), note, is_repayment, bill: none } =>
-        :debt(Debt { arrow, note, is_repayment })
+      WrittenEntry { arrow: some(arrow), note, is_repayment: false, bill: none } =>
+        :debt(Debt { arrow, note })
+      WrittenEntry { arrow: some(arrow), note, is_repayment: true, bill: none } =>
+        :repayment(Repayment.of_arrow_back(arrow, note))
       WrittenEntry { arrow: none, note: "", is_repayment: false, bill: some(bill) } => :bill(bill)
       else => none
     }
@@ -40,6 +46,7 @@ pub fn Entry.arrows(self) -> List<Arrow> {
   match self {
     :debt(debt) => [debt.arrow]
     :bill(bill) => bill.arrows()
+    :repayment(repayment) => [repayment.arrow_back()]
   }
 }
 
@@ -48,34 +55,36 @@ pub fn Entry.cents(self) -> Int {
   match self {
     :debt(debt) => debt.arrow.cents
     :bill(bill) => bill.terms.total
+    :repayment(repayment) => repayment.payment.cents
   }
 }
 
-pub fn Entry.is_repayment(self) -> Bool { self is :debt(debt) and debt.is_repayment }
+pub fn Entry.is_repayment(self) -> Bool { self is :repayment(_) }
 
 pub fn Entry.mentions(self, person: Person) -> Bool {
   match self {
     :debt(debt) => debt.arrow.touches(person)
     :bill(bill) => bill.mentions(person)
+    :repayment(repayment) => repayment.payment.touches(person)
   }
 }
 
 // They differ at most in a note, or in how the same shares were arrived at.
 spec fn charge_alike(entry: Entry, other: Entry) -> Bool {
   match (entry, other) {
-    (:debt(a), :debt(b)) => a.arrow == b.arrow
     (:bill(a), :bill(b)) => a.terms.payer == b.terms.payer
       and every person: Person { cost(a.shares, person) == cost(b.shares, person) }
-    else => false
+    (:bill(_), _) | (_, :bill(_)) => false
+    else => owed_on(entry) == owed_on(other)
   }
 }
 
 // One can replace the other without a new plan.
 fn Entry.costs_the_same(self, other: Entry) -> Bool {
   match (self, other) {
-    (:debt(a), :debt(b)) => a.arrow == b.arrow
     (:bill(a), :bill(b)) => a.terms.payer == b.terms.payer and a.shares == b.shares
-    else => false
+    (:bill(_), _) | (_, :bill(_)) => false
+    else => @arrows() == other.arrows()
   }
 }
 
@@ -84,6 +93,7 @@ spec fn belongs(entry: Entry, friends: [Friend]) -> Bool {
   match entry {
     :debt(debt) => has_both(friends, debt.arrow.from, debt.arrow.to)
     :bill(bill) => go_round(friends, bill.terms.payer, bill.terms.sharers)
+    :repayment(repayment) => has_both(friends, repayment.payment.from, repayment.payment.to)
   }
 }
 
@@ -112,6 +122,7 @@ fn Entry.fits(self, friends: [Friend]) -> Bool {
 
       true
     }
+    :repayment(repayment) => has_both(friends, repayment.payment.from, repayment.payment.to)
   }
 }
 
@@ -133,6 +144,7 @@ spec fn owed_on(entry: Entry) -> [Arrow] {
   match entry {
     :debt(debt) => [debt.arrow]
     :bill(bill) => owed_to(bill.terms.payer, bill.shares)
+    :repayment(Repayment { payment, .. }) => [Arrow(payment.to, payment.from, payment.cents)]
   }
 }
 
@@ -142,5 +154,6 @@ spec fn effect(entry: Entry, person: Person) -> Int {
     :debt(debt) => gain(debt.arrow, person)
     :bill(bill) =>
       (if person == bill.terms.payer { bill.terms.total } else { 0 }) - cost(bill.shares, person)
+    :repayment(repayment) => -gain(repayment.payment, person)
   }
 }

@@ -68,13 +68,14 @@ pub fn Entry.without(self, leaver: Person) -> Entry? {
   match self {
     :debt(debt) => if debt.arrow.touches(leaver) { none } else { self }
     :bill(bill) => :bill(try bill.without(leaver))
+    :repayment(repayment) => if repayment.payment.touches(leaver) { none } else { self }
   }
 }
 
 // It says who left, and its form can save it again.
 spec fn is_carried_for(entry: Entry, name: Str) -> Bool {
   :debt(debt) = entry else return false
-  debt.note.contains(name) and not debt.is_repayment and amount_of(debt.arrow.cents) is not none
+  debt.note.contains(name) and amount_of(debt.arrow.cents) is not none
 }
 
 spec fn are_between_others(entries: [Entry], friends: [Friend], leaver: Person) -> Bool {

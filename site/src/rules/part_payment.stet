@@ -5,9 +5,6 @@ part of trip
 pub data NotDue {}
 pub data MoreThanThePayment {}
 
-// This tells a part payment from a repayment that was once a tick, which has no note.
-const part_note = "Part of a payment"
-
 pub fn Trip.pay_part(edit self, plan: Plan, payment: Arrow, cents: Cents) {
   spec is_own_plan = plan.debts == owed_for(old @entries) and plan.lines == old @lines
   spec is_next = plan.payments.has(payment)
@@ -29,13 +26,8 @@ pub fn Trip.pay_part(edit self, plan: Plan, payment: Arrow, cents: Cents) {
   }
 
   claim if succeeds and cents < payment.cents {
-    back = Debt {
-      arrow: Arrow(payment.to, payment.from, cents),
-      note: part_note,
-      is_repayment: true,
-    }
-
-    @paid.is_empty() and @entries == old @entries + repayments(old @paid) + [Entry.debt(back)]
+    made = Repayment { payment: Arrow(payment.from, payment.to, cents), note: part_note }
+    @paid.is_empty() and @entries == old @entries + repayments(old @paid) + [Entry.repayment(made)]
   }
 
   // Whoever pays is never out of pocket by more than they owed. Every plan came from a search that
@@ -53,7 +45,5 @@ pub fn Trip.pay_part(edit self, plan: Plan, payment: Arrow, cents: Cents) {
   if @paid.has(payment) or not progress.can_toggle(plan.payments, @paid, payment) { fail NotDue {} }
   if cents > payment.cents { fail MoreThanThePayment {} }
   if cents == payment.cents { return @toggle_paid(plan, payment) }
-
-  arrow = Arrow(payment.to, payment.from, cents)
-  @add_entry(:debt(Debt { arrow, note: part_note, is_repayment: true }))
+  @add_entry(:repayment(Repayment.part_of(payment, cents)))
 }

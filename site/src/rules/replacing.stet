@@ -38,8 +38,7 @@ pub fn Trip.forgotten_by(self, other: Trip) -> List<Arrow> {
 // A tick and a repayment count alike.
 spec fn times_made(trip: Trip, wanted: Handover) -> Int {
   trip.paid.count(made => trip.handover(made) == wanted) + trip.entries.count(entry => {
-    entry is :debt(Debt { arrow, is_repayment: true, .. })
-      and trip.handover(Arrow(arrow.to, arrow.from, arrow.cents)) == wanted
+    entry is :repayment(repayment) and trip.handover(repayment.payment) == wanted
   })
 }
 
@@ -49,8 +48,8 @@ fn Trip.payments_made(self) -> List<Arrow> {
   }
 
   repaid = @entries.filter_map(entry => {
-    :debt(Debt { arrow, is_repayment: true, .. }) = entry else return none
-    some(Arrow(arrow.to, arrow.from, arrow.cents))
+    :repayment(repayment) = entry else return none
+    some(repayment.payment)
   })
 
   repaid + @paid

@@ -17,14 +17,11 @@ part leaving
 part part_payment
 part proofs/trip
 part reading
+part repayment
 part replacing
 
 pub data Friend { key id: Person, name: Text }
 pub Friend is Json
-
-// A repayment is money that has already been handed over. Its arrow points back at whoever paid.
-pub data Debt { arrow: Arrow, note: Text = "", is_repayment: Bool = false }
-pub Debt is Json
 
 pub table NameProblem | message: Str {
   blank               | "Type a name first."
@@ -283,22 +280,4 @@ spec fn still_due(entries: [Entry], paid: [Arrow], person: Person) -> Int {
 // that list, so a change that leaves every arrow and line as it was has to keep it.
 spec fn has_same_plan(a: Trip, b: Trip) -> Bool {
   owed_for(a.entries) == owed_for(b.entries) and a.lines == b.lines and a.paid == b.paid
-}
-
-// Changing a debt or a line makes a new plan. What was paid under the old one is first written down
-// as repayments, so that nobody is asked to pay twice.
-fn Trip.record_payments(edit self) {
-  claim @paid.is_empty()
-  claim every person: Person { outstanding(self, person) == outstanding(old self, person) }
-
-  @entries.append(repayments(replace(edit @paid, [])))
-}
-
-fn repayments(paid: [Arrow]) -> List<Entry> {
-  claim every person: Person { still_due(result, [], person) == -position(paid, person) }
-
-  paid.map(made => Entry.debt(Debt {
-    arrow: Arrow(made.to, made.from, made.cents),
-    is_repayment: true,
-  }))
 }

@@ -1,4 +1,4 @@
-import ../helpers/fixtures { entered, picnic }
+import ../helpers/fixtures { OneOfFive, all_joined, entered, picnic, text_of }
 import ./arrow { net }
 
 fn three_friends() -> Trip {
@@ -92,6 +92,26 @@ test "a trip that the first version saved is read as it was, and is written the 
   trip = reread(text)
   expect entered(trip) == [Arrow(0, 2, 9)] and trip.paid == [Arrow(0, 2, 5)]
   expect json.encode(trip.written()) == text
+}
+
+test "any saved debt or repayment counts as its arrow, and is written the same way" (
+  from: OneOfFive,
+  cents: Cents,
+  note: Text,
+  is_repayment: Bool,
+) {
+  arrow = Arrow(from, (from + 1) % 5, cents)
+  row = `{"arrow":`
+    + json.encode(arrow)
+    + `,"note":`
+    + json.encode(note)
+    + `,"is_repayment":`
+    + "{is_repayment}"
+    + `}`
+  text = text_of(all_joined("A B C D E")).replace(`"debts":[]`, `"debts":[` + row + "]")
+  trip = reread(text)
+  expect trip.arrows() == [arrow] and trip.entries[0].is_repayment() == is_repayment
+  expect text_of(trip) == text
 }
 
 test "a bill is read as it was first saved, and is written the same way" {

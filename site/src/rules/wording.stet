@@ -88,7 +88,7 @@ pub fn message(trip: Trip, plan: Plan) -> Text {
 pub fn removal_warning(trip: Trip, plan: Plan, leaver: Person) -> Text? {
   var after = copy trip
   after.remove_friend(leaver)
-  count = trip.entries.count(entry => entry is :debt(_) and entry.mentions(leaver))
+  count = trip.entries.count(entry => entry is not :bill(_) and entry.mentions(leaver))
     + trip.paid.count(made => made.touches(leaver))
   bills = trip.entries.filter(entry => entry is :bill(_) and entry.mentions(leaver))
   if count == 0 and bills.is_empty() { return none }

@@ -1,7 +1,7 @@
-// The debts and bills, as they were entered.
+// The debts and bills as they were entered, and the repayments.
 import icons { Icon }
 import ../rules/bill { Bill }
-import ../rules/trip { Debt }
+import ../rules/trip { Debt, Repayment }
 import ../rules/wording
 import ../state/desk
 import ../state/trips
@@ -35,9 +35,9 @@ pub view DebtsPanel() {
       for at, entry in reverse trips.trip.entries key at {
         <li>
           match entry {
-            :debt(debt) if debt.is_repayment => <RepaymentRow at={at} debt={debt}/>
             :debt(debt) => <DebtRow at={at} debt={debt}/>
             :bill(bill) => <BillRow at={at} bill={bill}/>
+            :repayment(repayment) => <RepaymentRow at={at} repayment={repayment}/>
           }
         </li>
       }
@@ -77,15 +77,15 @@ view BillRow(at: Int, bill: Bill) {
   </button>
 }
 
-view RepaymentRow(at: Int, debt: Debt) {
-  live origin = if debt.note.is_empty() { "Ticked off earlier" } else { debt.note }
+view RepaymentRow(at: Int, repayment: Repayment) {
+  payment = repayment.payment
 
   <button class="plain entry repayment" on.click={forget(at)}>
     <span class="what">
-      <span><Name person={debt.arrow.to}/>" paid "<Name person={debt.arrow.from}/></span>
-      <small>"{@origin}, and drawn as an arrow back"</small>
+      <span><Name person={payment.from}/>" paid "<Name person={payment.to}/></span>
+      <small>"{repayment.origin()}, and drawn as an arrow back"</small>
     </span>
-    <span class="amount">{trips.money(debt.arrow.cents)}</span>
+    <span class="amount">{trips.money(payment.cents)}</span>
   </button>
 }
 

@@ -5,7 +5,7 @@ import ../helpers/lists { entries, payments, repayments }
 import ../helpers/steps { ana, ben, copied_link, note_part, open_picnic, open_trip, tick }
 import ../rules/links
 import ../rules/plan { settle }
-import ../rules/trip { Debt, Trip }
+import ../rules/trip { Repayment, Trip }
 
 with test_tabs
 
@@ -112,7 +112,7 @@ test "a payment is matched by its names, whatever their case or order and the tr
   for box in ["Ana has paid Cleo", "Ben has paid Cleo"] { tick(tab, box) }
   debts = [("Cleo", "Ben", 3000, "This arrow is a debt, and not Ben's repayment")]
   var other = samples.build("", :euro, ["Cleo", "Ben", "ANA"], debts, [])
-  other.add_entry(:debt(Debt { arrow: Arrow(0, 2, 5000), is_repayment: true }))
+  other.add_entry(:repayment(Repayment { payment: Arrow(2, 0, 5000) }))
   tab.visit("/#trip={links.pack(other)}")
   expect warning(tab) == ["1 payment would be forgotten:", "Ben paid Cleo $30.00"]
 }
