@@ -101,14 +101,3 @@ spec fn is_sound(written: Written) -> Bool {
 pub proof fn mending_keeps_a_sound_trip(trip: Trip) {
   claim if mend(trip.written()) returns mended { mended == trip }
 }
-
-// A second Ana becomes "Ana 2".
-fn Trip.unused_name(self, friend: Friend) -> Text {
-  var name = copy friend.name, number = 1
-  while is_blank(name) or @is_taken(name, friend.id) {
-    name = if is_blank(friend.name) { "Friend {number}" } else { "{friend.name} {number + 1}" }
-    number += 1
-  }
-
-  name
-}

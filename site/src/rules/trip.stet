@@ -1,4 +1,7 @@
 // Everything that someone enters. The plan and the pictures are all worked out from this.
+//
+// This file has the trip's claims, and the plain changes to its friends, entries, lines and ticks.
+// Each of its parts has the rules for one further subject.
 import bytes { Bytes }
 import json { Json }
 import unicode
@@ -14,6 +17,7 @@ import ./progress
 
 part entry
 part leaving
+part names
 part part_payment
 part proofs/trip
 part reading
@@ -22,12 +26,6 @@ part replacing
 
 pub data Friend { key id: Person, name: Text }
 pub Friend is Json
-
-pub table NameProblem | message: Str {
-  blank               | "Type a name first."
-  taken               | "Someone already has that name. Add an initial to tell them apart."
-  no_room             | "There's room for 12 friends at most."
-}
 
 pub data NotOnTrip {}
 pub data WrongPlan {}
@@ -76,28 +74,6 @@ spec fn ticks_fit_the_plan(entries: [Entry], lines: [Line], paid: [Arrow]) -> Bo
   }
 }
 
-// A list of payments would be ambiguous if someone had no name, or another's.
-spec fn has_clear_names(friends: [Friend]) -> Bool {
-  every a in friends {
-    appearance(a.name).size > 0
-      and every b in friends { a.id == b.id or appearance(a.name) != appearance(b.name) }
-  }
-}
-
-// What a reader can tell a name by. A page shows any run of spaces as one gap, and some characters
-// not at all.
-fn appearance(name: Str) -> Text {
-  var shown = ""
-  for char in name.chars {
-    is_unseen = unicode.is_default_ignorable(char) or unicode.category(char) == :control
-    if char.is_space() or not is_unseen { shown.push_char(char) }
-  }
-
-  unicode.name_key(unicode.words(shown).join(" "))
-}
-
-fn is_blank(name: Str) -> Bool { appearance(name).is_empty() }
-
 fn has_both(friends: [Friend], a: Person, b: Person) -> Bool {
   friends.any(friend => friend.id == a) and friends.any(friend => friend.id == b)
 }
@@ -138,18 +114,6 @@ pub fn Trip.rename(edit self, person: Person, typed: Str) {
 
   at = @friends.find_where(friend => friend.id == person) else return
   @friends[at].name = @accept_name(person, typed)
-}
-
-fn Trip.accept_name(self, person: Person, typed: Str) -> Text {
-  name = unicode.trim(typed)
-  if is_blank(name) { fail NameProblem.blank }
-  if @is_taken(name, person) { fail NameProblem.taken }
-  name
-}
-
-fn Trip.is_taken(self, name: Str, asker: Person) -> Bool {
-  wanted = appearance(name)
-  @friends.any(other => other.id != asker and appearance(other.name) == wanted)
 }
 
 pub fn Trip.add_entry(edit self, entry: Entry) {
