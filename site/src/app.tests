@@ -33,7 +33,7 @@ test "the largest trip settles, and every tab fits a phone" {
     expect not tab.overflows_horizontally(css(".panel-body"))
   }
 
-  expect payments(tab).size == 11 and tab.count(css(".left-over")) == 0
+  expect payments(tab).size == 11 and tab.count(css(".balances .leftover")) == 0
 }
 
 test "if the saved trip can't be read, the page says so" {

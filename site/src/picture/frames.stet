@@ -39,7 +39,7 @@ fn with_outcome(thread: Thread, trip: Trip) -> Thread {
   }
 
   if can_pay(trip.lines, thread.arrow.from, thread.arrow.to) { return thread }
-  Thread { ..thread, label: "{thread.label} left over", look: :unpaid }
+  Thread { ..thread, label: "{thread.label} left over", look: :leftover }
 }
 
 test "a step shows what went, what changed, what's new and what stayed" {

@@ -3,7 +3,7 @@ import ../rules/arrow { Arrow }
 import ./point { Point }
 import ./seating { Ring }
 
-pub type Look = usual | lit | dimmed | gone | paid | unpaid
+pub type Look = usual | lit | dimmed | gone | paid | leftover
 
 // An arrow, and how to show it.
 pub data Thread { arrow: Arrow, label: Text, look: Look = :usual }

@@ -1,6 +1,6 @@
 // What the page says at each step of the story.
 import ./arrow { Person, total }
-import ./leftovers { unpaid_debts }
+import ./leftovers { leftover_arrows }
 import ./lines { Line, can_pay }
 import ./plan { Plan }
 import ./story { Move }
@@ -48,10 +48,10 @@ fn rerouting(trip: Trip, plan: Plan, path: [Person], amount: Str) -> Caption {
   }
 
   legs = List.filled_by(path.size - 1, at => Line(path[at], path[at + 1]))
-  unpaid = unpaid_debts(plan.debts, plan.payments)
+  leftovers = leftover_arrows(plan.debts, plan.payments)
   detail = if legs.all(leg => trip.lines.has(leg)) {
     "That debt of {amount} is passed along through {between}."
-  } else if unpaid.any(debt => legs.has(Line(debt.from, debt.to))) {
+  } else if leftovers.any(debt => legs.has(Line(debt.from, debt.to))) {
     "That debt of {amount} is pooled with what's left over, by way of {between}."
   } else {
     "That debt of {amount} is set against others, by way of {between}."
@@ -63,9 +63,9 @@ fn rerouting(trip: Trip, plan: Plan, path: [Person], amount: Str) -> Caption {
 fn ending(trip: Trip, plan: Plan) -> Caption {
   debts = "{counted(trip.entries)} {if trip.entries.size == 1 { "becomes" } else { "become" }}"
   moved = trip.currency.format(total(plan.payments))
-  left_over = plan.left_over()
-  detail = if left_over > 0 {
-    "{moved} changes hands, and {trip.currency.format(left_over)} has no line to travel on."
+  leftover = plan.leftover_cents()
+  detail = if leftover > 0 {
+    "{moved} changes hands, and {trip.currency.format(leftover)} has no line to travel on."
   } else if trip.entries.any(entry => entry.is_repayment()) {
     "{moved} changes hands to clear what's still owed."
   } else {

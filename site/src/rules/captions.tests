@@ -1,4 +1,4 @@
-import ./leftovers { unpaid_debts }
+import ./leftovers { leftover_arrows }
 import ./lines { Line }
 import ./plan { settle }
 import ./samples
@@ -48,12 +48,12 @@ test "a debt is said to be left over just when it's moved onto an arrow that is"
 ) {
   trip = trip_of(owings, joined)
   agreed = settle(trip.arrows(), trip.lines)
-  unpaid = unpaid_debts(trip.arrows(), agreed.payments).map(debt => Line(debt.from, debt.to))
+  leftovers = leftover_arrows(trip.arrows(), agreed.payments).map(debt => Line(debt.from, debt.to))
   for step in story.tell(trip.arrows(), trip.lines, agreed.payments) {
     :reroute(path, _) = step.move else continue
     legs = List.filled_by(path.size - 1, at => Line(path[at], path[at + 1]))
     detail = describe(step.move, trip, agreed).detail
-    expect detail.contains("left over") == legs.any(leg => unpaid.has(leg))
+    expect detail.contains("left over") == legs.any(leg => leftovers.has(leg))
     expect detail.contains("passed along") == legs.all(leg => trip.lines.has(leg))
   }
 }

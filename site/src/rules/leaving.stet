@@ -106,7 +106,7 @@ pub fn Trip.carried_over(self, leaver: Person) -> List<Entry> {
 
   prove dealings(self, leaver, leaver) == outstanding(self, leaver)
   note = "Carried over when {@name(leaver)} left"
-  as_debts(in_typable_parts(unpaid_debts(debts, paid)), note)
+  as_debts(in_typable_parts(leftover_arrows(debts, paid)), note)
 }
 
 fn as_debts(arrows: [Arrow], note: Str) -> List<Entry> {

@@ -1,5 +1,5 @@
-// What's still owed after the payments. The page draws it as "left over" arrows, and suggests a
-// line for each.
+// A leftover is money that's still owed after all of the payments, because it has no line to travel
+// on. The page draws each as an arrow that says "left over", and suggests a line for it.
 import ./arrow { Arrow, Person, everyone, net, position }
 import ./lines { Line, can_pay, group_of }
 import ./pairing { pair_off }
@@ -8,7 +8,7 @@ import ./promises
 
 // Pairs those who still owe after the payments with those who are still owed, starting with the
 // pairs who had a debt in the first place.
-pub fn unpaid_debts(debts: [Arrow], payments: [Arrow]) -> List<Arrow> {
+pub fn leftover_arrows(debts: [Arrow], payments: [Arrow]) -> List<Arrow> {
   claim are_leftovers(debts, payments, result)
 
   left = everyone().map(person => net(debts, person) - net(payments, person))
@@ -19,20 +19,22 @@ pub fn unpaid_debts(debts: [Arrow], payments: [Arrow]) -> List<Arrow> {
   pair_off(left, debts.map(debt => (debt.from, debt.to)))
 }
 
-pub spec fn are_leftovers(debts: [Arrow], payments: [Arrow], unpaid: [Arrow]) -> Bool {
+pub spec fn are_leftovers(debts: [Arrow], payments: [Arrow], leftovers: [Arrow]) -> Bool {
   has_every_cent = every person: Person {
-    position(payments, person) + position(unpaid, person) == position(debts, person)
+    position(payments, person) + position(leftovers, person) == position(debts, person)
   }
 
   has_every_cent
-    and unpaid.sum(debt => debt.cents) == promises.still_owed(debts, payments, everyone())
-    and promises.has_no_repeats(unpaid)
-    and every debt in unpaid { position(unpaid, debt.from) < 0 < position(unpaid, debt.to) }
+    and leftovers.sum(debt => debt.cents) == promises.still_owed(debts, payments, everyone())
+    and promises.has_no_repeats(leftovers)
+    and every debt in leftovers {
+      position(leftovers, debt.from) < 0 < position(leftovers, debt.to)
+    }
 }
 
 // Each arrow leads from a group that owes to a group that's owed, so its line is always a new one.
-pub proof fn leftovers_join_stuck_groups(plan: Plan, unpaid: [Arrow], debt: Arrow) {
-  require are_leftovers(plan.debts, plan.payments, unpaid) and unpaid.has(debt)
+pub proof fn leftovers_join_stuck_groups(plan: Plan, leftovers: [Arrow], debt: Arrow) {
+  require are_leftovers(plan.debts, plan.payments, leftovers) and leftovers.has(debt)
   claim promises.group_position(plan.debts, group_of(plan.lines, debt.from)) < 0
   claim promises.group_position(plan.debts, group_of(plan.lines, debt.to)) > 0
   claim position(plan.debts, debt.from) < 0 < position(plan.debts, debt.to)
@@ -40,11 +42,11 @@ pub proof fn leftovers_join_stuck_groups(plan: Plan, unpaid: [Arrow], debt: Arro
 }
 
 // Once all the suggested lines have been added, nothing is left over.
-pub proof fn suggested_lines_are_enough(plan: Plan, unpaid: [Arrow], next: Plan) {
-  require are_leftovers(plan.debts, plan.payments, unpaid) and next.debts == plan.debts
+pub proof fn suggested_lines_are_enough(plan: Plan, leftovers: [Arrow], next: Plan) {
+  require are_leftovers(plan.debts, plan.payments, leftovers) and next.debts == plan.debts
   require every line in plan.lines { next.lines.has(line) }
-  require every debt in unpaid { can_pay(next.lines, debt.from, debt.to) }
+  require every debt in leftovers { can_pay(next.lines, debt.from, debt.to) }
   claim next.stuck.is_empty()
 
-  promises.settling_leaves_nobody_stuck(plan.debts, next.lines, plan.payments + unpaid)
+  promises.settling_leaves_nobody_stuck(plan.debts, next.lines, plan.payments + leftovers)
 }

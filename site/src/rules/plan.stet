@@ -40,7 +40,7 @@ pub fn payments_for(debts: [Arrow], lines: [Line]) -> List<Arrow> {
 }
 
 // All the money that has no line to travel on.
-pub fn Plan.left_over(self) -> Int {
+pub fn Plan.leftover_cents(self) -> Int {
   claim result == promises.still_owed(@debts, @payments, everyone())
   claim (result == 0) == @stuck.is_empty()
 

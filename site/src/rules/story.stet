@@ -1,6 +1,6 @@
 // The steps by which a tangle of debts shrinks to its plan.
 import ./arrow { Arrow, Person, everyone, total_between }
-import ./leftovers { unpaid_debts }
+import ./leftovers { leftover_arrows }
 import ./lines { Line }
 import ./paths { Hop, shortest_path, spanning_forest }
 import ./tangle { has_same_positions }
@@ -27,7 +27,7 @@ pub fn tell(debts: [Arrow], lines: [Line], payments: [Arrow]) -> List<Step> {
 
   // There's only one way for a forest to carry given net positions. So once every debt has been
   // moved onto a forest that has the plan's arrows, the amounts are the plan's too.
-  ending = payments + unpaid_debts(debts, payments)
+  ending = payments + leftover_arrows(debts, payments)
   roads = spanning_forest(hops(ending) + lines.map(line => (line.low, line.high)) + hops(arrows))
   while reroute_a_debt(arrows, roads) is some(step) {
     arrows = step.arrows

@@ -27,10 +27,10 @@ test "every story ends at the plan, and each move uses debts that are there" (
   set_time_limit(2m)
   debts = owed.filter(it => it.0 != it.1).map(it => Arrow(it.0, it.1, Int(it.2) + 1))
   payments = plan.settle(debts, lines).payments
-  unpaid = unpaid_debts(debts, payments)
+  leftovers = leftover_arrows(debts, payments)
   steps = tell(debts, lines, payments)
-  expect in_order(steps[steps.size - 1].arrows) == in_order(payments + unpaid)
-  expect unpaid.all(debt => not group_of(lines, debt.from).has(debt.to))
+  expect in_order(steps[steps.size - 1].arrows) == in_order(payments + leftovers)
+  expect leftovers.all(debt => not group_of(lines, debt.from).has(debt.to))
 
   for at in 1..steps.size {
     before = steps[at - 1].arrows

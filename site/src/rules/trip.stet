@@ -9,7 +9,7 @@ import ./arrow { Arrow, Person, everyone, gain, net, position }
 import ./bill {
   Bill, Share, Sharer, cost, has_a_cost, owed_by_sharers, owed_comes_to, owed_to, owed_without,
 }
-import ./leftovers { unpaid_debts }
+import ./leftovers { leftover_arrows }
 import ./lines { Line }
 import ./money { Cents, Currency, amount_of, most_typed_cents }
 import ./plan { Plan, payments_for }

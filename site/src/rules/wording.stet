@@ -1,7 +1,7 @@
 // The sentences that describe a plan, or a change to it.
 import ./arrow { Arrow, Person, total }
 import ./bill { Terms }
-import ./leftovers { unpaid_debts }
+import ./leftovers { leftover_arrows }
 import ./plan { Plan, StuckGroup, settle }
 import ./trip { Entry, NotSquare, Trip }
 
@@ -46,7 +46,7 @@ table stuck_verb(is_alone: Bool, is_owed: Bool) -> Str {
   false | false => "together will still owe"
 }
 
-fn unpaid(trip: Trip, debt: Arrow) -> Text {
+fn still_owing(trip: Trip, debt: Arrow) -> Text {
   amount = trip.currency.format(debt.cents)
   "{trip.name(debt.from)} still owes {trip.name(debt.to)} {amount}, with no way to pay yet."
 }
@@ -79,7 +79,7 @@ pub fn message(trip: Trip, plan: Plan) -> Text {
   }
 
   for group in plan.stuck { rows.push(stuck(trip, group)) }
-  for debt in unpaid_debts(plan.debts, plan.payments) { rows.push(unpaid(trip, debt)) }
+  for debt in leftover_arrows(plan.debts, plan.payments) { rows.push(still_owing(trip, debt)) }
   rows.join("\n").trim()
 }
 
@@ -114,11 +114,9 @@ pub fn removal_warning(trip: Trip, plan: Plan, leaver: Person) -> Text? {
     warning.add(" The payments that they've ticked off move to the list of debts.")
   }
 
-  left_over = settle(after.arrows(), after.lines).left_over()
-  if left_over != plan.left_over() {
-    warning.add(
-      " Without {name}, {trip.currency.format(left_over)} will have no line to travel on."
-    )
+  leftover = settle(after.arrows(), after.lines).leftover_cents()
+  if leftover != plan.leftover_cents() {
+    warning.add(" Without {name}, {trip.currency.format(leftover)} will have no line to travel on.")
   }
 
   if bills.any(bill => bill.without(leaver) is not none) {

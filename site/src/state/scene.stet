@@ -24,7 +24,7 @@ var tidiness = 0.0
 live usual_seats = seating.seats(@shape, trips.trip.people())
 
 live tidy_order =
-  seating.untangled(trips.trip.people(), settlement.plan.payments + settlement.unpaid)
+  seating.untangled(trips.trip.people(), settlement.plan.payments + settlement.leftovers)
 
 live tidy_seats = seating.seats(@shape, @tidy_order)
 

@@ -2,14 +2,14 @@
 import widgets/toasts
 import ../rules/arrow { Arrow }
 import ../rules/balances { balance }
-import ../rules/leftovers { unpaid_debts }
+import ../rules/leftovers { leftover_arrows }
 import ../rules/money { Cents }
 import ../rules/plan { settle }
 import ../rules/progress
 import ./trips
 
 pub live plan = settle(trips.debts, trips.lines)
-pub live unpaid = unpaid_debts(trips.debts, @plan.payments)
+pub live leftovers = leftover_arrows(trips.debts, @plan.payments)
 
 pub live balance_sheet =
   trips.trip.people().map(person => balance(trips.debts, @plan.payments, person))

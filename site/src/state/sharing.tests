@@ -125,7 +125,7 @@ test "the copied list has a line for each left-over arrow on the board, if there
   lines = [("Ana", "Ben"), ("Ben", "Cleo")]
   tab = open_plan(samples.build("", :dollar, ["Ana", "Ben", "Cleo", "Dev"], debts, lines))
   tab.click("Copy list")
-  expect arrows(tab, ".unpaid") == ["Dev→Ben", "Dev→Cleo"]
+  expect arrows(tab, ".leftover") == ["Dev→Ben", "Dev→Cleo"]
   expect tab.copied() == """
     Pay in this order:
     1. Ana pays Ben $20.00

@@ -46,8 +46,8 @@ svg { display: block; width: 100%; height: 100%; overflow: visible }
 .head { fill: var(--yarn); stroke: var(--yarn); stroke-linejoin: round; stroke-width: 1.5 }
 .yarn.dimmed { opacity: .22 }
 .yarn.lit { filter: drop-shadow(0 0 4px var(--tint)) }
-.yarn.unpaid, .tag.unpaid { --yarn: var(--trouble); --ink: var(--trouble) }
-.unpaid .shaft { stroke-dasharray: 9 7; stroke-linecap: butt }
+.yarn.leftover, .tag.leftover { --yarn: var(--trouble); --ink: var(--trouble) }
+.leftover .shaft { stroke-dasharray: 9 7; stroke-linecap: butt }
 .yarn.paid { opacity: .4 }
 
 .tag.paid {

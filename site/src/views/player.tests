@@ -49,7 +49,8 @@ test "what can't be paid is drawn apart from the payments" {
   tab = open_plan(picnic([("Ana", "Ben"), ("Cy", "Dee")]))
   expect caption(tab).ends_with("$25.25 changes hands, and $10.00 has no line to travel on.")
   expect arrows(tab, ".usual") == ["Ana→Ben", "Dee→Cy"]
-  expect arrows(tab, ".unpaid") == ["Ana→Cy"] and tab.texts(css(".tag.unpaid")) == ["$10 left over"]
+  expect arrows(tab, ".leftover") == ["Ana→Cy"]
+    and tab.texts(css(".tag.leftover")) == ["$10 left over"]
 }
 
 test "debts that cancel between two groups aren't said to be left over" {

@@ -81,7 +81,7 @@
   vertical-align: middle;
 }
 
-.left-over { color: var(--trouble); font-weight: 700 }
+.leftover { color: var(--trouble); font-weight: 700 }
 
 @media (width < 620px) {
   .balances :global(:is(th, td)) { padding-inline: .2rem; font-size: .75rem }

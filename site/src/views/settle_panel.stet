@@ -38,7 +38,7 @@ view StuckGroups() {
       "No line leads from those who owe it to those who are owed. If you can find a way, add it:"
     </p>
     <div class="actions">
-      for debt in settlement.unpaid key (debt.from, debt.to) {
+      for debt in settlement.leftovers key (debt.from, debt.to) {
         <button on.click={trips.change(it => it.set_line(Line(debt.from, debt.to), true))}>
           "Join {wording.names(trips.trip, [debt.from, debt.to])}"
         </button>
@@ -146,7 +146,7 @@ view BalanceSheet() {
           "before" => "{@currency.format_position(row.before)}"
           "pays" => "{@currency.format_short(row.pays)}"
           "gets" => "{@currency.format_short(row.gets)}"
-          else => <span class.left-over={row.left != 0}>{@currency.format_position(row.left)}</span>
+          else => <span class.leftover={row.left != 0}>{@currency.format_position(row.left)}</span>
         }
       }
     </data_table.Table>

@@ -29,7 +29,7 @@ test "each group that can't settle is named with its amount, and still pays what
     "Cy and Dee together will still be owed $10.00.",
   ]
   expect payments(tab) == ["Dee pays Cy $5.25"]
-  expect tab.texts(css(".left-over")) == ["−$30", "+$20", "+$10"]
+  expect tab.texts(css(".balances .leftover")) == ["−$30", "+$20", "+$10"]
 }
 
 test "a trip with nothing to pay says why" {
@@ -109,8 +109,8 @@ test "two tabs take turns to tick, and neither loses the other's" {
 test "the total left over, its arrows and the suggested lines all agree" {
   tab = open_plan(picnic([]))
   expect tab.is_visible("$0.00 changes hands, and $35.25 has no line to travel on.")
-  expect arrows(tab, ".unpaid") == ["Ana→Ben", "Ana→Cy", "Dee→Cy"]
-  expect tab.texts(css(".tag.unpaid")).sorted()
+  expect arrows(tab, ".leftover") == ["Ana→Ben", "Ana→Cy", "Dee→Cy"]
+  expect tab.texts(css(".tag.leftover")).sorted()
     == ["$10 left over", "$20 left over", "$5.25 left over"]
   expect tab.texts(css(".stuck .actions button"))
     == ["Join Ana and Ben", "Join Dee and Cy", "Join Ana and Cy"]
@@ -196,7 +196,7 @@ test "a Join button whose label is wider than the panel wraps inside it" {
 test "Escape clears a friend's highlight" {
   tab = open_plan(stranded("Ana Ben Cleo Dev Elif"))
   tab.click(ana)
-  expect arrows(tab, ".unpaid") == ["Elif→Ana"]
+  expect arrows(tab, ".leftover") == ["Elif→Ana"]
   tab.press("escape")
-  expect arrows(tab, ".unpaid") == ["Elif→Ana", "Elif→Ben", "Elif→Cleo", "Elif→Dev"]
+  expect arrows(tab, ".leftover") == ["Elif→Ana", "Elif→Ben", "Elif→Cleo", "Elif→Dev"]
 }

@@ -31,7 +31,7 @@ fn headline() -> Text {
   if desk.part != :lines { return "Arrows are debts. Wide lines show who can pay whom." }
   if trips.debts.is_empty() { return "Lines show who can pay whom." }
   if settlement.plan.stuck.is_empty() { return "These lines are enough to settle everything." }
-  "With these lines, {trips.money(settlement.plan.left_over())} is left over."
+  "With these lines, {trips.money(settlement.plan.leftover_cents())} is left over."
 }
 
 table advice(part: desk.Part) -> Str {
