@@ -163,7 +163,7 @@ pub spec fn cost(shares: [Share], person: Person) -> Int {
   shares.sum(share => if share.person == person { share.cents } else { 0 })
 }
 
-pub spec fn owed_to(payer: Person, shares: [Share]) -> [Arrow] {
+pub spec fn arrows_to_payer(payer: Person, shares: [Share]) -> [Arrow] {
   shares.flat_map(share => if share.person == payer {
     []
   } else {
@@ -183,7 +183,7 @@ pub fn Bill.mentions(self, person: Person) -> Bool {
 
 // What each sharer owes to whoever paid.
 pub fn Bill.arrows(self) -> List<Arrow> {
-  claim result == owed_to(@terms.payer, @shares)
+  claim result == arrows_to_payer(@terms.payer, @shares)
 
   var owed = List<Arrow>()
   for share in @shares {

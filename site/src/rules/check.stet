@@ -3,7 +3,7 @@ import ./arrow { Arrow, Person, everyone, net }
 import ./lines { Line, can_pay, group_of }
 import ./promises
 
-pub fn is_sound(debts: [Arrow], lines: [Line], payments: [Arrow]) -> Bool {
+pub fn accepts(debts: [Arrow], lines: [Line], payments: [Arrow]) -> Bool {
   claim result == promises.keeps_promises(debts, lines, payments)
 
   payments.all(payment => can_pay(lines, payment.from, payment.to))

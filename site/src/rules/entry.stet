@@ -100,7 +100,8 @@ spec fn belongs(entry: Entry, friends: [Friend]) -> Bool {
 spec fn go_round(friends: [Friend], payer: Person, sharers: [Sharer]) -> Bool {
   every later, sharer in sharers {
     has_both(friends, sharer.person, payer) and every earlier in 0..later {
-      turn(friends, payer, sharers[earlier].person) <= turn(friends, payer, sharer.person)
+      place_from_payer(friends, payer, sharers[earlier].person)
+        <= place_from_payer(friends, payer, sharer.person)
     }
   }
 }
@@ -115,7 +116,8 @@ fn Entry.fits(self, friends: [Friend]) -> Bool {
       for at, sharer in sharers {
         if not has_both(friends, sharer.person, payer) { return false }
         if at > 0
-            and turn(friends, payer, sharers[at - 1].person) > turn(friends, payer, sharer.person) {
+            and place_from_payer(friends, payer, sharers[at - 1].person)
+              > place_from_payer(friends, payer, sharer.person) {
           return false
         }
       }
@@ -128,7 +130,7 @@ fn Entry.fits(self, friends: [Friend]) -> Bool {
 
 // Puts the friends in order, starting at the payer and wrapping round. Their numbers won't do,
 // since a newcomer may get the number of someone who left.
-fn turn(friends: [Friend], payer: Person, person: Person) -> Int {
+fn place_from_payer(friends: [Friend], payer: Person, person: Person) -> Int {
   seat = seat_of(friends, person)
   if seat < seat_of(friends, payer) { seat + friends.size } else { seat }
 }
@@ -143,7 +145,7 @@ spec fn owed_for(entries: [Entry]) -> [Arrow] { entries.flat_map(owed_on) }
 spec fn owed_on(entry: Entry) -> [Arrow] {
   match entry {
     :debt(debt) => [debt.arrow]
-    :bill(bill) => owed_to(bill.terms.payer, bill.shares)
+    :bill(bill) => arrows_to_payer(bill.terms.payer, bill.shares)
     :repayment(Repayment { payment, .. }) => [Arrow(payment.to, payment.from, payment.cents)]
   }
 }

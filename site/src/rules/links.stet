@@ -19,7 +19,9 @@ pub fn unpack(text: Str) -> Trip? {
   if trip.written() == written { trip } else { none }
 }
 
-// Links used to hold JSON, which made them too long for a chat. No record's bytes begin as it does.
+// Links used to hold JSON, which made them too long for a chat. The first byte tells the two apart.
+// In the binary format a trip is a record, which begins with a byte from 128 to 159. JSON is UTF-8,
+// which never begins with one of those. So an old link can only be read as JSON.
 fn decode(packed: [u8]) -> Written? {
   written = bytes.try_decode<Written>(packed) else return parse(try packed.utf8())
   if written.is_within_limit() { written } else { none }

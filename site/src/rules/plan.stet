@@ -35,7 +35,7 @@ pub fn payments_for(debts: [Arrow], lines: [Line]) -> List<Arrow> {
   claim promises.keeps_promises(debts, lines, result)
 
   payments = in_safe_order(search.best_payments(debts, lines))
-  if not check.is_sound(debts, lines, payments) { panic("the search's payments break a promise") }
+  if not check.accepts(debts, lines, payments) { panic("the search's payments break a promise") }
   payments
 }
 

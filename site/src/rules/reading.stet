@@ -63,7 +63,7 @@ pub fn mend(written: Written) -> Trip {
   claim begins_with(result.entries, written.entries)
   claim every line: Line { result.lines.has(line) == written.lines.has(line) }
   claim result.friends.map(friend => friend.id) == written.friends.map(friend => friend.id)
-  claim if is_sound(written) { result.written() == written }
+  claim if needs_no_mending(written) { result.written() == written }
 
   var trip = Trip(written.title, written.currency)
   for at, friend in written.friends {
@@ -91,7 +91,7 @@ pub fn mend(written: Written) -> Trip {
   trip
 }
 
-spec fn is_sound(written: Written) -> Bool {
+spec fn needs_no_mending(written: Written) -> Bool {
   has_clear_names(written.friends)
     and written.lines.all_distinct(line => line)
     and ticks_fit_the_plan(written.entries, written.lines, written.paid)

@@ -26,10 +26,11 @@ pub fn tell(debts: [Arrow], lines: [Line], payments: [Arrow]) -> List<Step> {
   }
 
   // There's only one way for a forest to carry given net positions. So once every debt has been
-  // moved onto a forest that has the plan's arrows, the amounts are the plan's too.
+  // moved onto a forest that has the plan's arrows, the amounts are the plan's too. It may join
+  // a pair who have no line, for a leftover or for debts that cancel between two groups.
   ending = payments + leftover_arrows(debts, payments)
-  roads = spanning_forest(hops(ending) + lines.map(line => (line.low, line.high)) + hops(arrows))
-  while reroute_a_debt(arrows, roads) is some(step) {
+  forest = spanning_forest(hops(ending) + lines.map(line => (line.low, line.high)) + hops(arrows))
+  while reroute_a_debt(arrows, forest) is some(step) {
     arrows = step.arrows
     steps.push(step)
   }
@@ -55,19 +56,19 @@ fn cancel_a_circle(arrows: [Arrow]) -> Step? {
   Step { move: :cancel(circle, cents), arrows: after }
 }
 
-// Of the debts that aren't on a road, this moves the one that leaves the fewest arrows.
-fn reroute_a_debt(arrows: [Arrow], roads: [Hop]) -> Step? {
+// Of the debts that aren't on the forest, this moves the one that leaves the fewest arrows.
+fn reroute_a_debt(arrows: [Arrow], forest: [Hop]) -> Step? {
   claim if result is some(step) { has_same_positions(step.arrows, arrows) }
 
-  strays = arrows.filter(debt => not roads.has((debt.from, debt.to)))
-  chosen = try strays.min_by(debt => rerouted(arrows, debt, roads).arrows.size)
-  rerouted(arrows, chosen, roads)
+  strays = arrows.filter(debt => not forest.has((debt.from, debt.to)))
+  chosen = try strays.min_by(debt => rerouted(arrows, debt, forest).arrows.size)
+  rerouted(arrows, chosen, forest)
 }
 
-fn rerouted(arrows: [Arrow], debt: Arrow, roads: [Hop]) -> Step {
+fn rerouted(arrows: [Arrow], debt: Arrow, forest: [Hop]) -> Step {
   claim has_same_positions(result.arrows, arrows)
 
-  path = shortest_path(roads, debt.from, debt.to) else panic("no road leads to a creditor")
+  path = shortest_path(forest, debt.from, debt.to) else panic("the forest doesn't reach a creditor")
   var after: List<Arrow> = arrows
   tangle.reroute(edit after, path, debt.cents)
   Step { move: :reroute(path, debt.cents), arrows: after }

@@ -7,7 +7,8 @@ import json { Json }
 import unicode
 import ./arrow { Arrow, Person, everyone, gain, net, position }
 import ./bill {
-  Bill, Share, Sharer, cost, has_a_cost, owed_by_sharers, owed_comes_to, owed_to, owed_without,
+  Bill, Share, Sharer, arrows_to_payer, cost, has_a_cost, owed_by_sharers, owed_comes_to,
+  owed_without,
 }
 import ./leftovers { leftover_arrows }
 import ./lines { Line }
@@ -84,7 +85,7 @@ pub fn Trip.people(self) -> List<Person> { @friends.map(friend => friend.id) }
 
 // The order of a bill's sharers.
 pub fn Trip.people_from(self, payer: Person) -> List<Person> {
-  @people().sorted_by(person => turn(@friends, payer, person))
+  @people().sorted_by(person => place_from_payer(@friends, payer, person))
 }
 
 pub fn Trip.arrows(self) -> List<Arrow> {

@@ -29,7 +29,7 @@ pub fn counted(entries: [Entry]) -> Text {
 }
 
 // Gives "By parts: Ana and Ben".
-pub fn sharing(trip: Trip, terms: Terms) -> Text {
+pub fn how_shared(trip: Trip, terms: Terms) -> Text {
   sharers = trip.people().filter(person => terms.sharers.any(sharer => sharer.person == person))
   "{terms.way.label}: {names(trip, sharers)}"
 }

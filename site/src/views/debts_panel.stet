@@ -71,7 +71,7 @@ view BillRow(at: Int, bill: Bill) {
   >
     <span class="what">
       <span><bdi>{@title}</bdi>", paid by "<Name person={bill.terms.payer}/></span>
-      <small>{wording.sharing(trips.trip, bill.terms)}</small>
+      <small>{wording.how_shared(trips.trip, bill.terms)}</small>
     </span>
     <span class="amount">{trips.money(bill.terms.total)}</span>
   </button>

@@ -10,26 +10,27 @@ pub proof fn has_a_cost(shares: [Share], person: Person) {
 
 // Each sharer owes their share, and the payer is owed them all.
 pub proof fn owed_comes_to(payer: Person, shares: [Share], person: Person) {
-  claim position(owed_to(payer, shares), person)
+  claim position(arrows_to_payer(payer, shares), person)
     == (if person == payer { shares.sum(share => share.cents) } else { 0 }) - cost(shares, person)
 
   if shares.size > 0 { owed_comes_to(payer, shares[..shares.size - 1], person) }
 }
 
 pub proof fn owed_by_sharers(payer: Person, shares: [Share]) {
-  claim every debt in owed_to(payer, shares) {
+  claim every debt in arrows_to_payer(payer, shares) {
     debt.to == payer and any share in shares { share.person == debt.from }
   }
 
   claim every share in shares {
-    share.person == payer or any debt in owed_to(payer, shares) { debt.from == share.person }
+    share.person == payer
+      or any debt in arrows_to_payer(payer, shares) { debt.from == share.person }
   }
 }
 
 pub proof fn owed_without(payer: Person, shares: [Share], leaver: Person) {
   require payer != leaver
-  claim owed_to(payer, shares.filter(share => share.person != leaver))
-    == owed_to(payer, shares).filter(debt => not debt.touches(leaver))
+  claim arrows_to_payer(payer, shares.filter(share => share.person != leaver))
+    == arrows_to_payer(payer, shares).filter(debt => not debt.touches(leaver))
 
   if shares.size > 0 { owed_without(payer, shares[..shares.size - 1], leaver) }
 }

@@ -1,7 +1,7 @@
 // Why the stuck groups' amounts add up to what people are still owed.
 part of plan
 
-spec fn owed_to(debts: [Arrow], payments: [Arrow], person: Person) -> Int {
+spec fn still_owed_to(debts: [Arrow], payments: [Arrow], person: Person) -> Int {
   max(position(debts, person) - position(payments, person), 0)
 }
 
@@ -18,7 +18,8 @@ proof fn groups_add_up(debts: [Arrow], lines: [Line], payments: [Arrow], stuck: 
   }
 
   prove every person in everyone() {
-    owed_to(debts, payments, person) == stuck.sum(group => cell(debts, payments, group, person))
+    still_owed_to(debts, payments, person)
+      == stuck.sum(group => cell(debts, payments, group, person))
   } by {
     column_adds_up(debts, lines, payments, stuck, person)
   }
@@ -28,12 +29,12 @@ proof fn groups_add_up(debts: [Arrow], lines: [Line], payments: [Arrow], stuck: 
     everyone(),
     (group, person) => cell(debts, payments, group, person),
     group => max(group.cents, 0),
-    person => owed_to(debts, payments, person),
+    person => still_owed_to(debts, payments, person),
   )
 }
 
 spec fn cell(debts: [Arrow], payments: [Arrow], group: StuckGroup, person: Person) -> Int {
-  if group.members.has(person) { owed_to(debts, payments, person) } else { 0 }
+  if group.members.has(person) { still_owed_to(debts, payments, person) } else { 0 }
 }
 
 spec fn is_a_group(lines: [Line], members: [Person]) -> Bool {
@@ -73,7 +74,7 @@ proof fn row_adds_up(debts: [Arrow], lines: [Line], payments: [Arrow], group: St
   filter_sum(
     everyone(),
     person => group.members.has(person),
-    person => owed_to(debts, payments, person),
+    person => still_owed_to(debts, payments, person),
   )
 }
 
@@ -82,7 +83,7 @@ proof fn one_side_is_left(debts: [Arrow], payments: [Arrow], people: [Person], w
     promises.is_part_of(position(debts, person) - position(payments, person), whole)
   }
 
-  claim people.sum(person => owed_to(debts, payments, person))
+  claim people.sum(person => still_owed_to(debts, payments, person))
     == if whole > 0 {
       promises.group_position(debts, people) - promises.group_position(payments, people)
     } else {
@@ -101,7 +102,7 @@ proof fn column_adds_up(
   require every group in stuck { is_a_group(lines, group.members) }
   claim stuck.sum(group => cell(debts, payments, group, person))
     == if stuck.any(group => group.members == group_of(lines, person)) {
-      owed_to(debts, payments, person)
+      still_owed_to(debts, payments, person)
     } else {
       0
     }

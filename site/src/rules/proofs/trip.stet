@@ -53,26 +53,27 @@ proof fn rest_belongs(entry: Entry, friends: [Friend], leaver: Person) {
 
   if entry is :bill(bill) and bill.mentions(leaver) and bill.without(leaver) is some(rest) {
     shares_go_round(bill, friends)
-    prove are_in_turn(rest.shares, friends, bill.terms.payer)
+    prove are_in_order_from_payer(rest.shares, friends, bill.terms.payer)
   }
 }
 
-spec fn are_in_turn(shares: [Share], friends: [Friend], payer: Person) -> Bool {
+spec fn are_in_order_from_payer(shares: [Share], friends: [Friend], payer: Person) -> Bool {
   every later, share in shares {
     has_both(friends, share.person, payer) and every earlier in 0..later {
-      turn(friends, payer, shares[earlier].person) < turn(friends, payer, share.person)
+      place_from_payer(friends, payer, shares[earlier].person)
+        < place_from_payer(friends, payer, share.person)
     }
   }
 }
 
 proof fn shares_go_round(bill: Bill, friends: [Friend]) {
   require belongs(:bill(bill), friends)
-  claim are_in_turn(bill.shares, friends, bill.terms.payer)
+  claim are_in_order_from_payer(bill.shares, friends, bill.terms.payer)
 }
 
 // Shares have only one order, so comparing their lists compares what each person is charged.
 proof fn same_costs_are_the_same_shares(a: [Share], b: [Share], friends: [Friend], payer: Person) {
-  require are_in_turn(a, friends, payer) and are_in_turn(b, friends, payer)
+  require are_in_order_from_payer(a, friends, payer) and are_in_order_from_payer(b, friends, payer)
   require every person: Person { cost(a, person) == cost(b, person) }
   claim a == b
 
