@@ -6,6 +6,7 @@ import ./lines { Line }
 import ./links
 import ./money { Cents }
 import ./plan { settle }
+import ./removal
 import ./samples
 import ./trip { Debt, Entry, NotSquare, Trip }
 import ./wording
@@ -212,7 +213,8 @@ test "a removal warns exactly when a bill stays that isn't the one that was ente
     trip.add_entry(:debt(Debt { arrow: Arrow(other, leaver, -due) }))
   }
 
-  question = wording.removal_warning(trip, settle(trip.arrows(), trip.lines), leaver) else ""
+  preview = removal.preview(trip, settle(trip.arrows(), trip.lines), leaver)
+  question = preview.map(it => wording.removal_warning(trip, it)) else ""
   var after = copy trip
   after.remove_friend(leaver)
   has_shrunk = after.entries.any(entry => entry is :bill(_) and not trip.entries.has(entry))

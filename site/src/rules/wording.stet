@@ -2,7 +2,8 @@
 import ./arrow { Arrow, Person, total }
 import ./bill { Terms }
 import ./leftovers { leftover_arrows }
-import ./plan { Plan, StuckGroup, settle }
+import ./plan { Plan, StuckGroup }
+import ./removal
 import ./trip { Entry, NotSquare, Trip }
 
 // Gives "Ana", "Ana and Ben", or "Ana, Ben and Cy".
@@ -83,63 +84,52 @@ pub fn message(trip: Trip, plan: Plan) -> Text {
   rows.join("\n").trim()
 }
 
-// What to say before a friend is removed. It's none if no money is involved, and it fails if they
-// can't be removed.
-pub fn removal_warning(trip: Trip, plan: Plan, leaver: Person) -> Text? {
-  var after = copy trip
-  after.remove_friend(leaver)
-  count = trip.entries.count(entry => entry is not :bill(_) and entry.mentions(leaver))
-    + trip.paid.count(made => made.touches(leaver))
-  bills = trip.entries.filter(entry => entry is :bill(_) and entry.mentions(leaver))
-  if count == 0 and bills.is_empty() { return none }
-
-  name = trip.name(leaver)
-  var warning = "", erased = List<Text>()
-  if count > 0 {
-    erased.push(count.with_noun("debt or payment", "debts or payments"))
+// What to say before a friend is removed.
+pub fn removal_warning(trip: Trip, preview: removal.Preview) -> Text {
+  name = trip.name(preview.leaver)
+  var sentences = what_goes(name, preview)
+  sentences.push(what_stays(preview.carried_debts))
+  if preview.moves_ticks {
+    sentences.push("The payments that they've ticked off move to the list of debts.")
   }
 
-  lost_lines = trip.lines.size - after.lines.size
-  if lost_lines > 0 { erased.push(lost_lines.with_noun("line", "lines")) }
-  if not erased.is_empty() { warning.add("That erases {name}'s {listed(erased)}. ") }
-  if not bills.is_empty() { warning.add("{fate_of(bills, leaver)}. ") }
-  warning.add("What each of the others owes or is owed in all stays the same")
-  added = trip.carried_over(leaver).size
-  if added > 0 {
-    warning.add(", by way of {added.with_noun("new debt", "new debts")} between them")
+  if preview.new_leftover is some(cents) {
+    sentences.push("Without {name}, {trip.currency.format(cents)} will have no line to travel on.")
   }
 
-  warning.add(".")
-  if trip.paid.any(made => not made.touches(leaver)) {
-    warning.add(" The payments that they've ticked off move to the list of debts.")
+  if preview.bills_shrinking > 0 {
+    sentences.push("Check the bills first.")
+    sentences.push("Changing or deleting one later won't take back {name}'s share.")
   }
 
-  leftover = settle(after.arrows(), after.lines).leftover_cents()
-  if leftover != plan.leftover_cents() {
-    warning.add(" Without {name}, {trip.currency.format(leftover)} will have no line to travel on.")
-  }
-
-  if bills.any(bill => bill.without(leaver) is not none) {
-    warning.add(
-      " Check the bills first. Changing or deleting one later won't take back {name}'s share."
-    )
-  }
-
-  warning
+  sentences.join(" ")
 }
 
-// Gives "1 bill goes and 2 bills shrink".
-fn fate_of(bills: [Entry], leaver: Person) -> Text {
-  going = bills.count(bill => bill.without(leaver) is none)
-  shrinking = bills.size - going
+fn what_goes(name: Str, preview: removal.Preview) -> List<Text> {
+  erased = tally([
+    (preview.erased_debts, "debt or payment", "debts or payments"),
+    (preview.erased_lines, "line", "lines"),
+  ])
+  bills = tally([
+    (preview.bills_going, "bill goes", "bills go"),
+    (preview.bills_shrinking, "bill shrinks", "bills shrink"),
+  ])
 
-  var fates = List<Text>()
-  if going > 0 { fates.push(going.with_noun("bill goes", "bills go")) }
-  if shrinking > 0 {
-    fates.push(shrinking.with_noun("bill shrinks", "bills shrink"))
-  }
+  var sentences = List<Text>()
+  if not erased.is_empty() { sentences.push("That erases {name}'s {erased}.") }
+  if not bills.is_empty() { sentences.push("{bills}.") }
+  sentences
+}
 
-  listed(fates)
+fn what_stays(carried_debts: Int) -> Text {
+  same = "What each of the others owes or is owed in all stays the same"
+  if carried_debts == 0 { return "{same}." }
+  "{same}, by way of {carried_debts.with_noun("new debt", "new debts")} between them."
+}
+
+// Gives "1 bill goes and 2 bills shrink", and leaves out any count that's 0.
+fn tally(counts: [(Int, Str, Str)]) -> Text {
+  listed(counts.filter(it => it.0 > 0).map(((count, one, many)) => count.with_noun(one, many)))
 }
 
 pub fn removal_refusal(trip: Trip, leaver: Person, refusal: NotSquare) -> Text {

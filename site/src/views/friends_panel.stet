@@ -2,6 +2,7 @@
 import icons { Icon }
 import widgets/toasts
 import ../rules/money { Currency }
+import ../rules/removal
 import ../rules/trip { Friend }
 import ../rules/wording
 import ../state/settlement
@@ -88,8 +89,9 @@ action remove(friend: Friend) {
   skip if running
 
   {
-    if wording.removal_warning(trips.trip, settlement.plan, friend.id) is some(detail) {
+    if removal.preview(trips.trip, settlement.plan, friend.id) is some(preview) {
       question = "Remove {friend.name}?"
+      detail = wording.removal_warning(trips.trip, preview)
       if not await trips.may_erase(question, detail, "Remove", "nobody was removed") { return }
     }
 
