@@ -1,4 +1,4 @@
-// Noting that some of a payment was handed over.
+// Noting that some of a payment was handed over, and whether that changes the other payments.
 part of trip
 
 // It isn't one of the payments, has been ticked, or is a go-between's whose money hasn't come.
@@ -46,4 +46,21 @@ pub fn Trip.pay_part(edit self, plan: Plan, payment: Arrow, cents: Cents) {
   if cents > payment.cents { fail MoreThanThePayment {} }
   if cents == payment.cents { return @toggle_paid(plan, payment) }
   @add_entry(:repayment(Repayment.part_of(payment, cents)))
+}
+
+// People expect the unticked payments to stay as they were, in any order, with this one reduced.
+// `before` and `paid` are the payments and ticks that the part was paid under.
+pub fn changes_the_rest(
+  before: [Arrow],
+  paid: [Arrow],
+  payment: Arrow,
+  cents: Cents,
+  after: [Arrow],
+) -> Bool {
+  require cents <= payment.cents
+
+  if cents == payment.cents { return false }  // That only ticks its row.
+  reduced = Arrow(payment.from, payment.to, payment.cents - cents)
+  others = before.filter(other => other != payment and not paid.has(other))
+  Set.of(after) != Set.of(others + [reduced])
 }

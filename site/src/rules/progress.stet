@@ -54,14 +54,6 @@ pub fn toggle(payments: [Arrow], edit paid: List<Arrow>, payment: Arrow) {
   if paid.has(payment) { paid.retain(made => made != payment) } else { paid.push(payment) }
 }
 
-// The list that people expect once some, but not all, of a payment has been handed over.
-pub fn after_part(payments: [Arrow], paid: [Arrow], payment: Arrow, cents: Int) -> List<Arrow> {
-  require cents < payment.cents
-
-  rest = Arrow(payment.from, payment.to, payment.cents - cents)
-  payments.filter(other => other != payment and not paid.has(other)) + [rest]
-}
-
 // In whatever order the payments are ticked, nobody is out of pocket by more than they owed.
 pub proof fn ticks_front_no_money(
   debts: [Arrow],

@@ -1,11 +1,11 @@
-// The plan for the trip that's open.
+// The plan for the trip that's open, and paying part of it.
 import widgets/toasts
 import ../rules/arrow { Arrow }
 import ../rules/balances { balance }
 import ../rules/leftovers { leftover_arrows }
 import ../rules/money { Cents }
 import ../rules/plan { settle }
-import ../rules/progress
+import ../rules/trip { changes_the_rest }
 import ./trips
 
 pub live plan = settle(trips.debts, trips.lines)
@@ -17,25 +17,21 @@ pub live balance_sheet =
 const reroute_notice =
   "The remaining payments have changed. If you've sent the list to a chat, send it again."
 
-// The latest change was a part payment that did more than reduce its row, and that's yet to be
-// said.
-var has_rerouted = false
-
 pub fn pay_part(payment: Arrow, cents: Cents) {
-  (before, payments) = (copy trips.trip, copy @plan.payments)
-  trips.change(it => it.pay_part(@plan, payment, cents))
-
-  // A tick keeps the list, and so does a change that was refused.
-  if trips.trip.entries == before.entries { return }
-  expected = progress.after_part(payments, before.paid, payment, cents)
-  @has_rerouted = Set.of(@plan.payments) != Set.of(expected)
+  (before, paid) = (copy @plan.payments, copy trips.trip.paid)
+  if not trips.change(it => it.pay_part(@plan, payment, cents)) { return }
+  if changes_the_rest(before, paid, payment, cents, @plan.payments) { announce_reroute() }
 }
 
-// The next change restarts this, which takes the toast away.
-task announce_reroute {
-  restart on trips.trip
+// The notice stays until it's dismissed, or the trip changes again.
+action announce_reroute() {
+  restart if running
 
-  if not @has_rerouted { return }
-  @has_rerouted = false
-  _ = await toasts.show_with_button(reroute_notice, "OK", kind: :warning, duration: 0s)
+  rerouted = copy trips.trip
+  await race(
+    () => {
+      _ = await toasts.show_with_button(reroute_notice, "OK", kind: :warning, duration: 0s)
+    },
+    () => { await until trips.trip != rerouted },
+  )
 }

@@ -35,18 +35,20 @@ pub fn name(person: Person) -> Text { @trip.name(person) }
 
 pub fn money(cents: Int) -> Text { @trip.currency.format(cents) }
 
-// Makes a change as one step that can be undone. If it fails, nothing is changed.
-pub fn change<E>(make_change: fn(edit Trip) fails E) fails E {
+// Makes a change as one step that can be undone. If it fails, nothing is changed. Otherwise it
+// returns whether anything was.
+pub fn change<E>(make_change: fn(edit Trip) fails E) -> ignorable Bool fails E {
   var next = copy @trip
   make_change(edit next)
-  if next == @trip { return }
+  if next == @trip { return false }
   if not next.written().is_within_limit() {
     toasts.show("That would take the trip past 500 billion, so nothing changed.", kind: :warning)
-    return
+    return false
   }
 
   @history.record(@trip)
   save(next)
+  true
 }
 
 // Asks before something is erased. A yes only counts for the trip that was asked about, since
