@@ -4,11 +4,13 @@ import widgets/toasts
 import widgets/tooltips
 import ./state/desk
 import ./state/pen
+import ./state/replacement
 import ./state/trips
 import ./views/bill_form { BillForm }
 import ./views/debt_form { DebtForm }
 import ./views/panel { Panel }
 import ./views/part_form { PartForm }
+import ./views/replace_question { ReplaceQuestion }
 import ./views/stage { Stage }
 import ./views/top_bar { TopBar }
 
@@ -39,6 +41,7 @@ view Page() {
     on.keydown={if @listener.press(event, commands) is some(shortcut) { run(shortcut) }}
   >
     <TopBar/>
+    if replacement.offer is some(offer) { <ReplaceQuestion next={offer.trip}/> }
     <main>
       <Stage/>
       <Panel/>

@@ -1,40 +1,14 @@
-// Taking a trip in from a link, and giving one out as a link or as a message.
+// Reading the link that the page was opened with, and copying a link or the list of payments.
 import browser
 import router
 import widgets/toasts
 import ../rules/links
-import ../rules/trip { Trip }
 import ../rules/wording
-import ./desk
+import ./replacement
 import ./settlement
 import ./trips
 
 const link_prefix = "trip="
-
-// A trip that's waiting for leave to replace the person's own, and the part to open it at.
-// dialog.confirm can't ask that, since it's declined when a link changes only the fragment.
-pub data Offer { trip: Trip, part: desk.Part }
-
-pub var offer: Offer? = none
-
-pub fn propose(trip: Trip, part: desk.Part) {
-  trips.catch_up()
-  @offer = Offer { trip, part }
-  if not trips.has_own_work or trip == trips.trip { accept() }
-}
-
-// A yes only counts for the trip that the question showed. Otherwise it stays open, up to date.
-pub fn accept() {
-  asked_about = copy trips.trip
-  trips.catch_up()
-  if trips.trip != asked_about { return }
-  accepted = @offer.take() else return
-  trips.open(accepted.trip)
-  desk.open(accepted.part)
-  if accepted.part == :friends { Window.focus("new-friend") }
-}
-
-pub fn decline() { @offer = none }
 
 task open_link {
   restart on router.fragment()
@@ -42,7 +16,7 @@ task open_link {
   fragment = router.fragment()
   packed = fragment.strip_prefix(link_prefix) else return
   if links.unpack(packed) is some(shared) {
-    propose(shared, :settle)
+    replacement.propose(shared, :settle)
   } else {
     toasts.show("That link is damaged or cut short. Ask for it again.", kind: :error, duration: 0s)
   }

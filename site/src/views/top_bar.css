@@ -22,9 +22,6 @@ h1 small { color: var(--muted-foreground); font-size: .7em; font-style: italic; 
 
 .top :global(button) { flex: none }
 
-.forgotten { overflow-wrap: anywhere }
-.forgotten ul { margin: .4rem 0 0; padding-inline-start: 1.1rem; line-height: 1.8 }
-
 @media (width < 620px) {
   .top { gap: .1rem }
   h1 { font-size: 1.3rem }
