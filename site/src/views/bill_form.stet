@@ -5,7 +5,7 @@ import ../rules/bill { Note, Parts, Sharer, Terms, Way, bill_for }
 import ../rules/money { Amount, Cents, amount_of }
 import ../state/desk
 import ../state/trips
-import ./fields { AmountField, FormButtons, NoteField, PersonField }
+import ./fields { AmountField, DeleteButton, FormButtons, NoteField, PersonField }
 import ./name { Name }
 
 // `at` is the bill's place in the trip, or none for a new one.
@@ -119,7 +119,9 @@ pub view BillForm(at: Int?) {
           }
         </p>
       }
-      <FormButtons at={at} can_save={@refusal is none}/>
+      <FormButtons can_save={@refusal is none}>
+        if at is some(place) { <DeleteButton at={place}/> }
+      </FormButtons>
     </form>
   </dialog.Dialog>
 }

@@ -6,13 +6,13 @@ import ../rules/money { Amount, amount_of }
 import ../rules/trip { Debt }
 import ../state/desk
 import ../state/trips
-import ./fields { AmountField, FormButtons, NoteField, PersonField }
+import ./fields { AmountField, DeleteButton, FormButtons, NoteField, PersonField }
 
 // `at` is the debt's place in the trip, or none for a new one.
 pub view DebtForm(debtor: Person, creditor: Person, at: Int?) {
   var from = debtor
   var to = creditor
-  var amount = amount_of(existing(at)?.arrow.cents else 0)
+  var amount = if existing(at) is some(debt) { amount_of(debt.arrow.cents) } else { none }
   var note = existing(at)?.note else ""
 
   fn save() {
@@ -43,7 +43,9 @@ pub view DebtForm(debtor: Person, creditor: Person, at: Int?) {
       }
       <AmountField amount={edit @amount}/>
       <NoteField note={edit @note}/>
-      <FormButtons at={at} can_save={@from != @to}/>
+      <FormButtons can_save={@from != @to}>
+        if at is some(place) { <DeleteButton at={place}/> }
+      </FormButtons>
     </form>
   </dialog.Dialog>
 }

@@ -5,7 +5,7 @@ import ../rules/money { Cents, TwoPlaces, most_typed_cents }
 import ../state/desk
 import ../state/settlement
 import ../state/trips
-import ./fields { FormButtons }
+import ./fields { FormButtons, MoneyField }
 import ./name { Name }
 
 // Unlike an Amount, it has no top, so that any excess is answered with this payment's own most.
@@ -31,27 +31,15 @@ pub view PartForm(payment: Arrow) {
         <Name person={payment.from}/>" pays "<Name person={payment.to}/>" "
         <span class="amount">{trips.money(payment.cents)}</span>
       </p>
-      <label>
-        "Amount handed over"
-        <small id="part-hint">"From 0.01 to {TwoPlaces.units(@most)}"</small>
-        <span class="input">
-          <span>{trips.trip.currency.symbol}</span>
-          <input
-            aria-label="Amount handed over"
-            aria-describedby="part-hint"
-            inputmode="decimal"
-            placeholder="0.00"
-            autocomplete="off"
-            required
-            autofocus
-            value={edit @amount}
-          />
-        </span>
-      </label>
+      <MoneyField
+        label="Amount handed over"
+        hint="From 0.01 to {TwoPlaces.units(@most)}"
+        value={edit @amount}
+      />
       if @is_too_much {
         <p class="problem" role="alert">"The most is {trips.money(@most)}."</p>
       }
-      <FormButtons at={none} can_save={not @is_too_much}/>
+      <FormButtons can_save={not @is_too_much}/>
     </form>
   </dialog.Dialog>
 }
