@@ -1,8 +1,8 @@
 // Adds a bill, or changes one.
 import widgets/dialog
-import ../rules/arrow { Person, everyone, total }
-import ../rules/bill { Note, Parts, Sharer, Terms, Way, bill_for }
-import ../rules/money { Amount, Cents, amount_of }
+import ../rules/arrow { Person, total }
+import ../rules/bill { Way }
+import ../rules/bill_draft { BillDraft, Status }
 import ../state/desk
 import ../state/trips
 import ./fields { AmountField, DeleteButton, FormButtons, NoteField, PersonField }
@@ -10,120 +10,68 @@ import ./name { Name }
 
 // `at` is the bill's place in the trip, or none for a new one.
 pub view BillForm(at: Int?) {
-  var payer = existing(at)?.payer else trips.trip.friends[0].id
-  var amount = amount_of(existing(at)?.total else 0)
-  var note: Text = existing(at)?.note else ""
-  var way = existing(at)?.way else Way.evenly
-  var is_spread = existing(at)?.is_spread else false
-  var ticked = Set.of(existing(at)?.people() else trips.trip.people())
+  var draft = first_draft(at)
 
-  // Each way keeps its own figures, so nothing is lost by trying another.
-  var parts = everyone().map(person => Parts.of(saved_weight(at, :by_parts, person) else 1))
-  var amounts = everyone().map(person => amount_of(saved_weight(at, :by_amounts, person) else 0))
-
-  live weights: List<Cents?> = match @way {
-    :evenly => everyone().map(_ => some(1))
-    :by_parts => @parts.map(typed => Cents.of(try typed))
-    :by_amounts => @amounts.map(typed => Cents.of(try typed?.units))
-  }
-
-  live sharers = trips.trip.people_from(@payer)
-    .filter(person => @ticked.has(person))
-    .filter_map(person => some(Sharer { person, weight: try @weights[person] }))
-  live terms: Terms? = if @amount is some(typed) and Note.of(@note.trim()) is some(trimmed) {
-    Terms {
-      note: trimmed,
-      payer: @payer,
-      total: typed.units,
-      way: @way,
-      is_spread: @is_spread and @way == :by_amounts,
-      sharers: @sharers,
-    }
-  } else {
-    none
-  }
-
-  live is_filled_in = @sharers.size == @ticked.size
-  live bill = if @is_filled_in and @terms is some(terms) { bill_for(terms) } else { none }
-  live refusal: Text? = if @ticked.all(person => person == @payer) {
-    "Tick someone other than {trips.name(@payer)}."
-  } else {
-    mismatch(@terms)
-  }
+  live status = @draft.status(trips.trip)
 
   <dialog.Dialog class="bill-dialog" aria-labelledby="bill-title" on.close={desk.close_form()}>
-    <form on.submit={if @bill is some(bill) { desk.save_form(at, :bill(bill)) }}>
+    <form on.submit={if @status is :ready(bill) { desk.save_form(at, :bill(bill)) }}>
       <div class="fields">
         <h2 id="bill-title">
           if at is none { "Split a bill" } else { "Change this bill" }
         </h2>
-        <PersonField label="Who paid" person={edit @payer}/>
-        <AmountField amount={edit @amount}/>
-        <NoteField note={edit @note}/>
-        <fieldset class="sharers">
-          <legend>"Shared by"</legend>
-          <WayField way={edit @way}/>
-          if @way != :evenly {
-            <small id="weight-hint" class="hint">{weight_hint(@way)}</small>
-          }
-          for person in trips.trip.people() {
-            <div class="sharer">
-              <label>
-                <input
-                  type="checkbox"
-                  checked={@ticked.has(person)}
-                  on.change={
-                    if checked { @ticked.add(person) } else { @ticked.swap_remove(person) }
-                  }
-                />
-                <Name person={person}/>
-              </label>
-              if @ticked.has(person) {
-                if @way == :by_parts {
-                  <PartsField person={person} parts={edit @parts[person]}/>
-                }
-                if @way == :by_amounts {
-                  <OwnAmountField person={person} amount={edit @amounts[person]}/>
-                }
-                <span class="amount">
-                  if @bill is some(bill) {
-                    {trips.money(bill.share_of(person))}
-                  } else if @way == :by_amounts
-                      and not @is_spread
-                      and @weights[person] is some(cents) {
-                    {trips.money(cents)}
-                  } else {
-                    "–"
-                  }
-                </span>
-              }
-            </div>
-          }
-        </fieldset>
-        if @way == :by_amounts {
-          <label><input type="checkbox" checked={edit @is_spread}/>"Spread the difference"</label>
-        }
+        <PersonField label="Who paid" person={edit @draft.payer}/>
+        <AmountField amount={edit @draft.amount}/>
+        <NoteField note={edit @draft.note}/>
+        <Sharers draft={edit @draft} status={@status}/>
       </div>
-      if @refusal is some(refusal) {
-        <p class="problem" role="alert">{refusal}</p>
-      } else if @bill is some(bill) {
-        <p class="hint" role="status">
-          "The others will owe {trips.name(@payer)} {trips.money(total(bill.arrows()))} for this."
-        </p>
-      } else {
-        <p class="hint" role="status">
-          if @is_filled_in {
-            "Enter the amount to see the shares."
-          } else {
-            "Fill in each sharer, or untick them."
-          }
-        </p>
-      }
-      <FormButtons can_save={@refusal is none}>
+      <StatusLine status={@status} payer={@draft.payer}/>
+      <FormButtons can_save={not @status.is_refusal()}>
         if at is some(place) { <DeleteButton at={place}/> }
       </FormButtons>
     </form>
   </dialog.Dialog>
+}
+
+fn first_draft(at: Int?) -> BillDraft {
+  if at is some(place) and trips.trip.entries.get(place) is some(:bill(bill)) {
+    BillDraft.of(bill.terms)
+  } else {
+    BillDraft.blank(trips.trip)
+  }
+}
+
+view Sharers(edit draft: BillDraft, status: Status) {
+  <fieldset class="sharers">
+    <legend>"Shared by"</legend>
+    <WayField way={edit @draft.way}/>
+    if @draft.way != :evenly {
+      <small id="weight-hint" class="hint">{weight_hint(@draft.way)}</small>
+    }
+    for person in trips.trip.people() {
+      <SharerRow person={person} draft={edit @draft} share={@draft.share_of(person, status)}/>
+    }
+  </fieldset>
+  if @draft.way == :by_amounts {
+    <label><input type="checkbox" checked={edit @draft.is_spread}/>"Spread the difference"</label>
+  }
+}
+
+view SharerRow(person: Person, edit draft: BillDraft, share: Int?) {
+  live is_sharing = @draft.chosen.has(person)
+
+  <div class="sharer">
+    <label>
+      <input type="checkbox" checked={@is_sharing} on.change={@draft.choose(person, checked)}/>
+      <Name person={person}/>
+    </label>
+    if @is_sharing {
+      <FigureField person={person} draft={edit @draft}/>
+      <span class="amount">
+        if share is some(cents) { {trips.money(cents)} } else { "–" }
+      </span>
+    }
+  </div>
 }
 
 view WayField(edit way: Way) {
@@ -136,29 +84,30 @@ view WayField(edit way: Way) {
   </div>
 }
 
-view PartsField(person: Person, edit parts: Parts?) {
-  <input
-    class="parts"
-    aria-label="{trips.name(person)}'s parts"
-    aria-describedby="weight-hint"
-    inputmode="numeric"
-    autocomplete="off"
-    required
-    value={edit @parts}
-  />
-}
-
-view OwnAmountField(person: Person, edit amount: Amount?) {
-  <input
-    class="own-amount"
-    aria-label="{trips.name(person)}'s amount"
-    aria-describedby="weight-hint"
-    inputmode="decimal"
-    placeholder="0.00"
-    autocomplete="off"
-    required
-    value={edit @amount}
-  />
+// A sharer's parts or amount. An even bill needs neither.
+view FigureField(person: Person, edit draft: BillDraft) {
+  if @draft.way == :by_parts {
+    <input
+      class="parts"
+      aria-label="{trips.name(person)}'s parts"
+      aria-describedby="weight-hint"
+      inputmode="numeric"
+      autocomplete="off"
+      required
+      value={edit @draft.parts[person]}
+    />
+  } else if @draft.way == :by_amounts {
+    <input
+      class="own-amount"
+      aria-label="{trips.name(person)}'s amount"
+      aria-describedby="weight-hint"
+      inputmode="decimal"
+      placeholder="0.00"
+      autocomplete="off"
+      required
+      value={edit @draft.amounts[person]}
+    />
+  }
 }
 
 table weight_hint(way: Way) -> Str {
@@ -166,20 +115,23 @@ table weight_hint(way: Way) -> Str {
   else      => "What each had. Like 12.50, from 0.01 to 10,000,000"
 }
 
-fn mismatch(terms: Terms?) -> Text? {
-  match try (try terms).problem() {
-    :missing(cents) => "{trips.money(cents)} is missing from the amounts."
-    :too_much(cents) => "The amounts come to {trips.money(cents)} too much."
-    else => none
+view StatusLine(status: Status, payer: Person) {
+  live sentence = sentence_for(status, trips.name(payer))
+
+  if status.is_refusal() {
+    <p class="problem" role="alert">{@sentence}</p>
+  } else {
+    <p class="hint" role="status">{@sentence}</p>
   }
 }
 
-fn existing(at: Int?) -> Terms? {
-  if trips.trip.entries.get(try at) is some(:bill(bill)) { bill.terms } else { none }
-}
-
-fn saved_weight(at: Int?, way: Way, person: Person) -> Int? {
-  terms = try existing(at)
-  if terms.way != way { return none }
-  (try terms.sharers.first_where(sharer => sharer.person == person)).weight
+fn sentence_for(status: Status, payer: Str) -> Text {
+  match status {
+    :nobody_else => "Tick someone other than {payer}."
+    :missing(cents) => "{trips.money(cents)} is missing from the amounts."
+    :too_much(cents) => "The amounts come to {trips.money(cents)} too much."
+    :needs_figures => "Fill in each sharer, or untick them."
+    :needs_amount => "Enter the amount to see the shares."
+    :ready(bill) => "The others will owe {payer} {trips.money(total(bill.arrows()))} for this."
+  }
 }
