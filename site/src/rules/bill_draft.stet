@@ -48,10 +48,6 @@ pub fn BillDraft.of(terms: Terms) -> BillDraft {
   draft
 }
 
-pub fn BillDraft.choose(edit self, person: Person, is_sharing: Bool) {
-  if is_sharing { @chosen.add(person) } else { @chosen.swap_remove(person) }
-}
-
 // Amounts that don't add up are pointed out even while some are still blank.
 pub fn BillDraft.status(self, trip: Trip) -> Status {
   if @chosen.all(person => person == @payer) { return :nobody_else }

@@ -19,8 +19,8 @@ test "a draft says what it needs next, and a difference comes before a blank fie
   expect draft.status(trip) == :missing(4000)
   draft.amounts[2] = amount_of(4000)
   expect draft.status(trip) == :needs_figures
-  draft.choose(0, false)
+  draft.chosen = Set.of<Person>([1, 2])
   expect draft.status(trip) is :ready(_)
-  for person in trip.people() { draft.choose(person, person == draft.payer) }
+  draft.chosen = Set.of([draft.payer])
   expect draft.status(trip) == :nobody_else
 }

@@ -1,8 +1,9 @@
 // Adds a bill, or changes one.
 import widgets/dialog
 import ../rules/arrow { Person, total }
-import ../rules/bill { Way }
+import ../rules/bill { Parts, Way }
 import ../rules/bill_draft { BillDraft, Status }
+import ../rules/money { Amount }
 import ../state/desk
 import ../state/trips
 import ./fields { AmountField, DeleteButton, FormButtons, NoteField, PersonField }
@@ -10,7 +11,29 @@ import ./name { Name }
 
 // `at` is the bill's place in the trip, or none for a new one.
 pub view BillForm(at: Int?) {
-  var draft = first_draft(at)
+  live first = first_draft(at)
+
+  // Each field has a var of its own. With one var, pressing the way that's already chosen would
+  // count as a change to the page, which clears any text that a field has refused.
+  var payer = @first.payer
+  var amount = @first.amount
+  var note = @first.note
+  var way = @first.way
+  var is_spread = @first.is_spread
+  var chosen = @first.chosen
+  var parts = @first.parts
+  var amounts = @first.amounts
+
+  live draft = BillDraft {
+    payer: @payer,
+    amount: @amount,
+    note: @note,
+    way: @way,
+    is_spread: @is_spread,
+    chosen: @chosen,
+    parts: @parts,
+    amounts: @amounts,
+  }
 
   live status = @draft.status(trips.trip)
 
@@ -20,12 +43,27 @@ pub view BillForm(at: Int?) {
         <h2 id="bill-title">
           if at is none { "Split a bill" } else { "Change this bill" }
         </h2>
-        <PersonField label="Who paid" person={edit @draft.payer}/>
-        <AmountField amount={edit @draft.amount}/>
-        <NoteField note={edit @draft.note}/>
-        <Sharers draft={edit @draft} status={@status}/>
+        <PersonField label="Who paid" person={edit @payer}/>
+        <AmountField amount={edit @amount}/>
+        <NoteField note={edit @note}/>
+        <Sharers way={edit @way} is_spread={edit @is_spread}>
+          for person in trips.trip.people() {
+            <SharerRow
+              person={person}
+              chosen={edit @chosen}
+              share={@draft.share_of(person, @status)}
+            >
+              if @way == :by_parts {
+                <PartsField person={person} parts={edit @parts[person]}/>
+              }
+              if @way == :by_amounts {
+                <OwnAmountField person={person} amount={edit @amounts[person]}/>
+              }
+            </SharerRow>
+          }
+        </Sharers>
       </div>
-      <StatusLine status={@status} payer={@draft.payer}/>
+      <StatusLine status={@status} payer={@payer}/>
       <FormButtons can_save={not @status.is_refusal()}>
         if at is some(place) { <DeleteButton at={place}/> }
       </FormButtons>
@@ -41,32 +79,34 @@ fn first_draft(at: Int?) -> BillDraft {
   }
 }
 
-view Sharers(edit draft: BillDraft, status: Status) {
+// The children are the sharers' rows.
+view Sharers(edit way: Way, edit is_spread: Bool, children: view()) {
   <fieldset class="sharers">
     <legend>"Shared by"</legend>
-    <WayField way={edit @draft.way}/>
-    if @draft.way != :evenly {
-      <small id="weight-hint" class="hint">{weight_hint(@draft.way)}</small>
+    <WayField way={edit @way}/>
+    if @way != :evenly {
+      <small id="weight-hint" class="hint">{weight_hint(@way)}</small>
     }
-    for person in trips.trip.people() {
-      <SharerRow person={person} draft={edit @draft} share={@draft.share_of(person, status)}/>
-    }
+    children()
   </fieldset>
-  if @draft.way == :by_amounts {
-    <label><input type="checkbox" checked={edit @draft.is_spread}/>"Spread the difference"</label>
+  if @way == :by_amounts {
+    <label><input type="checkbox" checked={edit @is_spread}/>"Spread the difference"</label>
   }
 }
 
-view SharerRow(person: Person, edit draft: BillDraft, share: Int?) {
-  live is_sharing = @draft.chosen.has(person)
-
+// The child is the field for their parts or their amount, if the bill's way has one.
+view SharerRow(person: Person, edit chosen: Set<Person>, share: Int?, children: view()) {
   <div class="sharer">
     <label>
-      <input type="checkbox" checked={@is_sharing} on.change={@draft.choose(person, checked)}/>
+      <input
+        type="checkbox"
+        checked={@chosen.has(person)}
+        on.change={if checked { @chosen.add(person) } else { @chosen.swap_remove(person) }}
+      />
       <Name person={person}/>
     </label>
-    if @is_sharing {
-      <FigureField person={person} draft={edit @draft}/>
+    if @chosen.has(person) {
+      children()
       <span class="amount">
         if share is some(cents) { {trips.money(cents)} } else { "–" }
       </span>
@@ -84,30 +124,29 @@ view WayField(edit way: Way) {
   </div>
 }
 
-// A sharer's parts or amount. An even bill needs neither.
-view FigureField(person: Person, edit draft: BillDraft) {
-  if @draft.way == :by_parts {
-    <input
-      class="parts"
-      aria-label="{trips.name(person)}'s parts"
-      aria-describedby="weight-hint"
-      inputmode="numeric"
-      autocomplete="off"
-      required
-      value={edit @draft.parts[person]}
-    />
-  } else if @draft.way == :by_amounts {
-    <input
-      class="own-amount"
-      aria-label="{trips.name(person)}'s amount"
-      aria-describedby="weight-hint"
-      inputmode="decimal"
-      placeholder="0.00"
-      autocomplete="off"
-      required
-      value={edit @draft.amounts[person]}
-    />
-  }
+view PartsField(person: Person, edit parts: Parts?) {
+  <input
+    class="parts"
+    aria-label="{trips.name(person)}'s parts"
+    aria-describedby="weight-hint"
+    inputmode="numeric"
+    autocomplete="off"
+    required
+    value={edit @parts}
+  />
+}
+
+view OwnAmountField(person: Person, edit amount: Amount?) {
+  <input
+    class="own-amount"
+    aria-label="{trips.name(person)}'s amount"
+    aria-describedby="weight-hint"
+    inputmode="decimal"
+    placeholder="0.00"
+    autocomplete="off"
+    required
+    value={edit @amount}
+  />
 }
 
 table weight_hint(way: Way) -> Str {

@@ -192,6 +192,14 @@ test "each way keeps its figures while another is tried, and only the chosen one
   expect plan_of(tab) == ["Ben pays Ana $30.00", "Cleo pays Ana $30.00"]
 }
 
+test "pressing the way that's already chosen leaves a refused figure to be corrected" {
+  tab = open_trip(all_joined("Ana Ben Cleo"))
+  begin_bill(tab, "Ana", "90")
+  share_by(tab, "parts", "0 2")
+  tab.click("By parts")
+  expect figures(tab, "parts") == "0 2 1"
+}
+
 test "a sharer with no amount stops a bill, even if the others add up" {
   tab = open_trip(all_joined("Ana Ben Cleo"))
   begin_bill(tab, "Cleo", "70")
